@@ -1,0 +1,137 @@
+// The tree of a session. Points are only ever added, so a point's id always stands for the same
+// moves, and a save slot needs to hold nothing more than that id.
+
+pub type PointId = Size
+pub type SituationId = Size
+
+pub const start: PointId = 0
+
+pub data Move { command: Text, has_won: Bool = false }
+
+// A restart or a restore only makes a point if it leads somewhere that the log can't account for.
+// That point hangs from the start.
+pub type Cause = start | move(Move) | restart | outside_save(slot: Text)
+
+// The start is its own parent.
+pub data Point { parent: PointId, situation: SituationId, cause: Cause, line_number: Int }
+
+pub fn Point.is_move(self) -> Bool { @cause is :move(_) }
+
+pub spec fn is_tree(points: [Point]) -> Bool {
+  points.size > 0
+    and points[start].parent == start
+    and not points[start].is_move()
+    and every id in 1..points.size { points[id].parent < id }
+}
+
+// The points that lead from the start to `tip`, including both.
+pub spec fn path(points: [Point], tip: Int) -> [Int] {
+  claim result.size > 0 and result[0] == start
+  claim if is_tree(points) and 0 <= tip < points.size { result[result.size - 1] == tip }
+  claim every id in result { id == start or start < id <= tip }
+  decreases max(tip, 0)
+
+  if not 0 < tip < points.size or points[tip].parent >= tip { return [start] }
+  path(points, points[tip].parent) + [tip]
+}
+
+proof fn paths_outlast_growth(points: [Point], added: Point, tip: Int) {
+  require 0 <= tip < points.size
+  claim path(points + [added], tip) == path(points, tip)
+  decreases tip
+
+  if points[tip].parent < tip { paths_outlast_growth(points, added, points[tip].parent) }
+}
+
+pub type History {
+  pub readonly points: List<Point>,
+  pub readonly here: PointId,
+  pub readonly slots: Map<Text, PointId>,
+}
+  claim is_tree(@points) and @here < @points.size
+  claim every _, id in @slots { id < @points.size }
+
+// What has been played, and still stands.
+pub spec fn History.played(self) -> [Int] { path(@points, @here) }
+
+// What had been played when the slot was last saved.
+pub spec fn History.held(self, slot: Text) -> [Int] {
+  if @slots.get(slot) is some(id) { path(@points, id) } else { [] }
+}
+
+pub fn History.new(situation: SituationId, line_number: Int) -> History {
+  claim result.played() == [start] and result.slots.size == 0
+
+  first = Point { parent: start, situation, cause: :start, line_number }
+  History { points: [first], here: start, slots: Map() }
+}
+
+pub fn History.situation(self) -> SituationId { @points[@here].situation }
+
+// Adds a point and goes there.
+pub fn History.grow(edit self, take point: Point) {
+  require point.parent < @points.size
+  claim @points == old @points + [old point]
+  claim @played() == path(old @points, (old point).parent) + [old @points.size]
+  claim every slot: Text { @held(slot) == (old self).held(slot) }
+
+  prove every tip in 0..@points.size { path(@points + [point], tip) == path(@points, tip) } by {
+    paths_outlast_growth(@points, point, tip)
+  }
+
+  @here = @points.size
+  @points.push(point)
+}
+
+pub fn History.save(edit self, slot: Str) {
+  claim @held(slot) == @played()
+  claim every other: Text { other == slot or @held(other) == (old self).held(other) }
+  claim @points == old @points and @here == old @here
+
+  @slots[slot] = @here
+}
+
+// Returns false if nothing has been saved in the slot.
+pub fn History.restore(edit self, slot: Str) -> Bool {
+  claim result == @slots.has(slot)
+  claim @played() == if result { (old self).held(slot) } else { (old self).played() }
+  claim @points == old @points and identical(@slots, old @slots)
+
+  @here = @slots.get(slot) else return false
+  true
+}
+
+pub fn History.restart(edit self) {
+  claim @played() == [start]
+  claim @points == old @points and identical(@slots, old @slots)
+
+  @here = start
+}
+
+// Takes back the last move. Returns false if what was played doesn't end with one.
+pub fn History.undo(edit self) -> Bool {
+  claim result == @points[old @here].is_move()
+  claim if result { @played() + [old @here] == (old self).played() } else { @here == old @here }
+  claim if result { not @played().has(old @here) }
+  claim @points == old @points and identical(@slots, old @slots)
+
+  if not @points[@here].is_move() { return false }
+  @here = @points[@here].parent
+  true
+}
+
+pub fn History.surviving(self) -> List<PointId> {
+  claim result == @played()
+
+  var backward = List<PointId>(), id = @here
+  while id != start {
+    invariant id < @points.size
+    invariant path(@points, id) + backward.reversed() == @played()
+
+    backward.push(id)
+    id = @points[id].parent
+  }
+
+  backward.push(start)
+  backward.reversed()
+}
