@@ -1,8 +1,8 @@
 // The tree of a session. Points are only ever added, so a point's id always stands for the same
 // moves, and a save slot needs to hold nothing more than that id.
+import ./situations { SituationId }
 
 pub type PointId = Size
-pub type SituationId = Size
 
 pub const start: PointId = 0
 
