@@ -1,0 +1,82 @@
+// What each action in a log does to the history.
+import ./history { History, Point, start }
+import ./log { Action, Problem }
+import ./situations { SituationId }
+
+// `recorded` is the situation that the log gives for after the action.
+pub fn replay(edit history: History, action: Action, recorded: SituationId?, line_number: Int) {
+  spec before = old history
+
+  claim if succeeds and action is :move(_) {
+    history.played() == before.played() + [before.points.size]
+  }
+
+  // An undo takes the last move away, unless the log shows that the game refused it.
+  claim if succeeds and action is :undo and before.points[before.here].is_move() {
+    was_undo_refused(before, recorded) or not history.played().has(before.here)
+  }
+
+  // Nothing but a restore brings back a move that's gone.
+  claim if succeeds and action is not :restore(_) {
+    every id in history.played() { before.played().has(id) or id == before.points.size }
+  }
+
+  // A restore returns to what the slot holds, which is what had been played at its last save.
+  claim if succeeds and action is :save(slot) { history.held(slot) == before.played() }
+  claim if succeeds and action is :restore(slot) and before.slots.has(slot) {
+    history.played() == before.held(slot)
+  }
+
+  claim every slot: Text {
+    if succeeds and before.slots.has(slot) and action != :save(slot) {
+      history.held(slot) == before.held(slot)
+    }
+  }
+
+  // The tester ends up in the situation that the log recorded.
+  claim if succeeds and recorded is some(situation) { history.situation() == situation }
+
+  match action {
+    :start => fail Problem.second_start
+    :move(move) => {
+      situation = recorded else fail Problem.missing("state")
+      history.grow(Point { parent: history.here, situation, cause: :move(move), line_number })
+    }
+    :save(slot) => history.save(slot)
+    :restore(slot) => if not history.restore(slot) {
+      situation = recorded else fail Problem.unknown_slot(slot)
+      history.grow(Point { parent: start, situation, cause: :outside_save(slot), line_number })
+      history.save(slot)
+    }
+    :undo => undo(edit history, recorded)
+    :restart => {
+      history.restart()
+      if recorded is some(situation) and situation != history.situation() {
+        history.grow(Point { parent: start, situation, cause: :restart, line_number })
+      }
+    }
+  }
+
+  if recorded is some(situation) and situation != history.situation() {
+    fail Problem.contradicts(history.points[history.here].line_number)
+  }
+}
+
+// The log shows that the tester stayed put, though the last move had changed something.
+fn was_undo_refused(history: History, recorded: SituationId?) -> Bool {
+  previous = history.points[history.points[history.here].parent]
+  recorded == history.situation()
+    and not (history.points[history.here].is_move() and recorded == previous.situation)
+}
+
+// Some games undo several lines at once, as they don't count a mistyped command as a turn. So this
+// goes back until the situation is the recorded one.
+fn undo(edit history: History, recorded: SituationId?) {
+  if was_undo_refused(history, recorded) { return }
+
+  _ = history.undo()
+  situation = recorded else return
+  while history.situation() != situation {
+    if not history.undo() { fail Problem.undo_leads_nowhere }
+  }
+}
