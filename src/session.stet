@@ -1,0 +1,88 @@
+// A whole log, replayed: its tree, and what the tester did in the order that they did it.
+import ./history { History, PointId }
+import ./log { Action, Problem, Record }
+import ./replay { replay }
+import ./situations { Situation, Situations }
+
+pub type Milliseconds = Size
+
+// One line of the log after the start. Its effort is the time since the line before.
+pub data Step {
+  line_number: Int,
+  action: Action,
+  effort: Milliseconds,
+  origin: PointId,
+  destination: PointId,
+}
+
+pub type Session {
+  pub readonly history: History,
+  pub readonly situations: Situations,
+  pub readonly steps: List<Step>,
+  began_ms: Int,
+  latest_ms: Int,
+  max_gap: Milliseconds?,
+}
+  // Unless long gaps are cut short, the steps account for all of the time, whatever was abandoned.
+  claim @max_gap is not none or @steps.sum(step => step.effort) == @latest_ms - @began_ms
+
+pub data BadLine { line_number: Int, problem: Problem }
+
+pub fn read(source: [u8], max_gap: Milliseconds? = none) -> Session {
+  var session: Session? = none, line_number = 0
+  for line in source.split('\n') {
+    line_number += 1
+    if line.trim().is_empty() { continue }
+
+    {
+      record = log.parse(line)
+      if edit session is some(begun) {
+        begun.add(record, line_number)
+      } else {
+        session = begin(record, line_number, max_gap)
+      }
+    } catch problem {
+      fail BadLine { line_number, problem }
+    }
+  }
+
+  session else fail BadLine { line_number: 1, problem: :no_start }
+}
+
+fn begin(record: Record, line_number: Int, max_gap: Milliseconds?) -> Session {
+  if record.action is not :start { fail Problem.no_start }
+
+  var situations = Situations.new()
+  opening = situations.recognize(record.state else fail Problem.missing("state"))
+  Session {
+    history: History.new(opening, line_number),
+    situations,
+    steps: [],
+    began_ms: record.at.ms(),
+    latest_ms: record.at.ms(),
+    max_gap,
+  }
+}
+
+fn Session.add(edit self, record: Record, line_number: Int) {
+  claim if succeeds { @latest_ms == record.at.ms() and @began_ms == old @began_ms }
+
+  gap = Milliseconds.of(record.at.ms() - @latest_ms) else fail Problem.time_runs_backward
+  effort = if @max_gap is some(longest) { min(gap, longest) } else { gap }
+  recorded = record.state.map(state => @situations.recognize(state))
+  origin = @history.here
+  replay(edit @history, record.action, recorded, line_number)
+  @steps.push(Step {
+    line_number,
+    action: record.action,
+    effort,
+    origin,
+    destination: @history.here,
+  })
+
+  @latest_ms = record.at.ms()
+}
+
+pub fn Session.situation_at(self, id: PointId) -> read Situation {
+  @situations.all[@history.points[id].situation]
+}
