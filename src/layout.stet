@@ -1,0 +1,42 @@
+// Lays out a report for a terminal. Text from a log can't put control characters in it.
+import printf
+import unicode
+import ./report { LogReport, Row }
+import ./session { Milliseconds }
+
+pub fn log_section(log: LogReport) -> Text {
+  var out = line("== {log.name}: {log.moves.with_noun("move", "moves")} in {clock(log.effort_ms)}")
+  out.add("\nSurviving playthrough\n")
+  out.add(rows_table(log.playthrough))
+  out
+}
+
+fn rows_table(rows: [Row]) -> Text {
+  indented_table(rows.map(row => ["{row.line}", label(row), row.room]), [:right])
+}
+
+fn label(row: Row) -> Text {
+  match row.kind {
+    :start => "(start)"
+    :move => "> {row.text}"
+    :restart => "(restart, with another opening)"
+    :outside_save => "(restore \"{row.text}\", from before this log)"
+  }
+}
+
+fn line(text: Str) -> Text { printf.replace_control_chars(text) + "\n" }
+
+fn indented_table(rows: [List<Text>], alignments: [unicode.Align]) -> Text {
+  var out = ""
+  for row in unicode.format_table(rows, alignments).lines() { out.add("  {row.trim_end()}\n") }
+  out
+}
+
+fn clock(effort: Milliseconds) -> Text {
+  seconds = effort / 1000
+  if seconds < 60 { return "{seconds}s" }
+  if seconds < 3600 { return "{seconds / 60}m {(seconds % 60).zero_pad(2)}s" }
+  "{seconds / 3600}h {(seconds / 60 % 60).zero_pad(2)}m {(seconds % 60).zero_pad(2)}s"
+}
+
+expect clock(59_999) == "59s" and clock(60_000) == "1m 00s" and clock(3_725_000) == "1h 02m 05s"
