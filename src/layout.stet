@@ -1,18 +1,45 @@
 // Lays out a report for a terminal. Text from a log can't put control characters in it.
 import printf
 import unicode
-import ./report { LogReport, Row }
+import ./report { BranchReport, LogReport, Row }
 import ./session { Milliseconds }
 
 pub fn log_section(log: LogReport) -> Text {
   var out = line("== {log.name}: {log.moves.with_noun("move", "moves")} in {clock(log.effort_ms)}")
-  out.add("\nSurviving playthrough\n")
+  out.add("\nSurviving playthrough: {move_count(log.playthrough)}\n")
   out.add(rows_table(log.playthrough))
+
+  effort = clock(log.branches.sum(branch => branch.effort_ms))
+  out.add("\nAbandoned branches: ")
+  out.add(if log.branches.is_empty() { "none\n" } else { "{log.branches.size}, taking {effort}\n" })
+  for branch in log.branches { out.add("\n" + branch_section(branch)) }
   out
 }
 
+fn branch_section(branch: BranchReport) -> Text {
+  exit = match branch.exit {
+    :undo => "undone"
+    :restore(slot) => "left by restoring \"{slot}\""
+    :restart => "left by restarting"
+  }
+
+  size = "{move_count(branch.rows)} in {clock(branch.effort_ms)}"
+  title = "Branch {branch.number}, from line {branch.fork_line}"
+  line("  {title}: {size}, {exit} on line {branch.exit_line}") + rows_table(branch.rows)
+}
+
+fn move_count(rows: [Row]) -> Text {
+  rows.count(row => row.kind is :move).with_noun("move", "moves")
+}
+
 fn rows_table(rows: [Row]) -> Text {
-  indented_table(rows.map(row => ["{row.line}", label(row), row.room]), [:right])
+  var cells = List<List<Text>>()
+  for row in rows {
+    cells.push(["{row.line}", label(row), row.room])
+    for number in row.branches { cells.push(["", "└─ branch {number}"]) }
+  }
+
+  indented_table(cells, [:right])
 }
 
 fn label(row: Row) -> Text {
@@ -28,7 +55,7 @@ fn line(text: Str) -> Text { printf.replace_control_chars(text) + "\n" }
 
 fn indented_table(rows: [List<Text>], alignments: [unicode.Align]) -> Text {
   var out = ""
-  for row in unicode.format_table(rows, alignments).lines() { out.add("  {row.trim_end()}\n") }
+  for row in unicode.format_table(rows, alignments).lines() { out.add("    {row.trim_end()}\n") }
   out
 }
 

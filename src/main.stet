@@ -2,6 +2,7 @@
 import cli
 import io
 import system
+import ./analysis
 import ./layout
 import ./report
 import ./session
@@ -27,7 +28,8 @@ fn complain(exit_code: u8, message: Str) -> u8 {
 
 fn read_log(file: cli.FileOrDash, options: Options) -> report.LogReport {
   source = io.reader_or_stdin(file.path()).read_all()
-  report.describe(file.text(), session.read(source, options.max_gap.map(gap => Size(gap.ms()))))
+  played = session.read(source, options.max_gap.map(gap => Size(gap.ms())))
+  report.describe(file.text(), analysis.analyze(played))
 }
 
 fn main() -> u8 {

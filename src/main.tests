@@ -27,11 +27,23 @@ test "the report on a log" with scenarios {
   expected = """
     == gate: 7 moves in 3m 00s
 
-    Surviving playthrough
-       1  (start)      Gate
-       2  > push gate  Gate
-      10  > ring bell  Gate
-      11  > north      Hall
+    Surviving playthrough: 3 moves
+         1  (start)      Gate
+         2  > push gate  Gate
+            └─ branch 1
+            └─ branch 2
+        10  > ring bell  Gate
+        11  > north      Hall
+
+    Abandoned branches: 2, taking 1m 00s
+
+      Branch 1, from line 2: 1 move in 20s, undone on line 5
+        4  > jump  Moat
+
+      Branch 2, from line 2: 3 moves in 40s, left by restoring "a" on line 9
+        6  > Push Gate  Gate
+        7  > west       Shed
+        8  > east       Gate
 
     """
   with_tool(() => {

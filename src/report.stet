@@ -1,35 +1,74 @@
 // What the writers are told about a log. It refers to points by their lines in the log.
+import ./analysis { Analysis }
+import ./branches { Branch, Exit }
 import ./history { PointId }
-import ./session { Milliseconds, Session }
+import ./session { Milliseconds }
 
 pub type PointKind = start | move | restart | outside_save
 
 pub data Row {
   line: Int,
   kind: PointKind,
-  text: Text,  // a move's command, or an outside save's slot
-  room: Text,  // where the tester was afterward
+  text: Text,           // a move's command, or an outside save's slot
+  room: Text,           // where the tester was afterward
+  branches: List<Int>,  // the numbers of those that grow from here
 }
 
-pub data LogReport { name: Text, moves: Int, effort_ms: Milliseconds, playthrough: List<Row> }
+pub data BranchReport {
+  number: Int,
+  fork_line: Int,
+  exit: Exit,
+  exit_line: Int,
+  effort_ms: Milliseconds,
+  rows: List<Row>,
+}
 
-pub fn describe(name: Str, session: Session) -> LogReport {
+pub data LogReport {
+  name: Text,
+  moves: Int,
+  effort_ms: Milliseconds,
+  playthrough: List<Row>,
+  branches: List<BranchReport>,
+}
+
+pub fn describe(name: Str, analysis: Analysis) -> LogReport {
+  history = analysis.session.history
   LogReport {
     name,
-    moves: session.history.points.count(point => point.is_move()),
-    effort_ms: session.steps.sum(step => step.effort),
-    playthrough: session.history.surviving().map(id => row(session, id)),
+    moves: history.points.count(point => point.is_move()),
+    effort_ms: analysis.session.steps.sum(step => step.effort),
+    playthrough: history.surviving().map(id => row(analysis, id)),
+    branches: List.filled_by(
+      analysis.branches.size,
+      index => describe_branch(analysis, index + 1, analysis.branches[index]),
+    ),
   }
 }
 
-fn row(session: Session, id: PointId) -> Row {
-  point = session.history.points[id]
-  (kind, text) = match point.cause {
+fn describe_branch(analysis: Analysis, number: Int, branch: Branch) -> BranchReport {
+  BranchReport {
+    number,
+    fork_line: analysis.line_of(branch.fork),
+    exit: branch.exit,
+    exit_line: branch.exit_line,
+    effort_ms: branch.effort,
+    rows: branch.points.map(id => row(analysis, id)),
+  }
+}
+
+fn row(analysis: Analysis, id: PointId) -> Row {
+  (kind, text) = match analysis.session.history.points[id].cause {
     :start => (PointKind.start, "")
     :move(move) => (PointKind.move, move.command)
     :restart => (PointKind.restart, "")
     :outside_save(slot) => (PointKind.outside_save, slot)
   }
 
-  Row { line: point.line_number, kind, text, room: session.situation_at(id).room }
+  Row {
+    line: analysis.line_of(id),
+    kind,
+    text,
+    room: analysis.session.situation_at(id).room,
+    branches: analysis.forks[id].map(index => index + 1),
+  }
 }
