@@ -23,6 +23,8 @@ pub type Session {
   latest_ms: Int,
   max_gap: Milliseconds?,
 }
+  claim every point in @history.points { point.situation < @situations.all.size }
+
   // Unless long gaps are cut short, the steps account for all of the time, whatever was abandoned.
   claim @max_gap is not none or @steps.sum(step => step.effort) == @latest_ms - @began_ms
 

@@ -18,10 +18,13 @@ pub type Situations {
   ids: Map<List<FactId>, SituationId> = Map(),
   fact_ids: Map<Fact, FactId> = Map(),
 }
+  claim every _, id in @ids { id < @all.size }
 
 pub fn Situations.new() -> Situations { Situations {} }
 
 pub fn Situations.recognize(edit self, state: State) -> SituationId {
+  claim result < @all.size and @all.size >= old @all.size
+
   var facts: List<FactId> = [@fact_id(:room(state.room))]
   for item in state.items { facts.push(@fact_id(:item(item))) }
   for flag in state.flags { facts.push(@fact_id(:flag(flag))) }

@@ -1,0 +1,153 @@
+// Decides which moves were progress: those that first reached a room, a possession or a flag, and
+// that the tester didn't back out of. A new situation isn't enough, or carrying each new thing
+// around the same rooms would count.
+import ./history { Point, is_tree, path, start }
+import ./session { Session }
+import ./situations { FactId, Situation }
+
+pub data Progress {
+  is_kept: List<Bool>,              // for each point, whether the tester stood by it
+  discoveries: List<List<FactId>>,  // for each point, what it was the first kept one to reach
+}
+
+pub fn find(session: Session) -> Progress {
+  spec points = session.history.points
+
+  // A point discovers something only if that was missing all the way from the start. So walking in
+  // a circle, or back over old ground, is never progress.
+  claim every id in 0..points.size {
+    every earlier in path(points, id) {
+      every fact in result.discoveries[id] {
+        earlier == id or not session.situations.all[points[earlier].situation].facts.has(fact)
+      }
+    }
+  }
+
+  claim every id in 0..points.size {
+    every earlier in path(points, id) {
+      if earlier != id and points[earlier].situation == points[id].situation {
+        result.discoveries[id].is_empty()
+      }
+    }
+  }
+
+  is_kept = with_ancestors(session.history.points, trusted_points(session))
+  discoveries = first_reached(session.history.points, session.situations.all, is_kept)
+  prove every id in 0..points.size {
+    if is_kept[id] {
+      every earlier in path(points, id) { is_kept[earlier] }
+    }
+  } by {
+    path_is_marked(points, is_kept, id)
+  }
+
+  Progress { is_kept, discoveries }
+}
+
+// The points that the tester ended on, saved or won at, and the last one before the move that a
+// restore or a restart backed out of.
+fn trusted_points(session: Session) -> List<Bool> {
+  points = session.history.points
+  var is_trusted = List.filled(points.size, false)
+  is_trusted[session.history.here] = true
+  for step in session.steps {
+    match step.action {
+      :move(move) => if move.has_won { is_trusted[step.destination] = true }
+      :save(_) => is_trusted[step.origin] = true
+      :restore(_) | :restart => is_trusted[points[step.origin].parent] = true
+      :start | :undo => {}
+    }
+  }
+
+  is_trusted
+}
+
+spec fn includes_parents(points: [Point], marks: [Bool]) -> Bool {
+  marks.size == points.size
+    and every id in 0..points.size { not marks[id] or marks[points[id].parent] }
+}
+
+fn with_ancestors(points: [Point], take marks: List<Bool>) -> List<Bool> {
+  proved require is_tree(points)
+  require marks.size == points.size
+  claim includes_parents(points, result)
+
+  for id in reverse 0..points.size {
+    invariant marks.size == points.size
+    invariant every done in id..points.size { not marks[done] or marks[points[done].parent] }
+
+    if marks[id] { marks[points[id].parent] = true }
+  }
+
+  marks
+}
+
+proof fn path_is_marked(points: [Point], marks: [Bool], tip: Int) {
+  require is_tree(points), includes_parents(points, marks), 0 <= tip < points.size, marks[tip]
+  claim every id in path(points, tip) { marks[id] }
+  decreases tip
+
+  if tip != start { path_is_marked(points, marks, points[tip].parent) }
+}
+
+// Whether a kept point before `end` has the fact.
+spec fn was_reached(
+  points: [Point],
+  situations: [Situation],
+  is_kept: [Bool],
+  end: Int,
+  fact: FactId,
+) -> Bool {
+  any id in 0..end {
+    is_kept.get(id) == true and holds(points, situations, id, fact)
+  }
+}
+
+spec fn holds(points: [Point], situations: [Situation], id: Int, fact: FactId) -> Bool {
+  points.get(id) is some(point)
+    and situations.get(point.situation) is some(situation)
+    and situation.facts.has(fact)
+}
+
+spec fn is_first(
+  points: [Point],
+  situations: [Situation],
+  is_kept: [Bool],
+  id: Int,
+  fact: FactId,
+) -> Bool {
+  is_kept.get(id) == true
+    and holds(points, situations, id, fact)
+    and not was_reached(points, situations, is_kept, id, fact)
+}
+
+fn first_reached(points: [Point], situations: [Situation], is_kept: [Bool]) -> List<List<FactId>> {
+  require is_kept.size == points.size
+  claim result.size == points.size
+  claim every id in 0..points.size {
+    every fact: FactId {
+      result[id].has(fact) == is_first(points, situations, is_kept, id, fact)
+    }
+  }
+
+  var known = Set<FactId>(), discoveries = List<List<FactId>>()
+  for id, point in points {
+    invariant discoveries.size == id
+    invariant every fact: FactId {
+      known.has(fact) == was_reached(points, situations, is_kept, id, fact)
+    }
+
+    invariant every done in 0..id {
+      every fact: FactId {
+        discoveries[done].has(fact) == is_first(points, situations, is_kept, done, fact)
+      }
+    }
+
+    facts = situations[point.situation].facts
+    fresh: List<FactId> = if is_kept[id] { facts.filter(fact => not known.has(fact)) } else { [] }
+    known.extend(fresh)
+    discoveries.push(fresh)
+  }
+
+  discoveries
+}

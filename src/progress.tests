@@ -1,0 +1,46 @@
+import ./scripts { session_of }
+
+// The lines of the moves that were progress.
+fn progress_lines(script: [Str]) -> List<Int> {
+  played = session_of(script)
+  progress = find(played)
+  var lines = List<Int>()
+  for id, point in played.history.points {
+    if point.is_move() and not progress.discoveries[id].is_empty() { lines.push(point.line_number) }
+  }
+
+  lines
+}
+
+test "a new room, possession or flag is progress, once" {
+  script = ["start: A", "go: B", "get: B +key", "drop: B", "get: B +key", "ring: B +key !rung"]
+  expect progress_lines(script) == [2, 3, 6]
+}
+
+test "walking in circles isn't progress, even with something new in hand" {
+  expect progress_lines(["start: A", "e: B", "w: A", "get: A +key", "e: B +key", "w: A +key"])
+    == [2, 4]
+}
+
+test "playing it all again after a restart isn't progress" {
+  expect progress_lines(["start: A", "e: B", "e: C", "look: C", "restart", "e: B", "e: C", "e: D"])
+    == [2, 3, 8]
+}
+
+test "a death isn't progress, however the tester backs out" {
+  script = ["start: A", "save s", "e: B", "jump: Pit !dead", each("undo", "restore s", "restart")]
+  expect progress_lines(script) == [3]
+}
+
+test "a discovery that was undone counts when it's made again" {
+  expect progress_lines(["start: A", "e: B", "look: B", "undo", "undo", "e: B"]) == [6]
+}
+
+test "a move that won or was saved is progress, even if the tester then goes back" {
+  expect progress_lines(["start: A", "pray: A !won", each("undo", "restart")]) == [2]
+  expect progress_lines(["start: A", "e: B", "save s", each("undo", "restart")]) == [2]
+}
+
+test "what came with an outside save isn't credited to a move" {
+  expect progress_lines(["start: A", "restore old: B +key", "look: B +key"]).is_empty()
+}
