@@ -1,19 +1,25 @@
 // All that's worked out from one session.
 import ./branches { Branch }
 import ./history { PointId }
+import ./outcomes { Verdict }
+import ./progress { Progress }
 import ./session { Session }
 
 pub data Analysis {
   session: Session,
   branches: List<Branch>,
   forks: List<List<Size>>,  // for each point, the indexes of the branches that grow from it
+  progress: Progress,
+  verdicts: List<Verdict>,  // for each point
 }
 
 pub fn analyze(take session: Session) -> Analysis {
   abandoned = branches.abandoned(session)
   var forks = List.filled(session.history.points.size, List<Size>())
   for index, branch in abandoned { forks[branch.fork].push(index) }
-  Analysis { session, branches: abandoned, forks }
+  found = progress.find(session)
+  verdicts = outcomes.judge(session, found)
+  Analysis { session, branches: abandoned, forks, progress: found, verdicts }
 }
 
 pub fn Analysis.line_of(self, id: PointId) -> Int { @session.history.points[id].line_number }

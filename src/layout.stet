@@ -3,6 +3,7 @@ import printf
 import unicode
 import ./report { BranchReport, LogReport, Row }
 import ./session { Milliseconds }
+import ./situations { Fact }
 
 pub fn log_section(log: LogReport) -> Text {
   var out = line("== {log.name}: {log.moves.with_noun("move", "moves")} in {clock(log.effort_ms)}")
@@ -35,7 +36,7 @@ fn move_count(rows: [Row]) -> Text {
 fn rows_table(rows: [Row]) -> Text {
   var cells = List<List<Text>>()
   for row in rows {
-    cells.push(["{row.line}", label(row), row.room])
+    cells.push(["{row.line}", label(row), row.room, remark(row)])
     for number in row.branches { cells.push(["", "└─ branch {number}"]) }
   }
 
@@ -48,6 +49,24 @@ fn label(row: Row) -> Text {
     :move => "> {row.text}"
     :restart => "(restart, with another opening)"
     :outside_save => "(restore \"{row.text}\", from before this log)"
+  }
+}
+
+fn remark(row: Row) -> Text {
+  match row.outcome {
+    :progress => "★ " + row.discoveries.map(fact => discovery(fact)).join(", ")
+    :no_change => "no change"
+    :circle => "in a circle, as on line {row.same_as_line else panic("a circle repeats a point")}"
+    :backed_out => "backed out"
+    :opening | :old_ground => ""
+  }
+}
+
+fn discovery(fact: Fact) -> Text {
+  match fact {
+    :room(_) => "new room"
+    :item(name) => "got {name}"
+    :flag(name) => "set {name}"
   }
 }
 

@@ -29,21 +29,21 @@ test "the report on a log" with scenarios {
 
     Surviving playthrough: 3 moves
          1  (start)      Gate
-         2  > push gate  Gate
+         2  > push gate  Gate  no change
             └─ branch 1
             └─ branch 2
-        10  > ring bell  Gate
-        11  > north      Hall
+        10  > ring bell  Gate  ★ set open
+        11  > north      Hall  ★ new room
 
     Abandoned branches: 2, taking 1m 00s
 
       Branch 1, from line 2: 1 move in 20s, undone on line 5
-        4  > jump  Moat
+        4  > jump  Moat  backed out
 
       Branch 2, from line 2: 3 moves in 40s, left by restoring "a" on line 9
-        6  > Push Gate  Gate
-        7  > west       Shed
-        8  > east       Gate
+        6  > Push Gate  Gate  no change
+        7  > west       Shed  ★ new room
+        8  > east       Gate  in a circle, as on line 1
 
     """
   with_tool(() => {

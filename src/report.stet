@@ -2,15 +2,20 @@
 import ./analysis { Analysis }
 import ./branches { Branch, Exit }
 import ./history { PointId }
+import ./outcomes { Outcome }
 import ./session { Milliseconds }
+import ./situations { Fact }
 
 pub type PointKind = start | move | restart | outside_save
 
 pub data Row {
   line: Int,
   kind: PointKind,
-  text: Text,           // a move's command, or an outside save's slot
-  room: Text,           // where the tester was afterward
+  text: Text,  // a move's command, or an outside save's slot
+  room: Text,  // where the tester was afterward
+  outcome: Outcome,
+  discoveries: List<Fact>,
+  same_as_line: Int?,
   branches: List<Int>,  // the numbers of those that grow from here
 }
 
@@ -69,6 +74,11 @@ fn row(analysis: Analysis, id: PointId) -> Row {
     kind,
     text,
     room: analysis.session.situation_at(id).room,
+    outcome: analysis.verdicts[id].outcome,
+    discoveries: analysis.progress.discoveries[id].map(
+      fact => analysis.session.situations.facts[fact]
+    ),
+    same_as_line: analysis.verdicts[id].repeats.map(earlier => analysis.line_of(earlier)),
     branches: analysis.forks[id].map(index => index + 1),
   }
 }

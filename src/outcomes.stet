@@ -1,0 +1,65 @@
+// Says what each move came to.
+import ./history { Point, PointId, start }
+import ./progress { Progress }
+import ./session { Session }
+
+pub table Outcome | is_failed_try: Bool {
+  opening         | false  // not a move, but the start, a restart or an outside save
+  progress        | false
+  no_change       | true
+  circle          | true  // back in a situation from earlier on the same path
+  backed_out      | true
+  old_ground      | false  // nothing new, but not in vain either, as in carrying a key back to its door
+}
+
+// `repeats` is the first point on the same path that had the same situation, if there's an earlier
+// one.
+pub data Verdict { outcome: Outcome, repeats: PointId? }
+
+pub fn judge(session: Session, progress: Progress) -> List<Verdict> {
+  points = session.history.points
+  repeats = find_repeats(points, session.situations.all.size)
+  List.filled_by(points.size, id => Verdict {
+    outcome: outcome_of(points, progress, id, repeats[id] is not none),
+    repeats: repeats[id],
+  })
+}
+
+fn outcome_of(points: [Point], progress: Progress, id: PointId, is_repeat: Bool) -> Outcome {
+  claim (result == :progress) == (points[id].is_move() and not progress.discoveries[id].is_empty())
+
+  point = points[id]
+  if not point.is_move() { return :opening }
+  if not progress.discoveries[id].is_empty() { return :progress }
+  if point.situation == points[point.parent].situation { return :no_change }
+  if is_repeat { return :circle }
+  if progress.is_kept[id] { :old_ground } else { :backed_out }
+}
+
+type Visit = enter(PointId) | leave(PointId)
+
+// Walks the tree with a stack of its own, since a path is as deep as a playthrough is long.
+fn find_repeats(points: [Point], situation_count: Size) -> List<PointId?> {
+  var children = List.filled(points.size, List<PointId>())
+  for id in 1..points.size { children[points[id].parent].push(id) }
+
+  var repeats = List<PointId?>.filled(points.size, none)
+  var first_on_path = List<PointId?>.filled(situation_count, none)
+  var pending: List<Visit> = [:enter(start)]
+  while pending.pop() is some(visit) {
+    match visit {
+      :enter(id) => {
+        repeats[id] = first_on_path[points[id].situation]
+        if repeats[id] is none {
+          first_on_path[points[id].situation] = id
+          pending.push(:leave(id))
+        }
+
+        for child in children[id] { pending.push(:enter(child)) }
+      }
+      :leave(id) => first_on_path[points[id].situation] = none
+    }
+  }
+
+  repeats
+}

@@ -1,0 +1,23 @@
+import ./progress
+import ./scripts { session_of }
+
+fn verdicts(script: [Str]) -> List<Verdict> {
+  played = session_of(script)
+  judge(played, progress.find(played))
+}
+
+test "each outcome" {
+  script = ["start: A", "e: B", "look: B", "w: A", "get: A +key", "e: B +key", "jump: Pit", "undo"]
+  expect verdicts(script).map(verdict => verdict.outcome)
+    == [:opening, :progress, :no_change, :circle, :progress, :old_ground, :backed_out]
+}
+
+test "a circle points to the first time in that situation" {
+  expect verdicts(["start: A", "e: B", "w: A", "e: B", "w: A"]).map(verdict => verdict.repeats)
+    == [none, none, 0, 1, 0]
+}
+
+test "a situation from another branch isn't a circle" {
+  expect verdicts(["start: A", "e: B", "e: C", "restart", "e: B"])[3]
+    == Verdict { outcome: :old_ground, repeats: none }
+}
