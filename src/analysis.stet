@@ -4,6 +4,7 @@ import ./history { PointId }
 import ./outcomes { Verdict }
 import ./progress { Progress }
 import ./session { Session }
+import ./spells { MinTries, Spell }
 
 pub data Analysis {
   session: Session,
@@ -11,15 +12,17 @@ pub data Analysis {
   forks: List<List<Size>>,  // for each point, the indexes of the branches that grow from it
   progress: Progress,
   verdicts: List<Verdict>,  // for each point
+  spells: List<Spell>,
 }
 
-pub fn analyze(take session: Session) -> Analysis {
+pub fn analyze(take session: Session, min_tries: MinTries) -> Analysis {
   abandoned = branches.abandoned(session)
   var forks = List.filled(session.history.points.size, List<Size>())
   for index, branch in abandoned { forks[branch.fork].push(index) }
   found = progress.find(session)
   verdicts = outcomes.judge(session, found)
-  Analysis { session, branches: abandoned, forks, progress: found, verdicts }
+  stuck = spells.find(session, found, verdicts, min_tries)
+  Analysis { session, branches: abandoned, forks, progress: found, verdicts, spells: stuck }
 }
 
 pub fn Analysis.line_of(self, id: PointId) -> Int { @session.history.points[id].line_number }

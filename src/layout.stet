@@ -1,7 +1,7 @@
 // Lays out a report for a terminal. Text from a log can't put control characters in it.
 import printf
 import unicode
-import ./report { BranchReport, LogReport, Row }
+import ./report { BranchReport, LogReport, Row, SpellReport }
 import ./session { Milliseconds }
 import ./situations { Fact }
 
@@ -10,11 +10,18 @@ pub fn log_section(log: LogReport) -> Text {
   out.add("\nSurviving playthrough: {move_count(log.playthrough)}\n")
   out.add(rows_table(log.playthrough))
 
-  effort = clock(log.branches.sum(branch => branch.effort_ms))
-  out.add("\nAbandoned branches: ")
-  out.add(if log.branches.is_empty() { "none\n" } else { "{log.branches.size}, taking {effort}\n" })
+  abandoned = log.branches.sum(branch => branch.effort_ms)
+  out.add(heading("Abandoned branches", log.branches.size, abandoned))
   for branch in log.branches { out.add("\n" + branch_section(branch)) }
+
+  stuck = log.spells.sum(spell => spell.effort_ms)
+  out.add(heading("Spells without progress", log.spells.size, stuck))
+  for spell in log.spells { out.add("\n" + spell_section(spell)) }
   out
+}
+
+fn heading(title: Str, count: Size, effort: Milliseconds) -> Text {
+  if count == 0 { "\n{title}: none\n" } else { "\n{title}: {count}, taking {clock(effort)}\n" }
 }
 
 fn branch_section(branch: BranchReport) -> Text {
@@ -27,6 +34,22 @@ fn branch_section(branch: BranchReport) -> Text {
   size = "{move_count(branch.rows)} in {clock(branch.effort_ms)}"
   title = "Branch {branch.number}, from line {branch.fork_line}"
   line("  {title}: {size}, {exit} on line {branch.exit_line}") + rows_table(branch.rows)
+}
+
+fn spell_section(spell: SpellReport) -> Text {
+  tries = spell.tries.sum(tried => tried.times).with_noun("failed try", "failed tries")
+  lines = "lines {spell.first_line} to {spell.last_line}"
+  cells: List<List<Text>> =
+    spell.tries.map(tried => ["{tried.times}×", "> {tried.command}", tried.room])
+  line("  {spell.scene}, {lines}: {tries} in {clock(spell.effort_ms)}")
+    + indented_table(cells, [:right])
+    + line("    {ending(spell.ending)}")
+}
+
+fn ending(last: Row?) -> Text {
+  row = last else return "Still stuck when the log ends."
+  if row.kind is not :move { return "Skipped on line {row.line} {label(row)}" }
+  "Got through on line {row.line}: {label(row)}  {remark(row)}"
 }
 
 fn move_count(rows: [Row]) -> Text {

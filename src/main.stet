@@ -6,14 +6,16 @@ import ./analysis
 import ./layout
 import ./report
 import ./session
+import ./spells
 
 type Logs = List<cli.FileOrDash> where it.size > 0, "name at least one log, or - for standard input"
 type Gap = Duration where it > 0s, "must be more than 0s"
 
 // Rebuilds test logs of a text adventure as trees, and shows where the testers got stuck.
 data Options {
-  logs: Logs,     // a log in JSON Lines, or - for standard input
-  max_gap: Gap?,  // count a longer pause as only this long, such as 10m
+  logs: Logs,                      // a log in JSON Lines, or - for standard input
+  min_tries: spells.MinTries = 3,  // how many failed tries make a spell
+  max_gap: Gap?,                   // count a longer pause as only this long, such as 10m
 }
 
 Options is cli.Cli { logs as "LOG" }
@@ -29,7 +31,7 @@ fn complain(exit_code: u8, message: Str) -> u8 {
 fn read_log(file: cli.FileOrDash, options: Options) -> report.LogReport {
   source = io.reader_or_stdin(file.path()).read_all()
   played = session.read(source, options.max_gap.map(gap => Size(gap.ms())))
-  report.describe(file.text(), analysis.analyze(played))
+  report.describe(file.text(), analysis.analyze(played, options.min_tries))
 }
 
 fn main() -> u8 {

@@ -45,9 +45,33 @@ test "the report on a log" with scenarios {
         7  > west       Shed  ★ new room
         8  > east       Gate  in a circle, as on line 1
 
+    Spells without progress: 1, taking 1m 00s
+
+      Gate, lines 2 to 7: 3 failed tries in 1m 00s
+        2×  > push gate  Gate
+        1×  > jump       Gate
+        Got through on line 7: > west  ★ new room
+
     """
   with_tool(() => {
     expect run_command("gate") == CommandResult { stdout: expected }
+  })
+}
+
+test "--min-tries sets how many failed tries make a spell" with scenarios {
+  with_tool(() => {
+    expect run_command("gate --min-tries 4").stdout.contains("Spells without progress: none\n")
+    expect run_command("gate --min-tries 1").stdout
+      .contains("Spells without progress: 2, taking 2m 50s\n")
+  })
+}
+
+test "a spell that no move ended says so" with scenarios {
+  with_tool(() => {
+    log = log_of(["start: A", "push: A", "restore old: B", "pull: B"])
+    printed = run_command("- --min-tries 1", input: log).stdout
+    expect printed.contains("Skipped on line 3 (restore \"old\", from before this log)\n")
+    expect printed.contains("Still stuck when the log ends.\n")
   })
 }
 
@@ -80,7 +104,9 @@ test "every bad log is named, and no report is printed" with scenarios {
 
 test "a wrong command line is refused" with scenarios {
   with_tool(() => {
-    expect run_command(each("", "gate --max-gap 0s", "gate --nonsense")).exit_code == 2
+    expect run_command(
+      each("", "gate --max-gap 0s", "gate --min-tries 0", "gate --nonsense")
+    ).exit_code == 2
     expect run_command("--help").stdout.contains("usage")
   })
 }

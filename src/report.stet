@@ -1,10 +1,12 @@
 // What the writers are told about a log. It refers to points by their lines in the log.
+import unicode
 import ./analysis { Analysis }
 import ./branches { Branch, Exit }
 import ./history { PointId }
 import ./outcomes { Outcome }
 import ./session { Milliseconds }
 import ./situations { Fact }
+import ./spells { Spell }
 
 pub type PointKind = start | move | restart | outside_save
 
@@ -28,12 +30,25 @@ pub data BranchReport {
   rows: List<Row>,
 }
 
+// One command that was tried in one room, as it was first typed.
+pub data Try { command: Text, room: Text, times: Int }
+
+pub data SpellReport {
+  scene: Text,
+  first_line: Int,
+  last_line: Int,
+  effort_ms: Milliseconds,
+  tries: List<Try>,
+  ending: Row?,
+}
+
 pub data LogReport {
   name: Text,
   moves: Int,
   effort_ms: Milliseconds,
   playthrough: List<Row>,
   branches: List<BranchReport>,
+  spells: List<SpellReport>,
 }
 
 pub fn describe(name: Str, analysis: Analysis) -> LogReport {
@@ -47,6 +62,7 @@ pub fn describe(name: Str, analysis: Analysis) -> LogReport {
       analysis.branches.size,
       index => describe_branch(analysis, index + 1, analysis.branches[index]),
     ),
+    spells: analysis.spells.map(spell => describe_spell(analysis, spell)),
   }
 }
 
@@ -58,6 +74,26 @@ fn describe_branch(analysis: Analysis, number: Int, branch: Branch) -> BranchRep
     exit_line: branch.exit_line,
     effort_ms: branch.effort,
     rows: branch.points.map(id => row(analysis, id)),
+  }
+}
+
+fn describe_spell(analysis: Analysis, spell: Spell) -> SpellReport {
+  session = analysis.session
+  var tries = Map<(Text, Text), Try>()
+  for id in spell.tries {
+    :move(move) = session.history.points[id].cause else panic("only a move is a try")
+    first = Try { command: move.command, room: session.room_before(id), times: 0 }
+    key = (unicode.name_key(unicode.words(move.command).join(" ")), first.room)
+    tries.get_or_insert(key, first).times += 1
+  }
+
+  SpellReport {
+    scene: spell.scene,
+    first_line: session.steps[spell.first_step].line_number,
+    last_line: session.steps[spell.end_step - 1].line_number,
+    effort_ms: spell.effort,
+    tries: tries.values(),
+    ending: spell.ending.map(id => row(analysis, id)),
   }
 }
 

@@ -88,3 +88,17 @@ fn Session.add(edit self, record: Record, line_number: Int) {
 pub fn Session.situation_at(self, id: PointId) -> read Situation {
   @situations.all[@history.points[id].situation]
 }
+
+// The room in which the move to a point was typed.
+pub fn Session.room_before(self, id: PointId) -> Str {
+  @situation_at(@history.points[id].parent).room
+}
+
+// Returns none for a step that only went back to an older point, or stayed put.
+pub fn Session.point_made_by(self, step: Step) -> PointId? {
+  if @history.points[step.destination].line_number == step.line_number {
+    step.destination
+  } else {
+    none
+  }
+}

@@ -1,0 +1,72 @@
+// Finds the spells in which a tester tried things without progress. They follow the order of the
+// log and not the tree, so one runs on through undos, restores and restarts.
+import ./history { PointId }
+import ./outcomes { Verdict }
+import ./progress { Progress }
+import ./session { Milliseconds, Session }
+
+pub type MinTries = Int where it >= 1
+
+// A spell has the steps from `first_step` up to `end_step`, which isn't included.
+pub data Spell {
+  first_step: Size,
+  end_step: Size,
+  tries: List<PointId>,
+  ending: PointId?,  // none if the log ended first
+  effort: Milliseconds,
+  scene: Text,
+}
+
+pub fn find(
+  session: Session,
+  progress: Progress,
+  verdicts: [Verdict],
+  min_tries: MinTries,
+) -> List<Spell> {
+  var spells = List<Spell>(), tries = List<PointId>(), first_step: Size = 0
+  for index, step in session.steps {
+    id = session.point_made_by(step) else continue
+    if verdicts[id].outcome.is_failed_try { tries.push(id) }
+    if progress.discoveries[id].is_empty() { continue }
+
+    if tries.size >= min_tries {
+      spells.push(spell_of(session, first_step, index + 1, tries, id))
+    }
+
+    tries.clear()
+    first_step = index + 1
+  }
+
+  if tries.size >= min_tries {
+    spells.push(spell_of(session, first_step, session.steps.size, tries, none))
+  }
+
+  spells
+}
+
+fn spell_of(
+  session: Session,
+  first_step: Size,
+  end_step: Size,
+  tries: [PointId],
+  ending: PointId?,
+) -> Spell {
+  effort = session.steps[first_step..end_step].sum(step => step.effort)
+  Spell { first_step, end_step, tries, ending, effort, scene: busiest_room(session, tries) }
+}
+
+// The room with the most tries. Of several, it's the one that was tried last.
+fn busiest_room(session: Session, tries: [PointId]) -> Text {
+  var counts = Map<Text, Int>(), busiest = "", most = 0
+  for id in tries {
+    room = session.room_before(id)
+    edit count = counts.get_or_insert(room, 0)
+    count += 1
+    if count >= most {
+      most = count
+      busiest = room
+    }
+  }
+
+  busiest
+}
