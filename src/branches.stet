@@ -13,6 +13,8 @@ pub data Branch {
   effort: Milliseconds,
 }
 
+pub fn Branch.tip(self) -> PointId { @points[@points.size - 1] }
+
 // Returns the branches in the order in which they began.
 pub fn abandoned(session: Session) -> List<Branch> {
   points = session.history.points
@@ -54,14 +56,11 @@ fn exit_at(steps: [Step], index: Size) -> Exit? {
   }
 }
 
-// A move's time goes to the point that it made, and any other time to where the tester stood.
 fn effort_by_point(session: Session) -> List<Milliseconds> {
   claim result.sum() == session.steps.sum(step => step.effort)
 
   var effort = List<Milliseconds>.filled(session.history.points.size, 0)
-  for step in session.steps {
-    effort[if step.action is :move(_) { step.destination } else { step.origin }] += step.effort
-  }
+  for step in session.steps { effort[step.charged_point()] += step.effort }
 
   effort
 }

@@ -1,11 +1,31 @@
 // Lays out a report for a terminal. Text from a log can't put control characters in it.
 import printf
 import unicode
-import ./report { BranchReport, LogReport, Row, SpellReport }
+import ./report { BranchReport, LogReport, Report, Row, SpellReport }
+import ./scenes { Scene }
 import ./session { Milliseconds }
 import ./situations { Fact }
 
-pub fn log_section(log: LogReport) -> Text {
+pub fn whole_report(report: Report) -> Text {
+  report.logs.map(log => log_section(log) + "\n").join("") + scenes_section(report.scenes)
+}
+
+pub fn scenes_section(scenes: [Scene]) -> Text {
+  if scenes.is_empty() { return "== Most troublesome scenes: none\n" }
+
+  var cells: List<List<Text>> = [
+    ["Scene", "Time lost", "Spells", "Unsolved", "Failed tries", "Back-outs", "Logs"],
+  ]
+  for scene in scenes {
+    counts = [scene.spells, scene.unsolved_spells, scene.failed_tries, scene.back_outs, scene.logs]
+    cells.push([scene.room, clock(scene.lost_ms)] + counts.map(count => "{count}"))
+  }
+
+  "== Most troublesome scenes\n\n"
+    + indented_table(cells, [:left, :right, :right, :right, :right, :right, :right])
+}
+
+fn log_section(log: LogReport) -> Text {
   var out = line("== {log.name}: {log.moves.with_noun("move", "moves")} in {clock(log.effort_ms)}")
   out.add("\nSurviving playthrough: {move_count(log.playthrough)}\n")
   out.add(rows_table(log.playthrough))

@@ -14,6 +14,7 @@ type Gap = Duration where it > 0s, "must be more than 0s"
 // Rebuilds test logs of a text adventure as trees, and shows where the testers got stuck.
 data Options {
   logs: Logs,                      // a log in JSON Lines, or - for standard input
+  scenes: Bool,                    // print only the most troublesome scenes
   min_tries: spells.MinTries = 3,  // how many failed tries make a spell
   max_gap: Gap?,                   // count a longer pause as only this long, such as 10m
 }
@@ -34,6 +35,10 @@ fn read_log(file: cli.FileOrDash, options: Options) -> report.LogReport {
   report.describe(file.text(), analysis.analyze(played, options.min_tries))
 }
 
+fn render(whole: report.Report, options: Options) -> Text {
+  if options.scenes { layout.scenes_section(whole.scenes) } else { layout.whole_report(whole) }
+}
+
 fn main() -> u8 {
   options = cli.read<Options>("playthroughs") catch e { return cli.report(e) }
   var logs = List<report.LogReport>(), exit_code: u8 = 0
@@ -50,7 +55,7 @@ fn main() -> u8 {
   // A report that left out a log would mislead.
   if exit_code != 0 { return exit_code }
 
-  output = logs.map(log => layout.log_section(log)).join("\n")
+  output = render(report.combine(logs), options)
   io.with_stdout(add => add(output)) catch e {
     return complain(output_lost, "the output is incomplete: {e}")
   }

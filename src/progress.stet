@@ -62,6 +62,12 @@ fn trusted_points(session: Session) -> List<Bool> {
   is_trusted
 }
 
+// For each point, whether a winning move was made there or further on.
+pub fn leads_to_win(session: Session) -> List<Bool> {
+  points = session.history.points
+  with_ancestors(points, points.map(point => point.cause is :move(move) and move.has_won))
+}
+
 spec fn includes_parents(points: [Point], marks: [Bool]) -> Bool {
   marks.size == points.size
     and every id in 0..points.size { not marks[id] or marks[points[id].parent] }

@@ -1,9 +1,10 @@
-// What the writers are told about a log. It refers to points by their lines in the log.
+// What the writers are told about their logs. It refers to points by their lines in a log.
 import unicode
 import ./analysis { Analysis }
 import ./branches { Branch, Exit }
 import ./history { PointId }
 import ./outcomes { Outcome }
+import ./scenes { Scene }
 import ./session { Milliseconds }
 import ./situations { Fact }
 import ./spells { Spell }
@@ -49,6 +50,14 @@ pub data LogReport {
   playthrough: List<Row>,
   branches: List<BranchReport>,
   spells: List<SpellReport>,
+  scenes: List<Scene>,
+}
+
+pub data Report { logs: List<LogReport>, scenes: List<Scene> }
+
+pub fn combine(take logs: List<LogReport>) -> Report {
+  ranking = scenes.ranked(logs.flat_map(log => log.scenes))
+  Report { logs, scenes: ranking }
 }
 
 pub fn describe(name: Str, analysis: Analysis) -> LogReport {
@@ -63,6 +72,7 @@ pub fn describe(name: Str, analysis: Analysis) -> LogReport {
       index => describe_branch(analysis, index + 1, analysis.branches[index]),
     ),
     spells: analysis.spells.map(spell => describe_spell(analysis, spell)),
+    scenes: scenes.ranked(scenes.of_log(analysis)),
   }
 }
 

@@ -15,6 +15,11 @@ pub data Step {
   destination: PointId,
 }
 
+// A move's time goes to the point that it made, and any other time to where the tester stood.
+pub fn Step.charged_point(self) -> PointId {
+  if @action is :move(_) { @destination } else { @origin }
+}
+
 pub type Session {
   pub readonly history: History,
   pub readonly situations: Situations,
