@@ -1,6 +1,7 @@
 // The command: reads the logs that it's given, and prints a report on them.
 import cli
 import io
+import json
 import system
 import ./analysis
 import ./layout
@@ -15,6 +16,7 @@ type Gap = Duration where it > 0s, "must be more than 0s"
 data Options {
   logs: Logs,                      // a log in JSON Lines, or - for standard input
   scenes: Bool,                    // print only the most troublesome scenes
+  json: Bool,                      // print JSON, for other programs
   min_tries: spells.MinTries = 3,  // how many failed tries make a spell
   max_gap: Gap?,                   // count a longer pause as only this long, such as 10m
 }
@@ -36,6 +38,10 @@ fn read_log(file: cli.FileOrDash, options: Options) -> report.LogReport {
 }
 
 fn render(whole: report.Report, options: Options) -> Text {
+  if options.json {
+    return (if options.scenes { json.encode(whole.scenes) } else { json.encode(whole) }) + "\n"
+  }
+
   if options.scenes { layout.scenes_section(whole.scenes) } else { layout.whole_report(whole) }
 }
 

@@ -81,6 +81,29 @@ test "--scenes ranks the scenes of all the logs" with scenarios {
   })
 }
 
+test "--json gives the same report to other programs" with scenarios {
+  scene = `{"room":"A","lost_ms":30000,"spells":1,"unsolved_spells":0,"failed_tries":1,"back_outs":1,"logs":1}`
+  ending = `{"line":4,"kind":"move","text":"e","room":"B","outcome":"progress","discoveries":[{"room":"B"}],"branches":[]}`
+  expected = """
+    \{"logs":[\{"name":"-","moves":2,"effort_ms":30000,
+    "playthrough":[
+    \{"line":1,"kind":"start","text":"","room":"A","outcome":"opening",
+    "discoveries":[\{"room":"A"}],"branches":[1]},{ending}],
+    "branches":[\{"number":1,"fork_line":1,"exit":"undo","exit_line":3,"effort_ms":20000,"rows":[
+    \{"line":2,"kind":"move","text":"x","room":"A","outcome":"no_change",
+    "discoveries":[],"same_as_line":1,"branches":[]}]}],
+    "spells":[\{"scene":"A","first_line":2,"last_line":4,"effort_ms":30000,
+    "tries":[\{"command":"x","room":"A","times":1}],"ending":{ending}}],
+    "scenes":[{scene}]}],"scenes":[{scene}]}
+    """
+  with_tool(() => {
+    log = log_of(["start: A", "x: A", "undo", "e: B"])
+    expect run_command("- --json --min-tries 1", input: log).stdout
+      == expected.replace("\n", "") + "\n"
+    expect run_command("- --json --min-tries 1 --scenes", input: log).stdout == "[{scene}]\n"
+  })
+}
+
 test "--min-tries sets how many failed tries make a spell" with scenarios {
   with_tool(() => {
     expect run_command("gate --min-tries 4").stdout.contains("Spells without progress: none\n")

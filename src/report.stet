@@ -1,4 +1,5 @@
 // What the writers are told about their logs. It refers to points by their lines in a log.
+import json { Json }
 import unicode
 import ./analysis { Analysis }
 import ./branches { Branch, Exit }
@@ -53,7 +54,7 @@ pub data LogReport {
   scenes: List<Scene>,
 }
 
-pub data Report { logs: List<LogReport>, scenes: List<Scene> }
+pub data Report is Json { logs: List<LogReport>, scenes: List<Scene> }
 
 pub fn combine(take logs: List<LogReport>) -> Report {
   ranking = scenes.ranked(logs.flat_map(log => log.scenes))

@@ -1,10 +1,11 @@
 // Adds up the trouble that each scene caused, and ranks the scenes.
+import json { Json }
 import ./analysis { Analysis }
 import ./branches { Branch }
 import ./progress
 import ./session { Milliseconds }
 
-pub data Scene {
+pub data Scene is Json {
   room: Text,
   lost_ms: Milliseconds = 0,
   spells: Size = 0,
