@@ -1,0 +1,212 @@
+// Compares the report with a slow model of the rules in README.md. The model has no tree: it keeps
+// what has been played as a list of log lines, and a save is a copy of that list.
+import ./analysis { analyze }
+import ./report { LogReport, describe }
+import ./scripts { session_of }
+
+type Name = a | b | c
+type Seconds = Int where 0 <= it <= 100
+
+type Input =
+  | look
+  | go(Name)
+  | toggle_item(Name)
+  | set_flag(Name)
+  | win
+  | undo
+  | save(Name)
+  | restore(Name)
+  | restart
+
+// Line n of the log is at index n - 1.
+data Line { input: Input, ms: Int, before: List<Int>, after: List<Int>, state: List<Text> }
+data Model { lines: List<Line> }
+
+fn Input.is_move(self) -> Bool {
+  self is :look | :go(_) | :toggle_item(_) | :set_flag(_) | :win
+}
+
+// A state is a room, and then the sorted items and flags.
+fn changed(state: [Text], input: Input) -> List<Text> {
+  var room = copy state[0], things = copy state[1..]
+  match input {
+    :go(name) => room = "{name}"
+    :toggle_item(name) if things.has("+{name}") => things.retain(thing => thing != "+{name}")
+    :toggle_item(name) => things.push("+{name}")
+    :set_flag(name) => things.push_unique("!{name}")
+    :win => things.push_unique("!won")
+    else => {}
+  }
+
+  [room] + things.sorted()
+}
+
+fn play(inputs: [(Input, Seconds)]) -> Model {
+  var lines: List<Line> = [Line { input: :restart, ms: 0, before: [1], after: [1], state: ["a"] }]
+  var slots = Map<Name, List<Int>>()
+  for (input, seconds) in inputs {
+    before = copy lines[lines.size - 1].after
+    var after = copy before
+    match input {
+      :undo => if after.size > 1 { _ = after.pop() }
+      :save(slot) => slots[slot] = after
+      :restore(slot) => after = slots.get(slot) else continue
+      :restart => after = [1]
+      else => {}
+    }
+
+    state = changed(lines[last(after) - 1].state, input)
+    if input.is_move() { after.push(lines.size + 1) }
+    lines.push(Line { input, ms: seconds * 1000, before, after, state })
+  }
+
+  Model { lines }
+}
+
+fn last(numbers: [Int]) -> Int { numbers[numbers.size - 1] }
+fn Model.at(self, number: Int) -> read Line { @lines[number - 1] }
+fn Model.numbers(self) -> List<Int> { List.filled_by(@lines.size - 1, index => index + 2) }
+fn Model.moves(self) -> List<Int> { @numbers().filter(number => @at(number).input.is_move()) }
+fn Model.surviving(self) -> List<Int> { @at(@lines.size).after }
+fn Model.typed_in(self, move: Int) -> Text { @at(last(@at(move).before)).state[0] }
+
+fn Model.report(self, records_every_state: Bool, min_tries: Int) -> LogReport {
+  var script: List<Text> = ["start: a"]
+  for line in @lines[1..] {
+    typed = match line.input {
+      :undo => "undo"
+      :restart => "restart"
+      :save(slot) => "save {slot}"
+      :restore(slot) => "restore {slot}"
+      else => "act"
+    }
+
+    state = if line.input.is_move() or records_every_state {
+      ": {line.state.join(" ")}"
+    } else {
+      ""
+    }
+
+    script.push("{line.ms / 1000} {typed}{state}")
+  }
+
+  describe("log", analyze(session_of(script.map(line => line[..])), min_tries))
+}
+
+fn Model.leads_to_win(self, move: Int) -> Bool {
+  @lines.any(line => line.state.has("!won") and line.after.has(move))
+}
+
+fn Model.is_kept(self, move: Int) -> Bool {
+  @surviving().has(move) or @leads_to_win(move) or @lines.any(line => match line.input {
+    :save(_) => line.before.has(move)
+    :restore(_) | :restart => line.before.has(move) and last(line.before) != move
+    else => false
+  })
+}
+
+fn Model.is_progress(self, move: Int) -> Bool {
+  earlier = [1] + @moves().filter(other => other < move and @is_kept(other))
+  @is_kept(move)
+    and @at(move).state.any(fact => earlier.all(other => not @at(other).state.has(fact)))
+}
+
+fn Model.same_as(self, move: Int) -> Int? {
+  @at(move).before.first_where(other => @at(other).state == @at(move).state)
+}
+
+fn Model.is_failed_try(self, move: Int) -> Bool { not @is_kept(move) or @same_as(move) is not none }
+
+// The line on which a move was left for the last time, or the first of that row of undos.
+fn Model.exit_line(self, move: Int) -> Int {
+  var number = last(@numbers().filter(later => @at(later).before.has(move)))
+  while @at(number).input is :undo and @at(number - 1).input is :undo { number -= 1 }
+  number
+}
+
+fn Model.branches(self) -> List<List<Int>> {
+  @moves().filter(move => not @surviving().has(move)).group_by(move => @exit_line(move)).values()
+}
+
+// The lines whose time belongs to these moves.
+fn Model.lines_on(self, moves: [Int]) -> List<Int> {
+  @numbers().filter(n => moves.has(if @at(n).input.is_move() { n } else { last(@at(n).before) }))
+}
+
+fn Model.ms(self, numbers: [Int]) -> Int { numbers.sum(number => @at(number).ms) }
+
+fn Model.tries(self, numbers: [Int]) -> List<Int> {
+  numbers.filter(number => @at(number).input.is_move() and @is_failed_try(number))
+}
+
+fn Model.spells(self, min_tries: Int) -> List<List<Int>> {
+  progress = @moves().filter(move => @is_progress(move))
+  stretches = @numbers().group_by(number => progress.count(move => move < number)).values()
+  stretches.filter(numbers => @tries(numbers).size >= min_tries)
+}
+
+fn Model.scene_of(self, spell: [Int]) -> Text {
+  rooms = @tries(spell).map(move => @typed_in(move))
+  most = rooms.map(room => rooms.count(other => other == room)).max()
+  rooms.last_where(room => rooms.count(other => other == room) == most) else panic("it has a try")
+}
+
+test "the playthrough and the branches match the model" (
+  inputs: List<(Input, Seconds)>,
+  records_every_state: Bool,
+) {
+  model = play(inputs)
+  actual = model.report(records_every_state, 1)
+  expect actual.playthrough.map(row => row.line) == model.surviving()
+  expect actual.effort_ms == model.ms(model.numbers()) and actual.moves == model.moves().size
+  expect actual.branches.map(branch => branch.rows.map(row => row.line)) == model.branches()
+  for index, moves in model.branches() {
+    branch = actual.branches[index]
+    expect branch.fork_line == last(model.at(moves[0]).before)
+    expect branch.exit_line == model.exit_line(moves[0])
+    expect branch.effort_ms == model.ms(model.lines_on(moves))
+  }
+
+  for row in actual.playthrough[1..] + actual.branches.flat_map(branch => branch.rows) {
+    expect (row.outcome is :progress) == model.is_progress(row.line)
+    expect row.outcome.is_failed_try == model.is_failed_try(row.line)
+    expect row.same_as_line == model.same_as(row.line)
+  }
+}
+
+type FewTries = Int where 1 <= it <= 3
+
+test "the spells and the scenes match the model" (
+  inputs: List<(Input, Seconds)>,
+  min_tries: FewTries,
+) {
+  model = play(inputs)
+  actual = model.report(false, min_tries)
+  spells = model.spells(min_tries)
+  expect actual.spells.size == spells.size
+  for index, numbers in spells {
+    spell = actual.spells[index]
+    expect (spell.first_line, spell.last_line) == (numbers[0], last(numbers))
+    expect spell.effort_ms == model.ms(numbers) and spell.scene == model.scene_of(numbers)
+    expect spell.tries.sum(tried => tried.times) == model.tries(numbers).size
+    ending = model.moves().first_where(move => numbers.has(move) and model.is_progress(move))
+    expect spell.ending?.line == ending
+  }
+
+  losing = model.branches().filter(moves => not model.leads_to_win(last(moves)))
+  for room in ["a", "b", "c"] {
+    here = spells.filter(numbers => model.scene_of(numbers) == room)
+    back_outs = losing.filter(moves => model.typed_in(last(moves)) == room)
+    wasted = back_outs.flat_map(moves => moves.filter(move => not model.leads_to_win(move)))
+    elsewhere = model.lines_on(wasted).filter(n => not spells.any(numbers => numbers.has(n)))
+    lost_ms = here.sum(numbers => model.ms(numbers)) + model.ms(elsewhere)
+    scene = actual.scenes.first_where(listed => listed.room == room) else {
+      expect here.is_empty() and back_outs.is_empty()
+      continue
+    }
+
+    expect (scene.lost_ms, scene.spells, scene.back_outs) == (lost_ms, here.size, back_outs.size)
+  }
+
+  expect actual.scenes.sum(scene => scene.lost_ms) <= actual.effort_ms
+}
