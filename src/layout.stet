@@ -41,7 +41,11 @@ fn log_section(log: LogReport) -> Text {
 }
 
 fn heading(title: Str, count: Size, effort: Milliseconds) -> Text {
-  if count == 0 { "\n{title}: none\n" } else { "\n{title}: {count}, taking {clock(effort)}\n" }
+  if count == 0 {
+    "\n{title}: none\n"
+  } else {
+    "\n{title}: {count.with_commas()}, taking {clock(effort)}\n"
+  }
 }
 
 fn branch_section(branch: BranchReport) -> Text {
