@@ -55,8 +55,7 @@ test "the report on a log" with scenarios {
     == Most troublesome scenes
 
         Scene  Time lost  Spells  Unsolved  Failed tries  Back-outs  Logs
-        Gate      1m 00s       1         0             3          1     1
-        Shed         20s       0         0             0          1     1
+        Gate      1m 20s       1         0             3          2     1
 
     """
   with_tool(() => {
@@ -69,13 +68,13 @@ test "--scenes ranks the scenes of all the logs" with scenarios {
     == Most troublesome scenes
 
         Scene  Time lost  Spells  Unsolved  Failed tries  Back-outs  Logs
-        Shed      5m 40s       1         1             3          1     2
-        Gate      1m 00s       1         0             3          1     1
+        Shed      5m 20s       1         1             3          0     1
+        Gate      2m 40s       2         0             6          4     2
 
     """
   with_tool(() => {
     write_file("shed", log_of(["start: Shed", "dig: Shed", "dig: Shed", "300 dig: Shed"]))
-    expect run_command("--scenes gate shed") == CommandResult { stdout: expected }
+    expect run_command("--scenes gate shed gate") == CommandResult { stdout: expected }
     expect run_command("--scenes -", input: log_of(["start: A"])).stdout
       == "== Most troublesome scenes: none\n"
   })

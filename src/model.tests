@@ -128,6 +128,10 @@ fn Model.branches(self) -> List<List<Int>> {
   @moves().filter(move => not @surviving().has(move)).group_by(move => @exit_line(move)).values()
 }
 
+fn Model.gave_up_in(self, move: Int) -> Text {
+  if @is_kept(move) or @same_as(move) is not none { @at(move).state[0] } else { @typed_in(move) }
+}
+
 // The lines whose time belongs to these moves.
 fn Model.lines_on(self, moves: [Int]) -> List<Int> {
   @numbers().filter(n => moves.has(if @at(n).input.is_move() { n } else { last(@at(n).before) }))
@@ -196,7 +200,7 @@ test "the spells and the scenes match the model" (
   losing = model.branches().filter(moves => not model.leads_to_win(last(moves)))
   for room in ["a", "b", "c"] {
     here = spells.filter(numbers => model.scene_of(numbers) == room)
-    back_outs = losing.filter(moves => model.typed_in(last(moves)) == room)
+    back_outs = losing.filter(moves => model.gave_up_in(last(moves)) == room)
     wasted = back_outs.flat_map(moves => moves.filter(move => not model.leads_to_win(move)))
     elsewhere = model.lines_on(wasted).filter(n => not spells.any(numbers => numbers.has(n)))
     lost_ms = here.sum(numbers => model.ms(numbers)) + model.ms(elsewhere)

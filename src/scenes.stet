@@ -37,7 +37,7 @@ pub fn of_log(analysis: Analysis) -> List<Scene> {
   for branch in analysis.branches {
     if not is_back_out(analysis, branch, leads_to_win) { continue }
 
-    room = session.room_before(branch.tip())
+    room = back_out_room(analysis, branch)
     edit scene = scenes.get_or_insert(room, Scene { room })
     scene.back_outs += 1
     scene.lost_ms += branch.points
@@ -51,6 +51,16 @@ pub fn of_log(analysis: Analysis) -> List<Scene> {
 // Starting over after a win isn't trouble, and nor is leaving a game before making any move.
 fn is_back_out(analysis: Analysis, branch: Branch, leads_to_win: [Bool]) -> Bool {
   analysis.session.history.points[branch.tip()].is_move() and not leads_to_win[branch.tip()]
+}
+
+// A move that was backed out of, such as a fatal one, may have ended anywhere, so the trouble is
+// where it was typed. Otherwise it's where the tester gave up.
+fn back_out_room(analysis: Analysis, branch: Branch) -> Str {
+  if analysis.verdicts[branch.tip()].outcome is :backed_out {
+    analysis.session.room_before(branch.tip())
+  } else {
+    analysis.session.situation_at(branch.tip()).room
+  }
 }
 
 // Combines the scenes of several logs, and puts the most troublesome first.

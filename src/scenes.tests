@@ -9,9 +9,14 @@ test "time that's both in a spell and on an abandoned branch counts once" {
     == [Scene { room: "A", lost_ms: 15_000, spells: 1, failed_tries: 2, back_outs: 1 }]
 }
 
-test "an abandoned branch counts against the room where its last move was typed" {
+test "an abandoned branch counts against the room where a fatal move was typed" {
   script = ["start: A", "1 e: B", "2 e: C", "4 jump: Pit !dead", "8 restart"]
   expect scenes_of(script) == [Scene { room: "C", lost_ms: 15_000, back_outs: 1 }]
+}
+
+test "a tester who wanders off and comes back gives up where they stand" {
+  expect scenes_of(["start: Gate", "w: Shed", "e: Gate", "restart"])
+    == [Scene { room: "Gate", lost_ms: 30_000, back_outs: 1 }]
 }
 
 test "the way to a win isn't lost time" {
