@@ -6,7 +6,8 @@ pub type PointId = Size
 
 pub const start: PointId = 0
 
-pub data Move { command: Text, has_won: Bool = false }
+pub type Ending = won | lost
+pub data Move { command: Text, ending: Ending? = none }
 
 // A restart or a restore only makes a point if it leads somewhere that the log can't account for.
 // That point hangs from the start.
@@ -16,6 +17,10 @@ pub type Cause = start | move(Move) | restart | outside_save(slot: Text)
 pub data Point { parent: PointId, situation: SituationId, cause: Cause, line_number: Int }
 
 pub fn Point.is_move(self) -> Bool { @cause is :move(_) }
+
+pub fn Point.ending(self) -> Ending? {
+  if @cause is :move(move) { move.ending } else { none }
+}
 
 pub spec fn is_tree(points: [Point]) -> Bool {
   points.size > 0

@@ -73,7 +73,7 @@ fn spell_section(spell: SpellReport) -> Text {
 fn ending(last: Row?) -> Text {
   row = last else return "Still stuck when the log ends."
   if row.kind is not :move { return "Skipped on line {row.line} {label(row)}" }
-  "Got through on line {row.line}: {label(row)}  {remark(row)}"
+  "Ended on line {row.line} by {label(row)}  {remark(row)}"
 }
 
 fn move_count(rows: [Row]) -> Text {
@@ -102,6 +102,7 @@ fn label(row: Row) -> Text {
 fn remark(row: Row) -> Text {
   match row.outcome {
     :progress => "★ " + row.discoveries.map(fact => discovery(fact)).join(", ")
+    :lost => "lost the game"
     :no_change => "no change"
     :circle => "in a circle, as on line {row.same_as_line else panic("a circle repeats a point")}"
     :backed_out => "backed out"

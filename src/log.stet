@@ -1,6 +1,6 @@
 // Reads one line of a test log. README.md describes the format.
 import json { Json }
-import ./history { Move }
+import ./history { Ending, Move }
 import ./situations { State }
 
 pub type Action = start | move(Move) | save(slot: Text) | restore(slot: Text) | undo | restart
@@ -37,7 +37,7 @@ data Line is Json {
   at: Moment,
   event: Event,
   command: Text?,
-  won: Bool = false,
+  ending: Ending?,
   slot: Text?,
   state: State?,
 }
@@ -49,7 +49,7 @@ pub fn parse(source: [u8]) -> Record {
 
   action: Action = match line.event {
     :start => :start
-    :move => :move(Move { command: needed(line.command, "command"), has_won: line.won })
+    :move => :move(Move { command: needed(line.command, "command"), ending: line.ending })
     :save => :save(needed(line.slot, "slot"))
     :restore => :restore(needed(line.slot, "slot"))
     :undo => :undo

@@ -4,11 +4,12 @@ fn parse_fields(fields: Str) -> Record {
 
 test "a move is read, and fields of the game's own are skipped" {
   state = `"state":{"room":"Hall","items":["key"],"flags":["lit"],"score":3}`
-  expect parse_fields(`"event":"move","command":"go","won":true,"reply":"Ok.",` + state) == Record {
-    at: Moment.from_ms(1500),
-    action: :move(Move { command: "go", has_won: true }),
-    state: State { room: "Hall", items: ["key"], flags: ["lit"] },
-  }
+  expect parse_fields(`"event":"move","command":"go","ending":"won","reply":"Ok.",` + state)
+    == Record {
+      at: Moment.from_ms(1500),
+      action: :move(Move { command: "go", ending: :won }),
+      state: State { room: "Hall", items: ["key"], flags: ["lit"] },
+    }
 }
 
 test "each other event is read" {

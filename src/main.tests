@@ -50,7 +50,7 @@ test "the report on a log" with scenarios {
       Gate, lines 2 to 7: 3 failed tries in 1m 00s
         2×  > push gate  Gate
         1×  > jump       Gate
-        Got through on line 7: > west  ★ new room
+        Ended on line 7 by > west  ★ new room
 
     == Most troublesome scenes
 

@@ -13,6 +13,7 @@ type Input =
   | toggle_item(Name)
   | set_flag(Name)
   | win
+  | lose
   | undo
   | save(Name)
   | restore(Name)
@@ -23,7 +24,7 @@ data Line { input: Input, ms: Int, before: List<Int>, after: List<Int>, state: L
 data Model { lines: List<Line> }
 
 fn Input.is_move(self) -> Bool {
-  self is :look | :go(_) | :toggle_item(_) | :set_flag(_) | :win
+  self is :look | :go(_) | :toggle_item(_) | :set_flag(_) | :win | :lose
 }
 
 // A state is a room, and then the sorted items and flags.
@@ -34,7 +35,9 @@ fn changed(state: [Text], input: Input) -> List<Text> {
     :toggle_item(name) if things.has("+{name}") => things.retain(thing => thing != "+{name}")
     :toggle_item(name) => things.push("+{name}")
     :set_flag(name) => things.push_unique("!{name}")
-    :win => things.push_unique("!won")
+    :win | :lose => if not things.has("!won") and not things.has("!lost") {
+      things.push(if input is :win { "!won" } else { "!lost" })
+    }
     else => {}
   }
 
@@ -98,6 +101,7 @@ fn Model.leads_to_win(self, move: Int) -> Bool {
 }
 
 fn Model.is_kept(self, move: Int) -> Bool {
+  if @at(move).state.has("!lost") { return false }
   @surviving().has(move) or @leads_to_win(move) or @lines.any(line => match line.input {
     :save(_) => line.before.has(move)
     :restore(_) | :restart => line.before.has(move) and last(line.before) != move
@@ -129,6 +133,7 @@ fn Model.branches(self) -> List<List<Int>> {
 }
 
 fn Model.gave_up_in(self, move: Int) -> Text {
+  if @at(move).state.has("!lost") { return @typed_in(move) }
   if @is_kept(move) or @same_as(move) is not none { @at(move).state[0] } else { @typed_in(move) }
 }
 

@@ -1,12 +1,12 @@
 // Decides which moves were progress: those that first reached a room, a possession or a flag, and
-// that the tester didn't back out of. A new situation isn't enough, or carrying each new thing
-// around the same rooms would count.
+// that neither lost the game nor were backed out of. A new situation isn't enough, or carrying each
+// new thing around the same rooms would count.
 import ./history { Point, is_tree, path, start }
 import ./session { Session }
 import ./situations { FactId, Situation }
 
 pub data Progress {
-  is_kept: List<Bool>,              // for each point, whether the tester stood by it
+  is_kept: List<Bool>,              // for each point, whether it can count as progress
   discoveries: List<List<FactId>>,  // for each point, what it was the first kept one to reach
 }
 
@@ -31,7 +31,8 @@ pub fn find(session: Session) -> Progress {
     }
   }
 
-  is_kept = with_ancestors(session.history.points, trusted_points(session))
+  stood_by = with_ancestors(session.history.points, trusted_points(session))
+  is_kept = without_losses(session.history.points, stood_by)
   discoveries = first_reached(session.history.points, session.situations.all, is_kept)
   prove every id in 0..points.size {
     if is_kept[id] {
@@ -52,7 +53,7 @@ fn trusted_points(session: Session) -> List<Bool> {
   is_trusted[session.history.here] = true
   for step in session.steps {
     match step.action {
-      :move(move) => if move.has_won { is_trusted[step.destination] = true }
+      :move(move) => if move.ending == :won { is_trusted[step.destination] = true }
       :save(_) => is_trusted[step.origin] = true
       :restore(_) | :restart => is_trusted[points[step.origin].parent] = true
       :start | :undo => {}
@@ -65,7 +66,7 @@ fn trusted_points(session: Session) -> List<Bool> {
 // For each point, whether a winning move was made there or further on.
 pub fn leads_to_win(session: Session) -> List<Bool> {
   points = session.history.points
-  with_ancestors(points, points.map(point => point.cause is :move(move) and move.has_won))
+  with_ancestors(points, points.map(point => point.ending() == :won))
 }
 
 spec fn includes_parents(points: [Point], marks: [Bool]) -> Bool {
@@ -83,6 +84,21 @@ fn with_ancestors(points: [Point], take marks: List<Bool>) -> List<Bool> {
     invariant every done in id..points.size { not marks[done] or marks[points[done].parent] }
 
     if marks[id] { marks[points[id].parent] = true }
+  }
+
+  marks
+}
+
+// Unmarks each move that lost the game, and all that follows it.
+fn without_losses(points: [Point], take marks: List<Bool>) -> List<Bool> {
+  proved require is_tree(points), marks.size == points.size
+  claim includes_parents(points, result)
+
+  for id, point in points {
+    invariant marks.size == points.size
+    invariant every done in 0..id { not marks[done] or marks[points[done].parent] }
+
+    if point.ending() == :lost or not marks[point.parent] { marks[id] = false }
   }
 
   marks

@@ -56,7 +56,7 @@ fn is_back_out(analysis: Analysis, branch: Branch, leads_to_win: [Bool]) -> Bool
 // A move that was backed out of, such as a fatal one, may have ended anywhere, so the trouble is
 // where it was typed. Otherwise it's where the tester gave up.
 fn back_out_room(analysis: Analysis, branch: Branch) -> Str {
-  if analysis.verdicts[branch.tip()].outcome is :backed_out {
+  if analysis.verdicts[branch.tip()].outcome is :backed_out | :lost {
     analysis.session.room_before(branch.tip())
   } else {
     analysis.session.situation_at(branch.tip()).room

@@ -4,7 +4,8 @@ import ./session { Session }
 
 // Each line is `start: STATE`, `COMMAND: STATE`, `save SLOT`, `restore SLOT`, `undo` or `restart`,
 // and the last three may have a state too. A state is a room and then any +items and !flags, where
-// !won also marks a win. Lines come ten seconds apart, unless one begins with a number of seconds.
+// !won and !lost end the game. Lines come ten seconds apart, unless one begins with a number of
+// seconds.
 pub fn log_of(script: [Str]) -> Text {
   var log = "", seconds = 0
   for line in script {
@@ -36,5 +37,6 @@ fn state_fields(state: Str) -> Text {
   items = words.filter_map(word => json.quote(try word.strip_prefix("+"))).join(",")
   flags = words.filter_map(word => json.quote(try word.strip_prefix("!"))).join(",")
   fields = "\"room\":{json.quote(words[0])},\"items\":[{items}],\"flags\":[{flags}]"
-  ",\"won\":{words.has("!won")},\"state\":\{{fields}}"
+  ending = if words.has("!won") { `"won"` } else if words.has("!lost") { `"lost"` } else { "null" }
+  ",\"ending\":{ending},\"state\":\{{fields}}"
 }

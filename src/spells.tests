@@ -27,6 +27,11 @@ test "carrying a key back, or replaying after a restart, isn't a spell" {
   expect spells_of(there + ["save s", "restart", "e: B", "e: C", "e: D"], 1).is_empty()
 }
 
+test "a tester who loses and gives up hasn't got through" {
+  script = ["start: A", "push: A", "jump: Pit !lost"]
+  expect spells_of(script).map(spell => (spell.tries, spell.ending)) == [([1, 2], none)]
+}
+
 test "an outside save that skips ahead ends a spell" {
   script = ["start: A", "push: A", "pull: A", "restore old: Z", "get: Z +gem"]
   expect spells_of(script).map(spell => spell.ending) == [3]
