@@ -13,7 +13,11 @@ pub fn replay(edit history: History, action: Action, recorded: SituationId?, lin
 
   // An undo takes the last move away, unless the log shows that the game refused it.
   claim if succeeds and action is :undo and before.points[before.here].is_move() {
-    was_undo_refused(before, recorded) or not history.played().has(before.here)
+    if recorded is none or recorded == before.points[before.points[before.here].parent].situation {
+      history.played() + [before.here] == before.played()
+    } else {
+      recorded == before.situation() or not history.played().has(before.here)
+    }
   }
 
   // Nothing but a restore brings back a move that's gone.
