@@ -6,8 +6,8 @@
   stands again, since the playthrough couldn't be replayed without it.
 - **What do the logs look like?** The spec gives no format, so README.md defines one, in JSON Lines.
 - **What is progress?** Here it's reaching a room, possession or flag for the first time, by a move
-  that the tester didn't back out of. So the first lap of a circle is progress where it enters new
-  rooms, and a death that's undone isn't, whatever flag it sets.
+  that didn't lose the game and that the tester didn't back out of. So the first lap of a circle is
+  progress where it enters new rooms, and a death isn't, whatever flag it sets.
 - **What is a scene?** Here it's a room.
 
 ## Rules that must always hold
@@ -17,3 +17,26 @@
 4. All my time counts as effort, once, including the time on branches that I abandoned.
 5. No move is lost: each is in the surviving playthrough or in exactly one abandoned branch.
 6. A log that's damaged or contradicts itself is refused with its line number, and never guessed at.
+
+## Other rules
+- Rooms, items, flags and slots are compared exactly. The order and repeats of items and flags are
+  ignored, so two coins need two names.
+- Losing an item or clearing a flag is never progress.
+- Any progress ends a spell, even if it has nothing to do with the puzzle that the tester was on.
+- Tries are listed together if they were typed in one room, and differ only in case or spacing.
+- An undo takes back one move, also right after a restore. It can't take back a restore or a restart.
+- An undo with a `state` goes back to the nearest point on the path that has it, and is an error if
+  there's none. But if that state is the present one and not the previous move's, the game is taken
+  to have refused the undo.
+- An undo with no move to take back changes nothing.
+- A save or a restore whose `state` differs from the one that the log implies is an error.
+- A save from before the log, or a restart with a different `state` from the start's, hangs from the
+  start. What it brings isn't credited to a move, but if any of that is new, it ends a spell.
+- An event's time is the gap since the line before. A move's goes to that move, and any other event's
+  to the move that the tester stood at. Time that runs backward is an error.
+- A branch is given up in the room where the tester stood. But if its last move lost the game, or
+  was backed out of and led to a situation new to its path, it's the room where that was typed.
+- If rooms tie for a spell's most tries, the one that was tried last is its scene.
+- Scenes are ranked by time lost, then by failed tries in spells, back-outs and name.
+- If any log is bad, each bad one's first error is given, and no report is printed.
+- The text report rounds times down to seconds. JSON has milliseconds.
