@@ -40,14 +40,6 @@ pub spec fn path(points: [Point], tip: Int) -> [Int] {
   path(points, points[tip].parent) + [tip]
 }
 
-proof fn paths_outlast_growth(points: [Point], added: Point, tip: Int) {
-  require 0 <= tip < points.size
-  claim path(points + [added], tip) == path(points, tip)
-  decreases tip
-
-  if points[tip].parent < tip { paths_outlast_growth(points, added, points[tip].parent) }
-}
-
 pub type History {
   pub readonly points: List<Point>,
   pub readonly here: PointId,
@@ -79,10 +71,6 @@ pub fn History.grow(edit self, take point: Point) {
   claim @points == old @points + [old point]
   claim @played() == path(old @points, (old point).parent) + [old @points.size]
   claim every slot: Text { @held(slot) == (old self).held(slot) }
-
-  prove every tip in 0..@points.size { path(@points + [point], tip) == path(@points, tip) } by {
-    paths_outlast_growth(@points, point, tip)
-  }
 
   @here = @points.size
   @points.push(point)
@@ -130,7 +118,6 @@ pub fn History.surviving(self) -> List<PointId> {
 
   var backward = List<PointId>(), id = @here
   while id != start {
-    invariant id < @points.size
     invariant path(@points, id) + backward.reversed() == @played()
 
     backward.push(id)

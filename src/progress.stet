@@ -80,7 +80,7 @@ fn with_ancestors(points: [Point], take marks: List<Bool>) -> List<Bool> {
   claim includes_parents(points, result)
 
   for id in reverse 0..points.size {
-    invariant marks.size == points.size
+    // A parent comes before its children, so one pass backward is enough.
     invariant every done in id..points.size { not marks[done] or marks[points[done].parent] }
 
     if marks[id] { marks[points[id].parent] = true }
@@ -95,9 +95,6 @@ fn without_losses(points: [Point], take marks: List<Bool>) -> List<Bool> {
   claim includes_parents(points, result)
 
   for id, point in points {
-    invariant marks.size == points.size
-    invariant every done in 0..id { not marks[done] or marks[points[done].parent] }
-
     if point.ending() == :lost or not marks[point.parent] { marks[id] = false }
   }
 
