@@ -4,8 +4,8 @@ import ./session { Session }
 
 // Each line is `start: STATE`, `COMMAND: STATE`, `save SLOT`, `restore SLOT`, `undo` or `restart`,
 // and the last three may have a state too. A state is a room and then any +items and !flags, where
-// !won and !lost end the game. Lines come ten seconds apart, unless one begins with a number of
-// seconds.
+// !won and !lost end the game. So do =won and =lost, which set no flag, and outrank those. Lines
+// come ten seconds apart, unless one begins with a number of seconds.
 pub fn log_of(script: [Str]) -> Text {
   var log = "", seconds = 0
   for line in script {
@@ -37,6 +37,7 @@ fn state_fields(state: Str) -> Text {
   items = words.filter_map(word => json.quote(try word.strip_prefix("+"))).join(",")
   flags = words.filter_map(word => json.quote(try word.strip_prefix("!"))).join(",")
   fields = "\"room\":{json.quote(words[0])},\"items\":[{items}],\"flags\":[{flags}]"
-  ending = if words.has("!won") { `"won"` } else if words.has("!lost") { `"lost"` } else { "null" }
+  mark = ["=won", "=lost", "!won", "!lost"].first_where(word => words.has(word))
+  ending = mark.map(word => json.quote(word[1..])) else "null"
   ",\"ending\":{ending},\"state\":\{{fields}}"
 }
