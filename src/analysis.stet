@@ -16,6 +16,11 @@ pub data Analysis {
 }
 
 pub fn analyze(take session: Session, min_tries: MinTries) -> Analysis {
+  // No spell counts a move that won the game among its tries.
+  claim every spell in result.spells {
+    every id in spell.tries { result.session.history.points[id].ending() != :won }
+  }
+
   abandoned = branches.abandoned(session)
   var forks = List.filled(session.history.points.size, List<Size>())
   for index, branch in abandoned { forks[branch.fork].push(index) }

@@ -1,6 +1,7 @@
 // Compares the report with a slow model of the rules in README.md. The model has no tree: it keeps
 // what has been played as a list of log lines, and a save is a copy of that list.
 import ./analysis { analyze }
+import ./history { Ending }
 import ./report { LogReport, describe }
 import ./scripts { session_of }
 
@@ -14,6 +15,7 @@ type Input =
   | set_flag(Name)
   | win
   | lose
+  | end_in(Name, Ending)  // ends the game in any room, and sets no flag
   | undo
   | save(Name)
   | restore(Name)
@@ -24,14 +26,20 @@ data Line { input: Input, ms: Int, before: List<Int>, after: List<Int>, state: L
 data Model { lines: List<Line> }
 
 fn Input.is_move(self) -> Bool {
-  self is :look | :go(_) | :toggle_item(_) | :set_flag(_) | :win | :lose
+  self is :look | :go(_) | :toggle_item(_) | :set_flag(_) | :win | :lose | :end_in(_, _)
+}
+
+fn Line.ending(self) -> Ending? {
+  if not @input.is_move() { return none }
+  if @input is :end_in(_, ending) { return ending }
+  if @state.has("!won") { :won } else if @state.has("!lost") { :lost } else { none }
 }
 
 // A state is a room, and then the sorted items and flags.
 fn changed(state: [Text], input: Input) -> List<Text> {
   var room = copy state[0], things = copy state[1..]
   match input {
-    :go(name) => room = "{name}"
+    :go(name) | :end_in(name, _) => room = "{name}"
     :toggle_item(name) if things.has("+{name}") => things.retain(thing => thing != "+{name}")
     :toggle_item(name) => things.push("+{name}")
     :set_flag(name) => things.push_unique("!{name}")
@@ -70,6 +78,7 @@ fn last(numbers: [Int]) -> Int { numbers[numbers.size - 1] }
 fn Model.at(self, number: Int) -> read Line { @lines[number - 1] }
 fn Model.numbers(self) -> List<Int> { List.filled_by(@lines.size - 1, index => index + 2) }
 fn Model.moves(self) -> List<Int> { @numbers().filter(number => @at(number).input.is_move()) }
+fn Model.wins(self) -> List<Int> { @moves().filter(move => @at(move).ending() == :won) }
 fn Model.surviving(self) -> List<Int> { @at(@lines.size).after }
 fn Model.typed_in(self, move: Int) -> Text { @at(last(@at(move).before)).state[0] }
 
@@ -90,18 +99,19 @@ fn Model.report(self, records_every_state: Bool, min_tries: Int) -> LogReport {
       ""
     }
 
-    script.push("{line.ms / 1000} {typed}{state}")
+    mark = if line.input is :end_in(_, ending) { " ={ending.name}" } else { "" }
+    script.push("{line.ms / 1000} {typed}{state}{mark}")
   }
 
   describe("log", analyze(session_of(script.map(line => line[..])), min_tries))
 }
 
 fn Model.leads_to_win(self, move: Int) -> Bool {
-  @lines.any(line => line.state.has("!won") and line.after.has(move))
+  @lines.any(line => line.ending() == :won and line.after.has(move))
 }
 
 fn Model.is_kept(self, move: Int) -> Bool {
-  if @at(move).state.has("!lost") { return false }
+  if @at(move).after.any(played => @at(played).ending() == :lost) { return false }
   @surviving().has(move) or @leads_to_win(move) or @lines.any(line => match line.input {
     :save(_) => line.before.has(move)
     :restore(_) | :restart => line.before.has(move) and last(line.before) != move
@@ -119,7 +129,11 @@ fn Model.same_as(self, move: Int) -> Int? {
   @at(move).before.first_where(other => @at(other).state == @at(move).state)
 }
 
-fn Model.is_failed_try(self, move: Int) -> Bool { not @is_kept(move) or @same_as(move) is not none }
+fn Model.is_failed_try(self, move: Int) -> Bool {
+  not @wins().has(move) and (not @is_kept(move) or @same_as(move) is not none)
+}
+
+fn Model.ends_spell(self, move: Int) -> Bool { @wins().has(move) or @is_progress(move) }
 
 // The line on which a move was left for the last time, or the first of that row of undos.
 fn Model.exit_line(self, move: Int) -> Int {
@@ -133,7 +147,7 @@ fn Model.branches(self) -> List<List<Int>> {
 }
 
 fn Model.gave_up_in(self, move: Int) -> Text {
-  if @at(move).state.has("!lost") { return @typed_in(move) }
+  if @at(move).ending() == :lost { return @typed_in(move) }
   if @is_kept(move) or @same_as(move) is not none { @at(move).state[0] } else { @typed_in(move) }
 }
 
@@ -149,8 +163,8 @@ fn Model.tries(self, numbers: [Int]) -> List<Int> {
 }
 
 fn Model.spells(self, min_tries: Int) -> List<List<Int>> {
-  progress = @moves().filter(move => @is_progress(move))
-  stretches = @numbers().group_by(number => progress.count(move => move < number)).values()
+  ends = @moves().filter(move => @ends_spell(move))
+  stretches = @numbers().group_by(number => ends.count(move => move < number)).values()
   stretches.filter(numbers => @tries(numbers).size >= min_tries)
 }
 
@@ -178,6 +192,8 @@ test "the playthrough and the branches match the model" (
 
   for row in actual.playthrough[1..] + actual.branches.flat_map(branch => branch.rows) {
     expect (row.outcome is :progress) == model.is_progress(row.line)
+    expect (row.outcome.name == "won")
+      == (model.wins().has(row.line) and not model.is_progress(row.line))
     expect row.outcome.is_failed_try == model.is_failed_try(row.line)
     expect row.same_as_line == model.same_as(row.line)
   }
@@ -198,7 +214,7 @@ test "the spells and the scenes match the model" (
     expect (spell.first_line, spell.last_line) == (numbers[0], last(numbers))
     expect spell.effort_ms == model.ms(numbers) and spell.scene == model.scene_of(numbers)
     expect spell.tries.sum(tried => tried.times) == model.tries(numbers).size
-    ending = model.moves().first_where(move => numbers.has(move) and model.is_progress(move))
+    ending = model.moves().first_where(move => numbers.has(move) and model.ends_spell(move))
     expect spell.ending?.line == ending
   }
 
@@ -218,4 +234,27 @@ test "the spells and the scenes match the model" (
   }
 
   expect actual.scenes.sum(scene => scene.lost_ms) <= actual.effort_ms
+}
+
+// This takes only the log from the model, and none of its rules.
+test "a win is never held against the tester" (
+  inputs: List<(Input, Seconds)>,
+  min_tries: FewTries,
+) {
+  model = play(inputs)
+  actual = model.report(false, min_tries)
+  for win in model.wins() {
+    for spell in actual.spells {
+      if spell.first_line <= win <= spell.last_line {
+        expect spell.last_line == win and spell.ending?.line == win
+      }
+    }
+
+    if win == last(model.moves()) {
+      expect actual.spells.all(spell => spell.ending is not none)
+      expect actual.scenes.all(scene => scene.unsolved_spells == 0)
+    }
+  }
+
+  expect actual.scenes.sum(scene => scene.failed_tries) <= model.moves().size - model.wins().size
 }

@@ -18,6 +18,13 @@ pub table Outcome | is_failed_try: Bool {
 pub data Verdict { outcome: Outcome, repeats: PointId? }
 
 pub fn judge(session: Session, progress: Progress) -> List<Verdict> {
+  claim result.size == session.history.points.size
+
+  // The move that won the game is never a failed try.
+  claim every id, point in session.history.points {
+    if point.ending() == :won { not result[id].outcome.is_failed_try }
+  }
+
   points = session.history.points
   repeats = find_repeats(points, session.situations.all.size)
   List.filled_by(points.size, id => Verdict {

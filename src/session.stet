@@ -30,6 +30,15 @@ pub type Session {
 }
   claim every point in @history.points { point.situation < @situations.all.size }
 
+  // Each move in the log has its point in the tree.
+  claim every step in @steps {
+    if step.action is :move(move) {
+      @history.points.get(step.destination) is some(point)
+        and point.cause == :move(move)
+        and point.line_number == step.line_number
+    }
+  }
+
   // Unless long gaps are cut short, the steps account for all of the time, whatever was abandoned.
   claim @max_gap is not none or @steps.sum(step => step.effort) == @latest_ms - @began_ms
 

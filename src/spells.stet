@@ -17,12 +17,31 @@ pub data Spell {
   scene: Text,
 }
 
+// The point that a step made, if the step was a move that won the game.
+spec fn win_at(session: Session, index: Int) -> PointId? {
+  step = try session.steps.get(index)
+  if step.action is :move(move) and move.ending == :won { step.destination } else { none }
+}
+
 pub fn find(
   session: Session,
   progress: Progress,
   verdicts: [Verdict],
   min_tries: MinTries,
 ) -> List<Spell> {
+  claim every spell in result {
+    every id in spell.tries {
+      verdicts.get(id) is some(verdict) and verdict.outcome.is_failed_try
+    }
+  }
+
+  // No spell runs on past a win: one that takes in a win stops there, and is ended by it.
+  claim every spell in result {
+    every index in spell.first_step..spell.end_step {
+      if win_at(session, index) is some(win) { spell.end_step == index + 1 and spell.ending == win }
+    }
+  }
+
   var spells = List<Spell>(), tries = List<PointId>(), first_step: Size = 0
   for index, step in session.steps {
     id = session.point_made_by(step) else continue
