@@ -17,12 +17,15 @@
 4. All my time counts as effort, once, including the time on branches that I abandoned.
 5. No move is lost: each is in the surviving playthrough or in exactly one abandoned branch.
 6. A log that's damaged or contradicts itself is refused with its line number, and never guessed at.
+7. The move that won the game is never a failed try.
+8. No spell runs on past a win, so if my last move won, I'm never still stuck.
 
 ## Other rules
 - Rooms, items, flags and slots are compared exactly. The order and repeats of items and flags are
   ignored, so two coins need two names.
 - Losing an item or clearing a flag is never progress.
 - Any progress ends a spell, even if it has nothing to do with the puzzle that the tester was on.
+- A win ends a spell even if it's then undone, or the game was lost earlier on its path.
 - Tries are listed together if they were typed in one room, and differ only in case or spacing.
 - An undo takes back one move, also right after a restore. It can't take back a restore or a restart.
 - An undo with a `state` goes back to the nearest point on the path that has it, and is an error if

@@ -52,13 +52,16 @@ happened, such as `door_open`, and leave out counters, which would make every tu
 
 - **Progress (★)** is a move that first reaches a room, a possession or a flag. It doesn't count if
   it lost the game or the tester backed out of it, and then a later move can earn the star.
+- **A win** is a move marked `"ending":"won"`. It has a star if it's progress. Otherwise its remark is
+  `won the game`, and its `outcome` in JSON is `"won"`.
 - **Backing out** of a move is undoing it, or restoring or restarting straight after it, unless the
   tester saved or won there or further on.
 - **A failed try** is a move that changed nothing, came round in a circle to a situation from earlier
-  on its own path, lost the game or was backed out of. Carrying a key back to its door, or replaying
-  after a restart, is neither progress nor a failed try.
-- **A spell** runs from one piece of progress to the next, through any undos and restores, and has
-  enough failed tries. Its scene is the room that had the most of them.
+  on its own path, lost the game or was backed out of. A win never is one. Carrying a key back to
+  its door, or replaying after a restart, is neither progress nor a failed try.
+- **A spell** runs from one piece of progress or win to the next, through any undos and restores, and
+  has enough failed tries. It takes in the line and the time of the move that ended it. Its scene is
+  the room that had the most of them.
 - **A branch** is a run of moves that were left for good by one restore, restart or row of undos.
 - **Time lost** in a scene is the time of its spells, and of the branches that were given up there
   (its back-outs), with nothing counted twice. A branch that led to a win isn't a back-out.
@@ -75,10 +78,13 @@ Proved, for each event that's accepted:
 Proved of the analysis:
 - A move is never progress if its situation came earlier on its own path, and it never discovers
   anything that the tester had earlier on that path. Recognizing equal situations is only tested.
+- A move that won the game is never a failed try, and no spell counts it as one.
+- No spell runs on past a win: a spell that takes in a winning move stops there, and is ended by it.
+  Which of the other moves a spell lists is only tested.
 - Without `--max-gap`, the steps' times add up to the whole length of the log, abandoned or not.
   Sharing that time among branches, spells and scenes is only tested.
 
 The rest is only tested: which logs are accepted, which moves are progress or failed tries, the
-branches, spells and scenes, and the printed report. The tests have worked examples, damaged logs, a
-comparison with a plain model on generated sessions, and a log of 400,001 lines, which takes about a
-second and 200 MB.
+branches, spells and scenes, and the printed report, including that a tester whose last move won is
+never shown as still stuck. The tests have worked examples, damaged logs, a comparison with a plain
+model on generated sessions, and a log of 400,001 lines, which takes about a second and 200 MB.

@@ -102,6 +102,7 @@ fn label(row: Row) -> Text {
 fn remark(row: Row) -> Text {
   match row.outcome {
     :progress => "★ " + row.discoveries.map(fact => discovery(fact)).join(", ")
+    :won => "won the game"
     :lost => "lost the game"
     :no_change => "no change"
     :circle => "in a circle, as on line {row.same_as_line else panic("a circle repeats a point")}"

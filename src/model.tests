@@ -192,8 +192,7 @@ test "the playthrough and the branches match the model" (
 
   for row in actual.playthrough[1..] + actual.branches.flat_map(branch => branch.rows) {
     expect (row.outcome is :progress) == model.is_progress(row.line)
-    expect (row.outcome.name == "won")
-      == (model.wins().has(row.line) and not model.is_progress(row.line))
+    expect (row.outcome is :won) == (model.wins().has(row.line) and not model.is_progress(row.line))
     expect row.outcome.is_failed_try == model.is_failed_try(row.line)
     expect row.same_as_line == model.same_as(row.line)
   }

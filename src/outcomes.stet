@@ -6,6 +6,7 @@ import ./session { Session }
 pub table Outcome | is_failed_try: Bool {
   opening         | false  // not a move, but the start, a restart or an outside save
   progress        | false
+  won             | false  // a winning move that isn't progress
   lost            | true
   no_change       | true
   circle          | true  // back in a situation from earlier on the same path
@@ -39,6 +40,7 @@ fn outcome_of(points: [Point], progress: Progress, id: PointId, is_repeat: Bool)
   point = points[id]
   if not point.is_move() { return :opening }
   if not progress.discoveries[id].is_empty() { return :progress }
+  if point.ending() == :won { return :won }
   if point.ending() == :lost { return :lost }
   if point.situation == points[point.parent].situation { return :no_change }
   if is_repeat { return :circle }

@@ -1,5 +1,6 @@
 // Finds the spells in which a tester tried things without progress. They follow the order of the
-// log and not the tree, so one runs on through undos, restores and restarts.
+// log and not the tree, so one runs on through undos, restores and restarts, until progress or a
+// win.
 import ./history { PointId }
 import ./outcomes { Verdict }
 import ./progress { Progress }
@@ -46,7 +47,8 @@ pub fn find(
   for index, step in session.steps {
     id = session.point_made_by(step) else continue
     if verdicts[id].outcome.is_failed_try { tries.push(id) }
-    if progress.discoveries[id].is_empty() { continue }
+    is_win = session.history.points[id].ending() == :won
+    if progress.discoveries[id].is_empty() and not is_win { continue }
 
     if tries.size >= min_tries {
       spells.push(spell_of(session, first_step, index + 1, tries, id))

@@ -32,6 +32,11 @@ test "a tester who loses and gives up hasn't got through" {
   expect spells_of(script).map(spell => (spell.tries, spell.ending)) == [([1, 2], none)]
 }
 
+test "a win ends a spell even if the game was lost earlier on its path" {
+  script = ["start: A", "jump: Pit =lost", "pray: Heaven =won"]
+  expect spells_of(script, 1).map(spell => (spell.tries, spell.ending)) == [([1], 2)]
+}
+
 test "an outside save that skips ahead ends a spell" {
   script = ["start: A", "push: A", "pull: A", "restore old: Z", "get: Z +gem"]
   expect spells_of(script).map(spell => spell.ending) == [3]
