@@ -1,6 +1,10 @@
 # Notes
 
 ## Open questions
+- **Does a save from before the log end a spell, if the tester leaves it at once?** These notes used
+  to say that it does if it brings anything new, but the program has always treated it like a move
+  that was backed out of. That's kept, since otherwise restoring the wrong slot by mistake would take
+  the stars from all that it held, and a tester who then got through could be shown as still stuck.
 - **What if a move is saved, undone, and then restored?** The spec says both that no undone move
   survives and that a restore returns to what the slot held. Here the restore wins and the move
   stands again, since the playthrough couldn't be replayed without it.
@@ -34,7 +38,10 @@
 - An undo with no move to take back changes nothing.
 - A save or a restore whose `state` differs from the one that the log implies is an error.
 - A save from before the log, or a restart with a different `state` from the start's, hangs from the
-  start. What it brings isn't credited to a move, but if any of that is new, it ends a spell.
+  start. What it brings isn't credited to a move, but if any of that is new, it ends a spell,
+  unless the tester backs out of it as they would of a move.
+- If play goes on after a move that lost the game, no later move on that path is progress, and one
+  that reaches a situation new to the path is called backed out, even if it survives.
 - An event's time is the gap since the line before. A move's goes to that move, and any other event's
   to the move that the tester stood at. Time that runs backward is an error.
 - A branch is given up in the room where the tester stood. But if its last move lost the game, or

@@ -18,8 +18,9 @@ type Input =
   | end_in(Name, Ending)  // ends the game in any room, and sets no flag
   | undo
   | save(Name)
-  | restore(Name)
+  | restore(Name)  // of a save from before the log, if this one hasn't saved the slot
   | restart
+  | restart_in(Name)  // the log starts in a, so b and c are other openings
 
 // Line n of the log is at index n - 1.
 data Line { input: Input, ms: Int, before: List<Int>, after: List<Int>, state: List<Text> }
@@ -52,22 +53,37 @@ fn changed(state: [Text], input: Input) -> List<Text> {
   [room] + things.sorted()
 }
 
+// What a slot held before the log. One holds just what the log starts with.
+table old_save(slot: Name) -> List<Text> {
+  :a => ["a"]
+  :b => ["b", "+a"]
+  :c => ["a", "!a"]
+}
+
 fn play(inputs: [(Input, Seconds)]) -> Model {
   var lines: List<Line> = [Line { input: :restart, ms: 0, before: [1], after: [1], state: ["a"] }]
   var slots = Map<Name, List<Int>>()
   for (input, seconds) in inputs {
     before = copy lines[lines.size - 1].after
-    var after = copy before
+    number = lines.size + 1
+    var after = copy before, opening: List<Text>? = none
     match input {
-      :undo => if after.size > 1 { _ = after.pop() }
+      :undo => if lines[last(after) - 1].input.is_move() { _ = after.pop() }
       :save(slot) => slots[slot] = after
-      :restore(slot) => after = slots.get(slot) else continue
-      :restart => after = [1]
+      :restore(slot) => {
+        if not slots.has(slot) { opening = old_save(slot) }
+        after = copy slots.get_or_insert(slot, [1, number])
+      }
+      :restart | :restart_in(:a) => after = [1]
+      :restart_in(room) => {
+        opening = ["{room}"]
+        after = [1, number]
+      }
       else => {}
     }
 
-    state = changed(lines[last(after) - 1].state, input)
-    if input.is_move() { after.push(lines.size + 1) }
+    state = opening else changed(lines[last(after) - 1].state, input)
+    if input.is_move() { after.push(number) }
     lines.push(Line { input, ms: seconds * 1000, before, after, state })
   }
 
@@ -78,27 +94,30 @@ fn last(numbers: [Int]) -> Int { numbers[numbers.size - 1] }
 fn Model.at(self, number: Int) -> read Line { @lines[number - 1] }
 fn Model.numbers(self) -> List<Int> { List.filled_by(@lines.size - 1, index => index + 2) }
 fn Model.moves(self) -> List<Int> { @numbers().filter(number => @at(number).input.is_move()) }
+
+// The lines that have a row in the report: the moves, and the openings other than the start.
+fn Model.rows(self) -> List<Int> {
+  @numbers().filter(number => last(@at(number).after) == number)
+}
+
 fn Model.wins(self) -> List<Int> { @moves().filter(move => @at(move).ending() == :won) }
 fn Model.surviving(self) -> List<Int> { @at(@lines.size).after }
 fn Model.typed_in(self, move: Int) -> Text { @at(last(@at(move).before)).state[0] }
 
 fn Model.report(self, records_every_state: Bool, min_tries: Int) -> LogReport {
   var script: List<Text> = ["start: a"]
-  for line in @lines[1..] {
+  for number in @numbers() {
+    line = @at(number)
     typed = match line.input {
       :undo => "undo"
-      :restart => "restart"
+      :restart | :restart_in(_) => "restart"
       :save(slot) => "save {slot}"
       :restore(slot) => "restore {slot}"
       else => "act"
     }
 
-    state = if line.input.is_move() or records_every_state {
-      ": {line.state.join(" ")}"
-    } else {
-      ""
-    }
-
+    needs_state = last(line.after) == number or line.input is :restart_in(_)
+    state = if needs_state or records_every_state { ": {line.state.join(" ")}" } else { "" }
     mark = if line.input is :end_in(_, ending) { " ={ending.name}" } else { "" }
     script.push("{line.ms / 1000} {typed}{state}{mark}")
   }
@@ -114,26 +133,29 @@ fn Model.is_kept(self, move: Int) -> Bool {
   if @at(move).after.any(played => @at(played).ending() == :lost) { return false }
   @surviving().has(move) or @leads_to_win(move) or @lines.any(line => match line.input {
     :save(_) => line.before.has(move)
-    :restore(_) | :restart => line.before.has(move) and last(line.before) != move
+    :restore(_) | :restart | :restart_in(_) => line.before.has(move) and last(line.before) != move
     else => false
   })
 }
 
-fn Model.is_progress(self, move: Int) -> Bool {
-  earlier = [1] + @moves().filter(other => other < move and @is_kept(other))
-  @is_kept(move)
-    and @at(move).state.any(fact => earlier.all(other => not @at(other).state.has(fact)))
+fn Model.brings_news(self, row: Int) -> Bool {
+  earlier = [1] + @rows().filter(other => other < row and @is_kept(other))
+  @is_kept(row) and @at(row).state.any(fact => earlier.all(other => not @at(other).state.has(fact)))
 }
 
-fn Model.same_as(self, move: Int) -> Int? {
-  @at(move).before.first_where(other => @at(other).state == @at(move).state)
+fn Model.is_progress(self, row: Int) -> Bool { @at(row).input.is_move() and @brings_news(row) }
+
+fn Model.same_as(self, row: Int) -> Int? {
+  @at(row).after.first_where(other => other != row and @at(other).state == @at(row).state)
 }
 
-fn Model.is_failed_try(self, move: Int) -> Bool {
-  not @wins().has(move) and (not @is_kept(move) or @same_as(move) is not none)
+fn Model.is_failed_try(self, number: Int) -> Bool {
+  @at(number).input.is_move()
+    and not @wins().has(number)
+    and (not @is_kept(number) or @same_as(number) is not none)
 }
 
-fn Model.ends_spell(self, move: Int) -> Bool { @wins().has(move) or @is_progress(move) }
+fn Model.ends_spell(self, row: Int) -> Bool { @wins().has(row) or @brings_news(row) }
 
 // The line on which a move was left for the last time, or the first of that row of undos.
 fn Model.exit_line(self, move: Int) -> Int {
@@ -143,7 +165,7 @@ fn Model.exit_line(self, move: Int) -> Int {
 }
 
 fn Model.branches(self) -> List<List<Int>> {
-  @moves().filter(move => not @surviving().has(move)).group_by(move => @exit_line(move)).values()
+  @rows().filter(row => not @surviving().has(row)).group_by(row => @exit_line(row)).values()
 }
 
 fn Model.gave_up_in(self, move: Int) -> Text {
@@ -159,12 +181,12 @@ fn Model.lines_on(self, moves: [Int]) -> List<Int> {
 fn Model.ms(self, numbers: [Int]) -> Int { numbers.sum(number => @at(number).ms) }
 
 fn Model.tries(self, numbers: [Int]) -> List<Int> {
-  numbers.filter(number => @at(number).input.is_move() and @is_failed_try(number))
+  numbers.filter(number => @is_failed_try(number))
 }
 
 fn Model.spells(self, min_tries: Int) -> List<List<Int>> {
-  ends = @moves().filter(move => @ends_spell(move))
-  stretches = @numbers().group_by(number => ends.count(move => move < number)).values()
+  ends = @rows().filter(row => @ends_spell(row))
+  stretches = @numbers().group_by(number => ends.count(row => row < number)).values()
   stretches.filter(numbers => @tries(numbers).size >= min_tries)
 }
 
@@ -185,7 +207,8 @@ test "the playthrough and the branches match the model" (
   expect actual.branches.map(branch => branch.rows.map(row => row.line)) == model.branches()
   for index, moves in model.branches() {
     branch = actual.branches[index]
-    expect branch.fork_line == last(model.at(moves[0]).before)
+    path = model.at(moves[0]).after
+    expect branch.fork_line == path[path.size - 2]
     expect branch.exit_line == model.exit_line(moves[0])
     expect branch.effort_ms == model.ms(model.lines_on(moves))
   }
@@ -213,11 +236,12 @@ test "the spells and the scenes match the model" (
     expect (spell.first_line, spell.last_line) == (numbers[0], last(numbers))
     expect spell.effort_ms == model.ms(numbers) and spell.scene == model.scene_of(numbers)
     expect spell.tries.sum(tried => tried.times) == model.tries(numbers).size
-    ending = model.moves().first_where(move => numbers.has(move) and model.ends_spell(move))
+    ending = model.rows().first_where(row => numbers.has(row) and model.ends_spell(row))
     expect spell.ending?.line == ending
   }
 
-  losing = model.branches().filter(moves => not model.leads_to_win(last(moves)))
+  losing = model.branches()
+    .filter(rows => model.at(last(rows)).input.is_move() and not model.leads_to_win(last(rows)))
   for room in ["a", "b", "c"] {
     here = spells.filter(numbers => model.scene_of(numbers) == room)
     back_outs = losing.filter(moves => model.gave_up_in(last(moves)) == room)

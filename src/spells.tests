@@ -41,3 +41,15 @@ test "an outside save that skips ahead ends a spell" {
   script = ["start: A", "push: A", "pull: A", "restore old: Z", "get: Z +gem"]
   expect spells_of(script).map(spell => spell.ending) == [3]
 }
+
+test "an outside save that's left at once ends no spell, and takes no star from a later move" {
+  script = [
+    "start: A",
+    "push: A",
+    "pull: A",
+    each("restore old: Z", "restart: Z"),
+    "restart",
+    "e: Z",
+  ]
+  expect spells_of(script).map(spell => (spell.tries, spell.ending)) == [([1, 2], 4)]
+}
