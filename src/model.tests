@@ -7,6 +7,8 @@ import ./scripts { session_of }
 
 type Name = a | b | c
 type Seconds = Int where 0 <= it <= 100
+type MaxGap = Seconds where it > 0
+type FewMoves = Int where 0 <= it <= 3
 
 type Input =
   | look
@@ -17,18 +19,21 @@ type Input =
   | lose
   | end_in(Name, Ending)  // ends the game in any room, and sets no flag
   | undo
+  | undo_by(FewMoves)  // records the state from that many moves ago, so with 0 the game refused
   | save(Name)
   | restore(Name)  // of a save from before the log, if this one hasn't saved the slot
   | restart
   | restart_in(Name)  // the log starts in a, so b and c are other openings
 
 // Line n of the log is at index n - 1.
-data Line { input: Input, ms: Int, before: List<Int>, after: List<Int>, state: List<Text> }
-data Model { lines: List<Line> }
+data Line { input: Input, seconds: Int, before: List<Int>, after: List<Int>, state: List<Text> }
+data Model { lines: List<Line>, max_gap: MaxGap? }
 
 fn Input.is_move(self) -> Bool {
   self is :look | :go(_) | :toggle_item(_) | :set_flag(_) | :win | :lose | :end_in(_, _)
 }
+
+fn Input.is_undo(self) -> Bool { self is :undo | :undo_by(_) }
 
 fn Line.ending(self) -> Ending? {
   if not @input.is_move() { return none }
@@ -60,8 +65,24 @@ table old_save(slot: Name) -> List<Text> {
   :c => ["a", "!a"]
 }
 
-fn play(inputs: [(Input, Seconds)]) -> Model {
-  var lines: List<Line> = [Line { input: :restart, ms: 0, before: [1], after: [1], state: ["a"] }]
+// What's left after an undo whose state is the one from `count` moves ago. The log doesn't have the
+// count, so where several points have that state, it's the rule in NOTES.md that picks one.
+fn undone_by(lines: [Line], played: [Int], count: Int) -> List<Int> {
+  states = played.map(number => lines[number - 1].state)
+  moves = played.count(number => lines[number - 1].input.is_move())
+  recorded = states[played.size - 1 - min(count, moves)]
+  if moves == 0 or (recorded == states[played.size - 1] and recorded != states[played.size - 2]) {
+    return played
+  }
+
+  nearest = states[..played.size - 1].find_last_where(state => state == recorded)
+  played[..(nearest else panic("an earlier point has it")) + 1]
+}
+
+fn play(inputs: [(Input, Seconds)], max_gap: MaxGap? = none) -> Model {
+  var lines: List<Line> = [
+    Line { input: :restart, seconds: 0, before: [1], after: [1], state: ["a"] },
+  ]
   var slots = Map<Name, List<Int>>()
   for (input, seconds) in inputs {
     before = copy lines[lines.size - 1].after
@@ -69,6 +90,7 @@ fn play(inputs: [(Input, Seconds)]) -> Model {
     var after = copy before, opening: List<Text>? = none
     match input {
       :undo => if lines[last(after) - 1].input.is_move() { _ = after.pop() }
+      :undo_by(count) => after = undone_by(lines, before, count)
       :save(slot) => slots[slot] = after
       :restore(slot) => {
         if not slots.has(slot) { opening = old_save(slot) }
@@ -84,10 +106,10 @@ fn play(inputs: [(Input, Seconds)]) -> Model {
 
     state = opening else changed(lines[last(after) - 1].state, input)
     if input.is_move() { after.push(number) }
-    lines.push(Line { input, ms: seconds * 1000, before, after, state })
+    lines.push(Line { input, seconds, before, after, state })
   }
 
-  Model { lines }
+  Model { lines, max_gap }
 }
 
 fn last(numbers: [Int]) -> Int { numbers[numbers.size - 1] }
@@ -109,20 +131,21 @@ fn Model.report(self, records_every_state: Bool, min_tries: Int) -> LogReport {
   for number in @numbers() {
     line = @at(number)
     typed = match line.input {
-      :undo => "undo"
+      :undo | :undo_by(_) => "undo"
       :restart | :restart_in(_) => "restart"
       :save(slot) => "save {slot}"
       :restore(slot) => "restore {slot}"
       else => "act"
     }
 
-    needs_state = last(line.after) == number or line.input is :restart_in(_)
+    needs_state = last(line.after) == number or line.input is :restart_in(_) | :undo_by(_)
     state = if needs_state or records_every_state { ": {line.state.join(" ")}" } else { "" }
     mark = if line.input is :end_in(_, ending) { " ={ending.name}" } else { "" }
-    script.push("{line.ms / 1000} {typed}{state}{mark}")
+    script.push("{line.seconds} {typed}{state}{mark}")
   }
 
-  describe("log", analyze(session_of(script.map(line => line[..])), min_tries))
+  played = session_of(script.map(line => line[..]), @max_gap.map(seconds => seconds * 1000))
+  describe("log", analyze(played, min_tries))
 }
 
 fn Model.leads_to_win(self, move: Int) -> Bool {
@@ -160,7 +183,7 @@ fn Model.ends_spell(self, row: Int) -> Bool { @wins().has(row) or @brings_news(r
 // The line on which a move was left for the last time, or the first of that row of undos.
 fn Model.exit_line(self, move: Int) -> Int {
   var number = last(@numbers().filter(later => @at(later).before.has(move)))
-  while @at(number).input is :undo and @at(number - 1).input is :undo { number -= 1 }
+  while @at(number).input.is_undo() and @at(number - 1).input.is_undo() { number -= 1 }
   number
 }
 
@@ -178,7 +201,9 @@ fn Model.lines_on(self, moves: [Int]) -> List<Int> {
   @numbers().filter(n => moves.has(if @at(n).input.is_move() { n } else { last(@at(n).before) }))
 }
 
-fn Model.ms(self, numbers: [Int]) -> Int { numbers.sum(number => @at(number).ms) }
+fn Model.ms(self, numbers: [Int]) -> Int {
+  numbers.sum(number => 1000 * min(@at(number).seconds, @max_gap else @at(number).seconds))
+}
 
 fn Model.tries(self, numbers: [Int]) -> List<Int> {
   numbers.filter(number => @is_failed_try(number))
@@ -199,8 +224,9 @@ fn Model.scene_of(self, spell: [Int]) -> Text {
 test "the playthrough and the branches match the model" (
   inputs: List<(Input, Seconds)>,
   records_every_state: Bool,
+  max_gap: MaxGap?,
 ) {
-  model = play(inputs)
+  model = play(inputs, max_gap)
   actual = model.report(records_every_state, 1)
   expect actual.playthrough.map(row => row.line) == model.surviving()
   expect actual.effort_ms == model.ms(model.numbers()) and actual.moves == model.moves().size
@@ -226,8 +252,9 @@ type FewTries = Int where 1 <= it <= 3
 test "the spells and the scenes match the model" (
   inputs: List<(Input, Seconds)>,
   min_tries: FewTries,
+  max_gap: MaxGap?,
 ) {
-  model = play(inputs)
+  model = play(inputs, max_gap)
   actual = model.report(false, min_tries)
   spells = model.spells(min_tries)
   expect actual.spells.size == spells.size

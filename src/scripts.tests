@@ -1,6 +1,6 @@
 // A short way to write logs in tests.
 import json
-import ./session { Session }
+import ./session { Milliseconds, Session }
 
 // Each line is `start: STATE`, `COMMAND: STATE`, `save SLOT`, `restore SLOT`, `undo` or `restart`,
 // and the last three may have a state too. A state is a room and then any +items and !flags, where
@@ -21,7 +21,9 @@ pub fn log_of(script: [Str]) -> Text {
   log
 }
 
-pub fn session_of(script: [Str]) -> Session { session.read(log_of(script)) }
+pub fn session_of(script: [Str], max_gap: Milliseconds? = none) -> Session {
+  session.read(log_of(script), max_gap)
+}
 
 fn event_fields(typed: Str) -> Text {
   match typed.words().list() {
