@@ -2,7 +2,8 @@
 // what has been played as a list of log lines, and a save is a copy of that list.
 import ./analysis { analyze }
 import ./history { Ending }
-import ./report { LogReport, describe }
+import ./report { LogReport, combine, describe }
+import ./scenes { Scene }
 import ./scripts { session_of }
 
 type Name = a | b | c
@@ -221,6 +222,62 @@ fn Model.scene_of(self, spell: [Int]) -> Text {
   rooms.last_where(room => rooms.count(other => other == room) == most) else panic("it has a try")
 }
 
+// The branches that were given up in a room, other than those that won or had no move.
+fn Model.back_outs(self, room: Str) -> List<List<Int>> {
+  @branches().filter(rows => {
+    tip = last(rows)
+    @at(tip).input.is_move() and not @leads_to_win(tip) and @gave_up_in(tip) == room
+  })
+}
+
+// Returns none if the room gave no trouble.
+fn Model.scene(self, room: Str, min_tries: Int) -> Scene? {
+  spells = @spells(min_tries)
+  here = spells.filter(numbers => @scene_of(numbers) == room)
+  back_outs = @back_outs(room)
+  if here.is_empty() and back_outs.is_empty() { return none }
+
+  wasted = back_outs.flat_map(rows => rows.filter(row => not @leads_to_win(row)))
+  elsewhere = @lines_on(wasted).filter(n => not spells.any(numbers => numbers.has(n)))
+  Scene {
+    room,
+    lost_ms: here.sum(numbers => @ms(numbers)) + @ms(elsewhere),
+    spells: here.size,
+    unsolved_spells: here.count(numbers => not @rows().any(n => numbers.has(n) and @ends_spell(n))),
+    failed_tries: here.sum(numbers => @tries(numbers).size),
+    back_outs: back_outs.size,
+  }
+}
+
+fn is_worse(a: Scene, b: Scene) -> Bool {
+  if a.lost_ms != b.lost_ms { return a.lost_ms > b.lost_ms }
+  if a.failed_tries != b.failed_tries { return a.failed_tries > b.failed_tries }
+  a.back_outs > b.back_outs
+}
+
+// Takes the rooms in order of name, and puts each before the first that gave less trouble.
+fn ranking(models: [Model], min_tries: Int) -> List<Scene> {
+  var ranked = List<Scene>()
+  for room in Name.all {
+    found = models.filter_map(model => model.scene(room.name, min_tries))
+    if found.is_empty() { continue }
+
+    total = Scene {
+      room: room.name,
+      lost_ms: found.sum(scene => scene.lost_ms),
+      spells: found.sum(scene => scene.spells),
+      unsolved_spells: found.sum(scene => scene.unsolved_spells),
+      failed_tries: found.sum(scene => scene.failed_tries),
+      back_outs: found.sum(scene => scene.back_outs),
+      logs: found.size,
+    }
+
+    ranked.insert(ranked.find_where(other => is_worse(total, other)) else ranked.size, total)
+  }
+
+  ranked
+}
+
 test "the playthrough and the branches match the model" (
   inputs: List<(Input, Seconds)>,
   records_every_state: Bool,
@@ -262,28 +319,28 @@ test "the spells and the scenes match the model" (
     spell = actual.spells[index]
     expect (spell.first_line, spell.last_line) == (numbers[0], last(numbers))
     expect spell.effort_ms == model.ms(numbers) and spell.scene == model.scene_of(numbers)
-    expect spell.tries.sum(tried => tried.times) == model.tries(numbers).size
+    by_room = model.tries(numbers).group_by(move => model.typed_in(move))
+    expect spell.tries.map(tried => (tried.room, tried.times))
+      == by_room.map((room, moves) => (room, moves.size))
     ending = model.rows().first_where(row => numbers.has(row) and model.ends_spell(row))
     expect spell.ending?.line == ending
   }
 
-  losing = model.branches()
-    .filter(rows => model.at(last(rows)).input.is_move() and not model.leads_to_win(last(rows)))
-  for room in ["a", "b", "c"] {
-    here = spells.filter(numbers => model.scene_of(numbers) == room)
-    back_outs = losing.filter(moves => model.gave_up_in(last(moves)) == room)
-    wasted = back_outs.flat_map(moves => moves.filter(move => not model.leads_to_win(move)))
-    elsewhere = model.lines_on(wasted).filter(n => not spells.any(numbers => numbers.has(n)))
-    lost_ms = here.sum(numbers => model.ms(numbers)) + model.ms(elsewhere)
-    scene = actual.scenes.first_where(listed => listed.room == room) else {
-      expect here.is_empty() and back_outs.is_empty()
-      continue
-    }
-
-    expect (scene.lost_ms, scene.spells, scene.back_outs) == (lost_ms, here.size, back_outs.size)
-  }
-
+  expect actual.scenes == ranking([model], min_tries)
   expect actual.scenes.sum(scene => scene.lost_ms) <= actual.effort_ms
+}
+
+type ShortLog = List<(Input, Seconds)> where it.size <= 20
+type FewLogs = List<ShortLog> where it.size <= 4
+
+test "the ranking over several logs matches the model" (
+  logs: FewLogs,
+  min_tries: FewTries,
+  max_gap: MaxGap?,
+) {
+  models = logs.map(inputs => play(inputs, max_gap))
+  whole = combine(models.map(model => model.report(false, min_tries)))
+  expect whole.scenes == ranking(models, min_tries)
 }
 
 // This takes only the log from the model, and none of its rules.
