@@ -43,7 +43,7 @@
 - If play goes on after a move that lost the game, no later move on that path is progress, and one
   that reaches a situation new to the path is called backed out, even if it survives.
 - An event's time is the gap since the line before. A move's goes to that move, and any other event's
-  to the move that the tester stood at. Time that runs backward is an error.
+  to the move that the tester stood at. Time that runs backward, by a microsecond or more, is an error.
 - A branch is given up in the room where the tester stood. But if its last move lost the game, or
   was backed out of and led to a situation new to its path, it's the room where that was typed.
 - If rooms tie for a spell's most tries, the one that was tried last is its scene.

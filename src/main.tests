@@ -346,6 +346,25 @@ test "every bad log is named, and no report is printed" with scenarios {
   })
 }
 
+test "each fault in a log has its message" with scenarios {
+  (script, message) = each(
+    (["look: A"], `1: a log has to begin with a "start" event`),
+    (["start: A", "look"], `2: this event needs a "state"`),
+    (
+      ["start: A", "start: A"],
+      `2: only the first event can be a "start"; later ones are a "restart"`,
+    ),
+    (["start: A", "-1 undo"], "2: the time is earlier than on the line before"),
+    (["start: A", "e: B", "save s: A"], "3: the state should be the same as on line 2"),
+    (["start: A", "e: B", "undo: C"], "3: undoing moves can't lead to this state"),
+    (["start: A", "restore old: B", "undo: A"], "3: undoing moves can't lead to this state"),
+  )
+  with_tool(() => {
+    expect run_command("-", input: log_of(script))
+      == CommandResult { exit_code: 1, stderr: "playthroughs: -:{message}\n" }
+  })
+}
+
 test "a wrong command line is refused" with scenarios {
   with_tool(() => {
     expect run_command(

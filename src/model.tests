@@ -2,9 +2,11 @@
 // what has been played as a list of log lines, and a save is a copy of that list.
 import ./analysis { analyze }
 import ./history { Ending }
+import ./log { Problem }
 import ./report { LogReport, combine, describe }
 import ./scenes { Scene }
 import ./scripts { session_of }
+import ./session { BadLine }
 
 type Name = a | b | c
 type Seconds = Int where 0 <= it <= 100
@@ -127,7 +129,7 @@ fn Model.wins(self) -> List<Int> { @moves().filter(move => @at(move).ending() ==
 fn Model.surviving(self) -> List<Int> { @at(@lines.size).after }
 fn Model.typed_in(self, move: Int) -> Text { @at(last(@at(move).before)).state[0] }
 
-fn Model.report(self, records_every_state: Bool, min_tries: Int) -> LogReport {
+fn Model.script(self, records_every_state: Bool) -> List<Text> {
   var script: List<Text> = ["start: a"]
   for number in @numbers() {
     line = @at(number)
@@ -145,6 +147,11 @@ fn Model.report(self, records_every_state: Bool, min_tries: Int) -> LogReport {
     script.push("{line.seconds} {typed}{state}{mark}")
   }
 
+  script
+}
+
+fn Model.report(self, records_every_state: Bool, min_tries: Int) -> LogReport {
+  script = @script(records_every_state)
   played = session_of(script.map(line => line[..]), @max_gap.map(seconds => seconds * 1000))
   describe("log", analyze(played, min_tries))
 }
@@ -364,4 +371,28 @@ test "a win is never held against the tester" (
   }
 
   expect actual.scenes.sum(scene => scene.failed_tries) <= model.moves().size - model.wins().size
+}
+
+// Spoils each line in turn. No move sets the flag, so only a line that makes a row could have it.
+test "a session with one impossible line is refused at that line" (inputs: ShortLog) {
+  model = play(inputs)
+  for number in model.numbers() {
+    line = model.at(number)
+    var script = model.script(true)
+    good = copy script[number - 1]
+    script[number - 1] = "-1" + good.trim_prefix("{line.seconds}")
+    expect session_of(script.map(each => each[..])) fails BadLine {
+      line_number: number,
+      problem: :time_runs_backward,
+    }
+
+    problem: Problem = match line.input {
+      :undo | :undo_by(_) => :undo_leads_nowhere
+      :save(_) | :restore(_) if not model.rows().has(number) => :contradicts(last(line.after))
+      else => continue
+    }
+
+    script[number - 1] = good + " !impossible"
+    expect session_of(script.map(each => each[..])) fails BadLine { line_number: number, problem }
+  }
 }

@@ -24,8 +24,8 @@ pub type Session {
   pub readonly history: History,
   pub readonly situations: Situations,
   pub readonly steps: List<Step>,
-  began_ms: Int,
-  latest_ms: Int,
+  began: Moment,
+  latest: Moment,
   max_gap: Milliseconds?,
 }
   claim every point in @history.points { point.situation < @situations.all.size }
@@ -40,7 +40,7 @@ pub type Session {
   }
 
   // Unless long gaps are cut short, the steps account for all of the time, whatever was abandoned.
-  claim @max_gap is not none or @steps.sum(step => step.effort) == @latest_ms - @began_ms
+  claim @max_gap is not none or @steps.sum(step => step.effort) == @latest.ms() - @began.ms()
 
 pub data BadLine { line_number: Int, problem: Problem }
 
@@ -74,16 +74,17 @@ fn begin(record: Record, line_number: Int, max_gap: Milliseconds?) -> Session {
     history: History.new(opening, line_number),
     situations,
     steps: [],
-    began_ms: record.at.ms(),
-    latest_ms: record.at.ms(),
+    began: record.at,
+    latest: record.at,
     max_gap,
   }
 }
 
 fn Session.add(edit self, record: Record, line_number: Int) {
-  claim if succeeds { @latest_ms == record.at.ms() and @began_ms == old @began_ms }
+  claim if succeeds { @latest == record.at and @began == old @began }
 
-  gap = Milliseconds.of(record.at.ms() - @latest_ms) else fail Problem.time_runs_backward
+  if record.at < @latest { fail Problem.time_runs_backward }
+  gap = Milliseconds(record.at.ms() - @latest.ms())
   effort = if @max_gap is some(longest) { min(gap, longest) } else { gap }
   recorded = record.state.map(state => @situations.recognize(state))
   origin = @history.here
@@ -96,7 +97,7 @@ fn Session.add(edit self, record: Record, line_number: Int) {
     destination: @history.here,
   })
 
-  @latest_ms = record.at.ms()
+  @latest = record.at
 }
 
 pub fn Session.situation_at(self, id: PointId) -> read Situation {
