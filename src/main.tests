@@ -63,6 +63,62 @@ test "the report on a log" with scenarios {
   })
 }
 
+test "the report on a log with a loss, restarts and a save from before it" with scenarios {
+  script = [
+    "start: Gate",
+    "get key: Gate +key",
+    "jump: Moat +key =lost",
+    "restart: Yard",
+    "open box: Yard",
+    "OPEN  Box: Yard",
+    "open box!: Yard",
+    "restore old: Hall +key !open",
+    "drop key: Hall !open",
+    "open box: Hall !open",
+  ]
+  expected = """
+    == log: 7 moves in 1m 30s
+
+    Surviving playthrough: 2 moves
+         1  (start)                                Gate
+            └─ branch 1
+            └─ branch 2
+         8  (restore "old", from before this log)  Hall
+         9  > drop key                             Hall
+        10  > open box                             Hall  no change
+
+    Abandoned branches: 2, taking 1m 10s
+
+      Branch 1, from line 1: 2 moves in 30s, left by restarting on line 4
+        2  > get key  Gate  ★ got key
+        3  > jump     Moat  lost the game
+
+      Branch 2, from line 1: 3 moves in 40s, left by restoring "old" on line 8
+        4  (restart, with another opening)  Yard
+        5  > open box                       Yard  no change
+        6  > OPEN  Box                      Yard  no change
+        7  > open box!                      Yard  no change
+
+    Spells without progress: 1, taking 40s
+
+      Yard, lines 5 to 8: 3 failed tries in 40s
+        2×  > open box   Yard
+        1×  > open box!  Yard
+        Skipped on line 8 (restore "old", from before this log)
+
+    == Most troublesome scenes
+
+        Scene  Time lost  Spells  Unsolved  Failed tries  Back-outs  Logs
+        Yard         40s       1         0             3          1     1
+        Gate         30s       0         0             0          1     1
+
+    """
+  with_tool(() => {
+    write_file("log", log_of(script))
+    expect run_command("log") == CommandResult { stdout: expected }
+  })
+}
+
 test "--scenes ranks the scenes of all the logs" with scenarios {
   expected = """
     == Most troublesome scenes

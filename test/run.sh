@@ -27,6 +27,11 @@ expect_text out '> north'
 expect_exit 0 "$PROGRAM" - < log
 expect_text out '1 move in 9s'
 
+if [ -c /dev/full ]; then
+  expect_exit 3 sh -c '"$PROGRAM" log > /dev/full'
+  expect_text err 'the output is incomplete'
+fi
+
 echo 'go north' >> log
 expect_exit 1 "$PROGRAM" log
 expect_text err 'log:3: '
