@@ -3,6 +3,15 @@ import ./history { History, Point, start }
 import ./log { Action, Problem }
 import ./situations { SituationId }
 
+// Whether taking back moves, and nothing else, can lead from `tip` to a point in the situation.
+spec fn can_undo_to(points: [Point], tip: Int, situation: SituationId) -> Bool {
+  decreases max(tip, 0)
+
+  point = points.get(tip) else return false
+  point.situation == situation
+    or (point.is_move() and point.parent < tip and can_undo_to(points, point.parent, situation))
+}
+
 // `recorded` is the situation that the log gives for after the action.
 pub fn replay(edit history: History, action: Action, recorded: SituationId?, line_number: Int) {
   spec before = old history
@@ -18,6 +27,41 @@ pub fn replay(edit history: History, action: Action, recorded: SituationId?, lin
     } else {
       recorded == before.situation() or not history.played().has(before.here)
     }
+  }
+
+  // It takes back only moves. It takes more than one only to reach the recorded situation, and
+  // never goes past a point that has it. As it ends up in that situation, it stops at the nearest.
+  claim if succeeds and action is :undo {
+    every id in before.played() {
+      if not history.played().has(id) {
+        before.points[id].is_move()
+          and (id == before.here
+            or (recorded is some(goal) and before.points[id].situation != goal))
+      }
+    }
+  }
+
+  // An undo that shows the present situation and not the previous one was refused by the game.
+  claim if action is :undo and recorded == before.situation() {
+    recorded == before.points[before.points[before.here].parent].situation
+      or history.played() == before.played()
+  }
+
+  // An event is accepted just if it could have happened.
+  claim succeeds == match action {
+    :start => false
+    :move(_) => recorded is not none
+    :save(_) => recorded is none or recorded == before.situation()
+    :restore(slot) => match before.slots.get(slot) {
+      some(saved) => recorded is none or recorded == before.points[saved].situation
+      none => recorded is not none
+    }
+    :undo => if recorded is some(goal) {
+      can_undo_to(before.points, before.here, goal)
+    } else {
+      true
+    }
+    :restart => true
   }
 
   // Nothing but a restore brings back a move that's gone.
@@ -81,6 +125,16 @@ fn undo(edit history: History, recorded: SituationId?) {
   _ = history.undo()
   situation = recorded else return
   while history.situation() != situation {
+    invariant history.points == (old history).points
+    invariant can_undo_to(history.points, history.here, situation)
+      == can_undo_to(history.points, (old history).here, situation)
+    invariant every id in (old history).played() {
+      if not history.played().has(id) {
+        history.points[id].is_move()
+          and (id == (old history).here or history.points[id].situation != situation)
+      }
+    }
+
     if not history.undo() { fail Problem.undo_leads_nowhere }
   }
 }
