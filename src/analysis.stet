@@ -21,6 +21,11 @@ pub fn analyze(take session: Session, min_tries: MinTries) -> Analysis {
     every id in spell.tries { result.session.history.points[id].ending() != :won }
   }
 
+  // Walking in circles never counts as progress.
+  claim every id, verdict in result.verdicts {
+    if result.session.is_circle(id) { verdict.outcome != :progress }
+  }
+
   abandoned = branches.abandoned(session)
   var forks = List.filled(session.history.points.size, List<Size>())
   for index, branch in abandoned { forks[branch.fork].push(index) }

@@ -26,6 +26,10 @@ pub fn judge(session: Session, progress: Progress) -> List<Verdict> {
     if point.ending() == :won { not result[id].outcome.is_failed_try }
   }
 
+  claim every id, verdict in result {
+    if verdict.outcome == :progress { not progress.discoveries[id].is_empty() }
+  }
+
   points = session.history.points
   repeats = find_repeats(points, session.situations.all.size)
   List.filled_by(points.size, id => Verdict {

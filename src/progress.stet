@@ -2,7 +2,7 @@
 // that neither lost the game nor were backed out of. A new situation isn't enough, or carrying each
 // new thing around the same rooms would count.
 import ./history { Point, is_tree, path, start }
-import ./session { Session }
+import ./session { Session, circles_are_recognized }
 import ./situations { FactId, Situation }
 
 pub data Progress {
@@ -31,6 +31,12 @@ pub fn find(session: Session) -> Progress {
     }
   }
 
+  // So a point discovers nothing if the log gave the same state earlier on its path.
+  claim every id in 0..points.size {
+    if session.is_circle(id) { result.discoveries[id].is_empty() }
+  }
+
+  proof circles_are_recognized(session)
   stood_by = with_ancestors(session.history.points, trusted_points(session))
   is_kept = without_losses(session.history.points, stood_by)
   discoveries = first_reached(session.history.points, session.situations.all, is_kept)

@@ -1,8 +1,8 @@
 // A whole log, replayed: its tree, and what the tester did in the order that they did it.
-import ./history { History, PointId }
+import ./history { History, PointId, path, start }
 import ./log { Action, Problem, Record }
 import ./replay { replay }
-import ./situations { Situation, Situations }
+import ./situations { Situation, Situations, same_id_if_same }
 
 pub type Milliseconds = Size
 
@@ -20,15 +20,38 @@ pub fn Step.charged_point(self) -> PointId {
   if @action is :move(_) { @destination } else { @origin }
 }
 
+// Where the tester stood after that many steps.
+pub spec fn position(steps: [Step], count: Int) -> PointId {
+  if steps.get(count - 1) is some(step) { step.destination } else { start }
+}
+
 pub type Session {
   pub readonly history: History,
   pub readonly situations: Situations,
   pub readonly steps: List<Step>,
+  pub readonly records: ProofOnly<List<Record>>,  // the start's, and then one for each step
   began: Moment,
   latest: Moment,
   max_gap: Milliseconds?,
 }
   claim every point in @history.points { point.situation < @situations.all.size }
+
+  // Each record after the start has its step, which begins where the one before ended.
+  claim @records.size == @steps.size + 1 and @history.here == position(@steps, @steps.size)
+  claim every index, step in @steps {
+    step.action == @records[index + 1].action
+      and step.origin == position(@steps, index)
+      and step.origin < @history.points.size
+      and step.destination < @history.points.size
+  }
+
+  // Whenever the log gives a state, that's the situation of the point where the tester then stood.
+  claim every index, record in @records {
+    if record.state is some(state) {
+      @history.points.get(position(@steps, index)) is some(point)
+        and @situations.stands_for(point.situation, state)
+    }
+  }
 
   // Each move in the log has its point in the tree.
   claim every step in @steps {
@@ -42,20 +65,97 @@ pub type Session {
   // Unless long gaps are cut short, the steps account for all of the time, whatever was abandoned.
   claim @max_gap is not none or @steps.sum(step => step.effort) == @latest.ms() - @began.ms()
 
+// Whether the log gives the same state after `a` steps as after `b`.
+pub spec fn Session.has_same_state(self, a: Int, b: Int) -> Bool {
+  @records.get(a)?.state is some(first)
+    and @records.get(b)?.state is some(second)
+    and first.is_same(second)
+}
+
+// Whether the log gives the same state for this point as for an earlier one on its path.
+pub spec fn Session.is_circle(self, id: Int) -> Bool {
+  any a in 0..@records.size {
+    any b in 0..@records.size {
+      position(@steps, b) == id
+        and position(@steps, a) != id
+        and path(@history.points, id).has(position(@steps, a))
+        and @has_same_state(a, b)
+    }
+  }
+}
+
+pub proof fn circles_are_recognized(session: Session) {
+  spec points = session.history.points
+  claim every id in 0..points.size {
+    if session.is_circle(id) {
+      any earlier in path(points, id) {
+        earlier != id and points[earlier].situation == points[id].situation
+      }
+    }
+  }
+
+  prove every a in 0..session.records.size {
+    every b in 0..session.records.size {
+      if session.has_same_state(a, b) {
+        points[position(session.steps, a)].situation == points[position(session.steps, b)].situation
+      }
+    }
+  } by {
+    same_state_is_recognized(session, a, b)
+  }
+}
+
+proof fn same_state_is_recognized(session: Session, a: Int, b: Int) {
+  require session.has_same_state(a, b)
+  claim session.history.points[position(session.steps, a)].situation
+    == session.history.points[position(session.steps, b)].situation
+
+  points = session.history.points
+  if session.records[a].state is some(first) and session.records[b].state is some(second) {
+    same_id_if_same(
+      session.situations,
+      points[position(session.steps, a)].situation,
+      first,
+      points[position(session.steps, b)].situation,
+      second,
+    )
+  }
+}
+
 pub data BadLine { line_number: Int, problem: Problem }
 
+spec fn are_read_as(lines: [[u8]], records: [Record]) -> Bool {
+  line = lines.last() else return records.is_empty()
+  if line.trim().is_empty() { return are_read_as(lines[..lines.size - 1], records) }
+
+  records.last() is some(record)
+    and log.parse(line) returns parsed
+    and parsed == record
+    and are_read_as(lines[..lines.size - 1], records[..records.size - 1])
+}
+
 pub fn read(source: [u8], max_gap: Milliseconds? = none) -> Session {
+  spec lines = source.parts('\n')
+
+  // Nothing is skipped but blank lines.
+  claim if succeeds { are_read_as(lines, result.records) }
+
   var session: Session? = none, line_number = 0
   for line in source.split('\n') {
+    invariant 0 <= line_number <= lines.size and _rest.remaining() == lines[line_number..]
+    invariant are_read_as(
+      lines[..line_number],
+      if session is some(begun) { begun.records } else { [] },
+    )
+
     line_number += 1
     if line.trim().is_empty() { continue }
 
     {
       record = log.parse(line)
-      if edit session is some(begun) {
-        begun.add(record, line_number)
-      } else {
-        session = begin(record, line_number, max_gap)
+      session = match session.take() {
+        some(begun) => begun.followed_by(record, line_number)
+        none => begin(record, line_number, max_gap)
       }
     } catch problem {
       fail BadLine { line_number, problem }
@@ -66,6 +166,8 @@ pub fn read(source: [u8], max_gap: Milliseconds? = none) -> Session {
 }
 
 fn begin(record: Record, line_number: Int, max_gap: Milliseconds?) -> Session {
+  claim if succeeds { result.records == [record] }
+
   if record.action is not :start { fail Problem.no_start }
 
   var situations = Situations.new()
@@ -74,14 +176,17 @@ fn begin(record: Record, line_number: Int, max_gap: Milliseconds?) -> Session {
     history: History.new(opening, line_number),
     situations,
     steps: [],
+    records: proof_only([record]),
     began: record.at,
     latest: record.at,
     max_gap,
   }
 }
 
-fn Session.add(edit self, record: Record, line_number: Int) {
-  claim if succeeds { @latest == record.at and @began == old @began }
+// This takes the session, since a record that's refused may leave it half changed.
+fn Session.followed_by(take self, record: Record, line_number: Int) -> Session {
+  claim if succeeds { result.latest == record.at and result.began == old @began }
+  claim if succeeds { result.records == old @records + [record] }
 
   if record.at < @latest { fail Problem.time_runs_backward }
   gap = Milliseconds(record.at.ms() - @latest.ms())
@@ -97,7 +202,9 @@ fn Session.add(edit self, record: Record, line_number: Int) {
     destination: @history.here,
   })
 
+  @records = proof_only(@records + [record])
   @latest = record.at
+  self
 }
 
 pub fn Session.situation_at(self, id: PointId) -> read Situation {

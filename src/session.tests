@@ -51,8 +51,8 @@ test "a damaged log is read or refused, with no panic or hang" (position: u16, n
 }
 
 test "time that runs backward by less than a millisecond is refused too" {
-  start =
+  first =
     `{"at":"2027-01-04T10:00:00.0009Z","event":"start","state":{"room":"A","items":[],"flags":[]}}`
   undo = `{"at":"2027-01-04T10:00:00.0001Z","event":"undo"}`
-  expect read("{start}\n{undo}\n") fails BadLine { line_number: 2, problem: :time_runs_backward }
+  expect read("{first}\n{undo}\n") fails BadLine { line_number: 2, problem: :time_runs_backward }
 }
