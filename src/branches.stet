@@ -1,7 +1,7 @@
 // Divides the points that didn't survive into branches. A branch is a run of points that the tester
 // left for good at one time, by a restore, a restart, or one or more undos in a row.
-import ./history { PointId }
-import ./session { Milliseconds, Session, Step }
+import ./history { Point, PointId, includes_parents, is_tree, path, start }
+import ./session { Milliseconds, Session, Step, position }
 
 pub type Exit = undo | restore(slot: Text) | restart
 
@@ -15,35 +15,103 @@ pub data Branch {
 
 pub fn Branch.tip(self) -> PointId { @points[@points.size - 1] }
 
+// How many times a point appears in the branches.
+pub spec fn appearances(branches: [Branch], id: Int) -> Int {
+  branches.sum(branch => branch.points.count(each => each == id))
+}
+
+// Whether each of the branch's points follows from the one before, and the first from its fork.
+pub spec fn is_unbroken(points: [Point], branch: Branch) -> Bool {
+  branch.points.size > 0 and every index, id in branch.points {
+    points.get(id)?.parent == (branch.points.get(index - 1) else branch.fork)
+  }
+}
+
 // Returns the branches in the order in which they began.
 pub fn abandoned(session: Session) -> List<Branch> {
+  // No move is lost: a point that didn't survive is in exactly one branch, and one that did is in
+  // none.
+  claim every id in 0..session.history.points.size {
+    appearances(result, id) == if session.history.played().has(id) { 0 } else { 1 }
+  }
+
+  claim every branch in result { is_unbroken(session.history.points, branch) }
+
   points = session.history.points
   effort = effort_by_point(session)
-  var is_placed = List.filled(points.size, false), branches = List<Branch>()
-  for id in session.history.surviving() { is_placed[id] = true }
+  var is_placed = session.history.survivors(), branches = List<Branch>()
 
   // A restore can bring a point back, so it belongs to the last exit that left it. Going backward
   // meets that exit first.
   for index, step in reverse session.steps {
-    exit = exit_at(session.steps, index) else continue
-    var run = List<PointId>(), id = step.origin
-    while not is_placed[id] {
-      is_placed[id] = true
-      run.push(id)
-      id = points[id].parent
+    invariant includes_parents(points, is_placed) and is_placed[start]
+    invariant is_placed[position(session.steps, index)] or is_later_undo(session.steps, index)
+    invariant every done in index..session.steps.size {
+      session.steps[done].action is :undo or is_placed[session.steps[done].destination]
     }
 
+    invariant every id in 0..points.size {
+      appearances(branches, id) + Int(session.history.played().has(id)) == Int(is_placed[id])
+    }
+
+    invariant every branch in branches { is_unbroken(points, branch) }
+
+    exit = exit_at(session.steps, index) else continue
+    run = place_run(points, edit is_placed, step.origin)
     if run.is_empty() { continue }
     branches.push(Branch {
-      fork: id,
-      points: run.reversed(),
+      fork: points[run[0]].parent,
+      points: run,
       exit,
       exit_line: step.line_number,
       effort: run.sum(each => effort[each]),
     })
   }
 
+  prove every id in 0..points.size { is_placed[id] }
   branches.sorted_by(branch => branch.points[0])
+}
+
+// Places the points that lead to `tip` and have no place yet, and returns them in order.
+fn place_run(points: [Point], edit is_placed: List<Bool>, tip: PointId) -> List<PointId> {
+  proved require is_tree(points),
+    includes_parents(points, is_placed),
+    is_placed[start],
+    tip < points.size
+  claim includes_parents(points, is_placed) and is_placed[tip]
+  claim every id in 0..points.size {
+    Int(is_placed[id]) == Int((old is_placed)[id]) + result.count(each => each == id)
+  }
+
+  claim every id in result { id < points.size }
+  claim every index in 1..result.size { points[result[index]].parent == result[index - 1] }
+
+  var backward = List<PointId>(), id = tip
+  while not is_placed[id] {
+    invariant is_placed.size == points.size and id < points.size and is_placed[start]
+    invariant id == tip or is_placed[tip]
+    invariant every other in 0..points.size {
+      not is_placed[other] or is_placed[points[other].parent] or points[other].parent == id
+    }
+
+    invariant every other in 0..points.size {
+      Int(is_placed[other]) == Int((old is_placed)[other]) + backward.count(each => each == other)
+    }
+
+    invariant every index, each in backward {
+      each < points.size and points[each].parent == (backward.get(index + 1) else id)
+    }
+
+    is_placed[id] = true
+    backward.push(id)
+    id = points[id].parent
+  }
+
+  backward.reversed()
+}
+
+spec fn is_later_undo(steps: [Step], index: Int) -> Bool {
+  steps.get(index)?.action == :undo and steps.get(index - 1)?.action == :undo
 }
 
 // The first of several undos in a row stands for them all.

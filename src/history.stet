@@ -29,6 +29,11 @@ pub spec fn is_tree(points: [Point]) -> Bool {
     and every id in 1..points.size { points[id].parent < id }
 }
 
+pub spec fn includes_parents(points: [Point], marks: [Bool]) -> Bool {
+  marks.size == points.size
+    and every id in 0..points.size { not marks[id] or marks[points[id].parent] }
+}
+
 // The points that lead from the start to `tip`, including both.
 pub spec fn path(points: [Point], tip: Int) -> [Int] {
   claim result.size > 0 and result[0] == start
@@ -126,4 +131,29 @@ pub fn History.surviving(self) -> List<PointId> {
 
   backward.push(start)
   backward.reversed()
+}
+
+// For each point, whether it's in the surviving playthrough.
+pub fn History.survivors(self) -> List<Bool> {
+  claim includes_parents(@points, result)
+  claim every id in 0..@points.size { result[id] == @played().has(id) }
+
+  var survives = List.filled(@points.size, false)
+  for index, id in @surviving() {
+    invariant survives.size == @points.size
+    invariant every other in 0..@points.size { survives[other] == @played()[..index].has(other) }
+
+    survives[id] = true
+  }
+
+  proof path_has_parents(@points, @here)
+  survives
+}
+
+proof fn path_has_parents(points: [Point], tip: Int) {
+  require is_tree(points), 0 <= tip < points.size
+  claim every id in path(points, tip) { path(points, tip).has(points[id].parent) }
+  decreases tip
+
+  if tip != start { path_has_parents(points, points[tip].parent) }
 }

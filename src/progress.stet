@@ -1,7 +1,7 @@
 // Decides which moves were progress: those that first reached a room, a possession or a flag, and
 // that neither lost the game nor were backed out of. A new situation isn't enough, or carrying each
 // new thing around the same rooms would count.
-import ./history { Point, is_tree, path, start }
+import ./history { Point, includes_parents, is_tree, path, start }
 import ./session { Session, circles_are_recognized }
 import ./situations { FactId, Situation }
 
@@ -73,11 +73,6 @@ fn trusted_points(session: Session) -> List<Bool> {
 pub fn leads_to_win(session: Session) -> List<Bool> {
   points = session.history.points
   with_ancestors(points, points.map(point => point.ending() == :won))
-}
-
-spec fn includes_parents(points: [Point], marks: [Bool]) -> Bool {
-  marks.size == points.size
-    and every id in 0..points.size { not marks[id] or marks[points[id].parent] }
 }
 
 fn with_ancestors(points: [Point], take marks: List<Bool>) -> List<Bool> {

@@ -20,6 +20,15 @@ pub fn replay(edit history: History, action: Action, recorded: SituationId?, lin
     history.played() == before.played() + [before.points.size]
   }
 
+  // The tree only gains the point that the tester is then at, and an undo makes none.
+  claim if succeeds {
+    history.points == before.points
+      or (action is not :undo
+        and history.here == before.points.size
+        and history.points == before.points + [history.points[history.here]]
+        and history.points[history.here].line_number == line_number)
+  }
+
   // An undo takes the last move away, unless the log shows that the game refused it.
   claim if succeeds and action is :undo and before.points[before.here].is_move() {
     if recorded is none or recorded == before.points[before.points[before.here].parent].situation {

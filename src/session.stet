@@ -62,6 +62,21 @@ pub type Session {
     }
   }
 
+  // A move goes one point further, and a save stays put.
+  claim every step in @steps {
+    match step.action {
+      :start => false
+      :move(_) => @history.points.get(step.destination)?.parent == step.origin
+      :save(_) => step.destination == step.origin
+      :restore(_) | :undo | :restart => true
+    }
+  }
+
+  // Every point was made by a step.
+  claim every id in 1..@history.points.size {
+    any step in @steps { step.destination == id and step.action is not :undo }
+  }
+
   // Unless long gaps are cut short, the steps account for all of the time, whatever was abandoned.
   claim @max_gap is not none or @steps.sum(step => step.effort) == @latest.ms() - @began.ms()
 
