@@ -1,5 +1,6 @@
 // Divides the points that didn't survive into branches. A branch is a run of points that the tester
 // left for good at one time, by a restore, a restart, or one or more undos in a row.
+import ./efforts { are_efforts, effort_on, effort_on_join, efforts_sum }
 import ./history { Point, PointId, includes_parents, is_tree, path, start }
 import ./session { Milliseconds, Session, Step, position }
 
@@ -16,8 +17,8 @@ pub data Branch {
 pub fn Branch.tip(self) -> PointId { @points[@points.size - 1] }
 
 // How many times a point appears in the branches.
-pub spec fn appearances(branches: [Branch], id: Int) -> Int {
-  branches.sum(branch => branch.points.count(each => each == id))
+pub spec fn appearances(branches: [Branch], id: PointId) -> Int {
+  branches.sum(branch => branch.points.count_of(id))
 }
 
 // Whether each of the branch's points follows from the one before, and the first from its fork.
@@ -36,6 +37,12 @@ pub fn abandoned(session: Session) -> List<Branch> {
   }
 
   claim every branch in result { is_unbroken(session.history.points, branch) }
+
+  // A branch has the time of its own points, and all the time is in the playthrough or in one
+  // branch.
+  claim every branch in result { branch.effort == effort_on(session.steps, branch.points) }
+  claim result.sum(branch => branch.effort) + effort_on(session.steps, session.history.played())
+    == session.steps.sum(step => step.effort)
 
   points = session.history.points
   effort = effort_by_point(session)
@@ -56,9 +63,12 @@ pub fn abandoned(session: Session) -> List<Branch> {
 
     invariant every branch in branches { is_unbroken(points, branch) }
 
+    invariant every branch in branches { branch.effort == effort_on(session.steps, branch.points) }
+
     exit = exit_at(session.steps, index) else continue
     run = place_run(points, edit is_placed, step.origin)
     if run.is_empty() { continue }
+    proof efforts_sum(session.steps, effort, run)
     branches.push(Branch {
       fork: points[run[0]].parent,
       points: run,
@@ -69,6 +79,7 @@ pub fn abandoned(session: Session) -> List<Branch> {
   }
 
   prove every id in 0..points.size { is_placed[id] }
+  proof efforts_add_up(session, branches)
   branches.sorted_by(branch => branch.points[0])
 }
 
@@ -80,7 +91,7 @@ fn place_run(points: [Point], edit is_placed: List<Bool>, tip: PointId) -> List<
     tip < points.size
   claim includes_parents(points, is_placed) and is_placed[tip]
   claim every id in 0..points.size {
-    Int(is_placed[id]) == Int((old is_placed)[id]) + result.count(each => each == id)
+    Int(is_placed[id]) == Int((old is_placed)[id]) + result.count_of(id)
   }
 
   claim every id in result { id < points.size }
@@ -95,7 +106,7 @@ fn place_run(points: [Point], edit is_placed: List<Bool>, tip: PointId) -> List<
     }
 
     invariant every other in 0..points.size {
-      Int(is_placed[other]) == Int((old is_placed)[other]) + backward.count(each => each == other)
+      Int(is_placed[other]) == Int((old is_placed)[other]) + backward.count_of(other)
     }
 
     invariant every index, each in backward {
@@ -126,9 +137,75 @@ fn exit_at(steps: [Step], index: Size) -> Exit? {
 
 fn effort_by_point(session: Session) -> List<Milliseconds> {
   claim result.sum() == session.steps.sum(step => step.effort)
+  claim result.size == session.history.points.size and are_efforts(session.steps, result)
 
   var effort = List<Milliseconds>.filled(session.history.points.size, 0)
-  for step in session.steps { effort[step.charged_point()] += step.effort }
+  for index, step in session.steps {
+    invariant effort.size == session.history.points.size
+      and effort.sum() == session.steps[..index].sum(each => each.effort)
+    invariant every id, total in effort {
+      total == session.steps[..index].sum(each => if each.charged_point() == id {
+        each.effort
+      } else {
+        0
+      })
+    }
+
+    effort[step.charged_point()] += step.effort
+  }
 
   effort
 }
+
+proof fn efforts_add_up(session: Session, branches: [Branch]) {
+  require every branch in branches {
+    every id in branch.points { id < session.history.points.size }
+  }
+
+  require every branch in branches { branch.effort == effort_on(session.steps, branch.points) }
+  require every id in 0..session.history.points.size {
+    appearances(branches, id) == if session.history.played().has(id) { 0 } else { 1 }
+  }
+
+  claim branches.sum(branch => branch.effort) + effort_on(session.steps, session.history.played())
+    == session.steps.sum(step => step.effort)
+
+  left = points_of(branches)
+  prove every id: PointId {
+    id < session.history.points.size or appearances(branches, id) == 0
+  }
+
+  efforts_of_branches(session.steps, branches)
+  prove every step in session.steps {
+    left.has(step.charged_point()) != session.history.played().has(step.charged_point())
+  }
+}
+
+proof fn efforts_of_branches(steps: [Step], branches: [Branch]) {
+  require every branch in branches { branch.effort == effort_on(steps, branch.points) }
+  require every id: PointId { appearances(branches, id) <= 1 }
+  claim every id: PointId {
+    points_of(branches).has(id) == (appearances(branches, id) > 0)
+  }
+
+  claim branches.sum(branch => branch.effort) == effort_on(steps, points_of(branches))
+  decreases branches.size
+
+  if branches.last() is some(last) {
+    rest = branches[..branches.size - 1]
+    prove every id: PointId {
+      appearances(branches, id) == appearances(rest, id) + last.points.count_of(id)
+    }
+
+    efforts_of_branches(steps, rest)
+    prove points_of(branches) == points_of(rest) + last.points
+    prove every id in last.points {
+      last.points.count_of(id) > 0 and appearances(branches, id) <= 1 and appearances(rest, id) == 0
+    }
+
+    prove every id in last.points { not points_of(rest).has(id) }
+    effort_on_join(steps, points_of(rest), last.points)
+  }
+}
+
+spec fn points_of(branches: [Branch]) -> [PointId] { branches.flat_map(branch => branch.points) }

@@ -32,7 +32,7 @@ pub type Session {
   pub readonly records: ProofOnly<List<Record>>,  // the start's, and then one for each step
   began: Moment,
   latest: Moment,
-  max_gap: Milliseconds?,
+  pub readonly max_gap: Milliseconds?,
 }
   claim every point in @history.points { point.situation < @situations.all.size }
 
@@ -75,6 +75,13 @@ pub type Session {
   // Every point was made by a step.
   claim every id in 1..@history.points.size {
     any step in @steps { step.destination == id and step.action is not :undo }
+  }
+
+  // A step takes the time since the line before, up to the limit on gaps.
+  claim @began == @records[0].at and @latest == @records[@steps.size].at
+  claim every index, step in @steps {
+    gap = @records[index + 1].at.ms() - @records[index].at.ms()
+    step.effort == if @max_gap is some(longest) and gap > longest { longest } else { gap }
   }
 
   // Unless long gaps are cut short, the steps account for all of the time, whatever was abandoned.
@@ -154,6 +161,7 @@ pub fn read(source: [u8], max_gap: Milliseconds? = none) -> Session {
 
   // Nothing is skipped but blank lines.
   claim if succeeds { are_read_as(lines, result.records) }
+  claim if succeeds { result.max_gap == max_gap }
 
   var session: Session? = none, line_number = 0
   for line in source.split('\n') {
@@ -162,6 +170,8 @@ pub fn read(source: [u8], max_gap: Milliseconds? = none) -> Session {
       lines[..line_number],
       if session is some(begun) { begun.records } else { [] },
     )
+
+    invariant if session is some(begun) { begun.max_gap == max_gap }
 
     line_number += 1
     if line.trim().is_empty() { continue }
@@ -181,7 +191,7 @@ pub fn read(source: [u8], max_gap: Milliseconds? = none) -> Session {
 }
 
 fn begin(record: Record, line_number: Int, max_gap: Milliseconds?) -> Session {
-  claim if succeeds { result.records == [record] }
+  claim if succeeds { result.records == [record] and result.max_gap == max_gap }
 
   if record.action is not :start { fail Problem.no_start }
 
@@ -201,7 +211,9 @@ fn begin(record: Record, line_number: Int, max_gap: Milliseconds?) -> Session {
 // This takes the session, since a record that's refused may leave it half changed.
 fn Session.followed_by(take self, record: Record, line_number: Int) -> Session {
   claim if succeeds { result.latest == record.at and result.began == old @began }
-  claim if succeeds { result.records == old @records + [record] }
+  claim if succeeds {
+    result.records == old @records + [record] and result.max_gap == old @max_gap
+  }
 
   if record.at < @latest { fail Problem.time_runs_backward }
   gap = Milliseconds(record.at.ms() - @latest.ms())
