@@ -6,16 +6,21 @@ import ./progress { Progress }
 import ./session { Session }
 import ./spells { MinTries, Spell }
 
-pub data Analysis {
-  session: Session,
-  branches: List<Branch>,
-  forks: List<List<Size>>,  // for each point, the indexes of the branches that grow from it
-  progress: Progress,
-  verdicts: List<Verdict>,  // for each point
-  spells: List<Spell>,
+pub type Analysis {
+  pub readonly session: Session,
+  pub readonly branches: List<Branch>,
+  pub readonly forks: List<List<Size>>,  // for each point, the indexes of the branches from it
+  pub readonly progress: Progress,
+  pub readonly verdicts: List<Verdict>,  // for each point
+  pub readonly spells: List<Spell>,
 }
+  claim branches.place_every_point(@session, @branches)
+  claim branches.share_all_time(@session, @branches)
+  claim spells.share_no_time(@session.steps, @spells)
 
 pub fn analyze(take session: Session, min_tries: MinTries) -> Analysis {
+  claim identical(result.session, old session)
+
   // No spell counts a move that won the game among its tries.
   claim every spell in result.spells {
     every id in spell.tries { result.session.history.points[id].ending() != :won }

@@ -22,27 +22,32 @@ pub spec fn appearances(branches: [Branch], id: PointId) -> Int {
 }
 
 // Whether each of the branch's points follows from the one before, and the first from its fork.
-pub spec fn is_unbroken(points: [Point], branch: Branch) -> Bool {
+spec fn is_unbroken(points: [Point], branch: Branch) -> Bool {
   branch.points.size > 0 and every index, id in branch.points {
     points.get(id)?.parent == (branch.points.get(index - 1) else branch.fork)
   }
 }
 
+// No move is lost: a point that didn't survive is in exactly one branch, and one that did is in
+// none.
+pub spec fn place_every_point(session: Session, branches: [Branch]) -> Bool {
+  (every branch in branches { is_unbroken(session.history.points, branch) })
+    and every id in 0..session.history.points.size {
+      appearances(branches, id) == if session.history.played().has(id) { 0 } else { 1 }
+    }
+}
+
+// A branch has the time of its own points, and all the rest is the playthrough's.
+pub spec fn share_all_time(session: Session, branches: [Branch]) -> Bool {
+  (every branch in branches { branch.effort == effort_on(session.steps, branch.points) })
+    and branches.sum(branch => branch.effort) + effort_on(session.steps, session.history.played())
+      == session.steps.sum(step => step.effort)
+}
+
 // Returns the branches in the order in which they began.
 pub fn abandoned(session: Session) -> List<Branch> {
-  // No move is lost: a point that didn't survive is in exactly one branch, and one that did is in
-  // none.
-  claim every id in 0..session.history.points.size {
-    appearances(result, id) == if session.history.played().has(id) { 0 } else { 1 }
-  }
-
-  claim every branch in result { is_unbroken(session.history.points, branch) }
-
-  // A branch has the time of its own points, and all the time is in the playthrough or in one
-  // branch.
-  claim every branch in result { branch.effort == effort_on(session.steps, branch.points) }
-  claim result.sum(branch => branch.effort) + effort_on(session.steps, session.history.played())
-    == session.steps.sum(step => step.effort)
+  claim place_every_point(session, result)
+  claim share_all_time(session, result)
 
   points = session.history.points
   effort = effort_by_point(session)

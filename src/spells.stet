@@ -4,7 +4,7 @@
 import ./history { PointId }
 import ./outcomes { Verdict }
 import ./progress { Progress }
-import ./session { Milliseconds, Session }
+import ./session { Milliseconds, Session, Step }
 
 pub type MinTries = Int where it >= 1
 
@@ -22,6 +22,17 @@ pub data Spell {
 spec fn win_at(session: Session, index: Int) -> PointId? {
   step = try session.steps.get(index)
   if step.action is :move(move) and move.ending == :won { step.destination } else { none }
+}
+
+// Whether each spell has the time of its own steps, and begins after those before it have ended.
+pub spec fn share_no_time(steps: [Step], spells: [Spell]) -> Bool {
+  (every spell in spells {
+    spell.first_step <= spell.end_step <= steps.size
+      and spell.effort == steps[spell.first_step..spell.end_step].sum(step => step.effort)
+  })
+    and every later, spell in spells {
+      every earlier in 0..later { spells[earlier].end_step <= spell.first_step }
+    }
 }
 
 pub fn find(
@@ -43,8 +54,16 @@ pub fn find(
     }
   }
 
+  claim share_no_time(session.steps, result)
+  claim result.sum(spell => spell.effort) <= session.steps.sum(step => step.effort)
+
   var spells = List<Spell>(), tries = List<PointId>(), first_step: Size = 0
   for index, step in session.steps {
+    invariant first_step <= index and share_no_time(session.steps, spells)
+    invariant every spell in spells { spell.end_step <= first_step }
+    invariant spells.sum(spell => spell.effort)
+      <= session.steps[..first_step].sum(each => each.effort)
+
     id = session.point_made_by(step) else continue
     if verdicts[id].outcome.is_failed_try { tries.push(id) }
     is_win = session.history.points[id].ending() == :won
