@@ -71,6 +71,8 @@ fn trusted_points(session: Session) -> List<Bool> {
 
 // For each point, whether a winning move was made there or further on.
 pub fn leads_to_win(session: Session) -> List<Bool> {
+  claim result.size == session.history.points.size
+
   points = session.history.points
   with_ancestors(points, points.map(point => point.ending() == :won))
 }

@@ -1,9 +1,14 @@
 // Adds up the trouble that each scene caused, and ranks the scenes.
+part proofs/scenes
+
 import json { Json }
 import ./analysis { Analysis }
-import ./branches { Branch }
+import ./branches { Branch, appearances }
+import ./efforts { are_efforts, effort_on, efforts_sum }
+import ./history { Point, PointId }
 import ./progress
-import ./session { Milliseconds }
+import ./session { Milliseconds, Step }
+import ./spells { Spell, share_no_time }
 
 pub data Scene is Json {
   room: Text,
@@ -15,37 +20,145 @@ pub data Scene is Json {
   logs: Size = 1,
 }
 
+pub spec fn time_lost(scenes: [Scene]) -> Int { scenes.sum(scene => scene.lost_ms) }
+
+spec fn is_in_spell(spells: [Spell], index: Int) -> Bool {
+  any spell in spells { spell.first_step <= index < spell.end_step }
+}
+
+spec fn ends_in_vain(points: [Point], branch: Branch, leads_to_win: [Bool]) -> Bool {
+  branch.points.last() is some(tip)
+    and points.get(tip) is some(point)
+    and point.is_move()
+    and leads_to_win.get(tip) == false
+}
+
+// Whether the point led to no win, and is on a branch that the tester backed out of.
+spec fn is_wasted(points: [Point], branches: [Branch], leads_to_win: [Bool], id: PointId) -> Bool {
+  leads_to_win.get(id) == false and any branch in branches {
+    branch.points.has(id) and ends_in_vain(points, branch, leads_to_win)
+  }
+}
+
 // A step's time is lost if it's in a spell, or else on a branch that the tester backed out of.
+spec fn lost_by_step(analysis: Analysis, leads_to_win: [Bool], index: Int) -> Int {
+  step = analysis.session.steps.get(index) else return 0
+  is_lost = is_in_spell(analysis.spells, index)
+    or is_wasted(
+      analysis.session.history.points,
+      analysis.branches,
+      leads_to_win,
+      step.charged_point(),
+    )
+  if is_lost { step.effort } else { 0 }
+}
+
 pub fn of_log(analysis: Analysis) -> List<Scene> {
-  session = analysis.session
-  var scenes = Map<Text, Scene>(), is_in_spell = List.filled(session.steps.size, false)
-  for spell in analysis.spells {
+  spec steps = analysis.session.steps
+  spec wins = progress.leads_to_win(analysis.session)
+
+  // Each step whose time is lost counts once, even if it's both in a spell and on a branch.
+  claim time_lost(result)
+    == range_list(0, steps.size).sum(index => lost_by_step(analysis, wins, index))
+
+  // A tester never loses more time than they spent.
+  claim time_lost(result) <= steps.sum(step => step.effort)
+
+  var scenes = scenes_of_spells(analysis.spells)
+  effort = effort_outside_spells(analysis)
+  leads_to_win = progress.leads_to_win(analysis.session)
+  add_back_outs(edit scenes, analysis, effort, leads_to_win)
+  proof lost_once(analysis, effort, leads_to_win)
+  scenes.values()
+}
+
+fn scenes_of_spells(spells: [Spell]) -> Map<Text, Scene> {
+  claim time_lost(result.values()) == spells.sum(spell => spell.effort)
+
+  var scenes = Map<Text, Scene>()
+  for index, spell in spells {
+    invariant time_lost(scenes.values()) == spells[..index].sum(each => each.effort)
+
     edit scene = scenes.get_or_insert(spell.scene, Scene { room: spell.scene })
     scene.lost_ms += spell.effort
     scene.spells += 1
     scene.failed_tries += spell.tries.size
     if spell.ending is none { scene.unsolved_spells += 1 }
-    for index in spell.first_step..spell.end_step { is_in_spell[index] = true }
   }
 
-  var effort_outside_spells = List<Milliseconds>.filled(session.history.points.size, 0)
+  scenes
+}
+
+// For each point, its time that's in no spell.
+fn effort_outside_spells(analysis: Analysis) -> List<Milliseconds> {
+  claim result.size == analysis.session.history.points.size
+  claim are_efforts(
+    steps_outside(analysis.session.steps, analysis.spells, analysis.session.steps.size),
+    result,
+  )
+
+  session = analysis.session
+  is_covered = covered_steps(analysis.spells, session.steps.size)
+  var effort = List<Milliseconds>.filled(session.history.points.size, 0)
   for index, step in session.steps {
-    if not is_in_spell[index] { effort_outside_spells[step.charged_point()] += step.effort }
+    invariant effort.size == session.history.points.size
+    invariant are_efforts(steps_outside(session.steps, analysis.spells, index), effort)
+
+    if not is_covered[index] { effort[step.charged_point()] += step.effort }
   }
 
-  leads_to_win = progress.leads_to_win(session)
-  for branch in analysis.branches {
+  effort
+}
+
+fn covered_steps(spells: [Spell], step_count: Size) -> List<Bool> {
+  claim result.size == step_count
+  claim every index in 0..step_count { result[index] == is_in_spell(spells, index) }
+
+  var is_covered = List.filled(step_count, false)
+  for done, spell in spells {
+    invariant is_covered.size == step_count
+    invariant every index in 0..step_count {
+      is_covered[index] == is_in_spell(spells[..done], index)
+    }
+
+    for index in spell.first_step..spell.end_step {
+      invariant is_covered.size == step_count
+      invariant every other in 0..step_count {
+        is_covered[other]
+          == (is_in_spell(spells[..done], other) or spell.first_step <= other < index)
+      }
+
+      is_covered[index] = true
+    }
+  }
+
+  is_covered
+}
+
+fn add_back_outs(
+  edit scenes: Map<Text, Scene>,
+  analysis: Analysis,
+  effort: [Milliseconds],
+  leads_to_win: [Bool],
+) {
+  spec points = analysis.session.history.points
+  proved require effort.size == points.size, leads_to_win.size == points.size
+  claim time_lost(scenes.values())
+    == time_lost((old scenes).values())
+      + wasted(points, analysis.branches, leads_to_win).sum(id => effort.get(id) else 0)
+
+  for index, branch in analysis.branches {
+    invariant time_lost(scenes.values())
+      == time_lost((old scenes).values())
+        + wasted(points, analysis.branches[..index], leads_to_win).sum(id => effort.get(id) else 0)
+
     if not is_back_out(analysis, branch, leads_to_win) { continue }
 
     room = back_out_room(analysis, branch)
     edit scene = scenes.get_or_insert(room, Scene { room })
     scene.back_outs += 1
-    scene.lost_ms += branch.points
-      .filter(id => not leads_to_win[id])
-      .sum(id => effort_outside_spells[id])
+    scene.lost_ms += branch.points.filter(id => not leads_to_win[id]).sum(id => effort[id])
   }
-
-  scenes.values()
 }
 
 // Starting over after a win isn't trouble, and nor is leaving a game before making any move.
@@ -65,8 +178,12 @@ fn back_out_room(analysis: Analysis, branch: Branch) -> Str {
 
 // Combines the scenes of several logs, and puts the most troublesome first.
 pub fn ranked(scenes: [Scene]) -> List<Scene> {
+  claim time_lost(result) == time_lost(scenes)
+
   var totals = Map<Text, Scene>()
-  for scene in scenes {
+  for index, scene in scenes {
+    invariant time_lost(totals.values()) == time_lost(scenes[..index])
+
     edit total = totals.get_or_insert(scene.room, Scene { room: scene.room, logs: 0 })
     total.lost_ms += scene.lost_ms
     total.spells += scene.spells
