@@ -1,11 +1,14 @@
 // What the writers are told about their logs. It refers to points by their lines in a log.
+part proofs/report
+
 import json { Json }
 import unicode
 import ./analysis { Analysis }
-import ./branches { Branch, Exit }
-import ./history { PointId }
+import ./branches { Branch, Exit, appearances }
+import ./efforts { effort_on }
+import ./history { Point, PointId, is_tree, path, start }
 import ./outcomes { Outcome }
-import ./scenes { Scene }
+import ./scenes { Scene, time_lost }
 import ./session { Milliseconds }
 import ./situations { Fact }
 import ./spells { Spell }
@@ -57,13 +60,48 @@ pub data LogReport {
 pub data Report is Json { logs: List<LogReport>, scenes: List<Scene> }
 
 pub fn combine(take logs: List<LogReport>) -> Report {
+  claim time_lost(result.scenes) == (old logs).sum(log => time_lost(log.scenes))
+  claim identical(result.logs, old logs)
+
+  proof time_lost_in_all(logs)
   ranking = scenes.ranked(logs.flat_map(log => log.scenes))
   Report { logs, scenes: ranking }
 }
 
+spec fn rows_for(rows: [Row], line: Int) -> Int { rows.count(row => row.line == line) }
+
+// Whether the rows are those of these points, in order.
+spec fn are_rows_of(points: [Point], rows: [Row], ids: [Int]) -> Bool {
+  rows.size == ids.size
+    and every index, id in ids { points.get(id)?.line_number == rows[index].line }
+}
+
 pub fn describe(name: Str, analysis: Analysis) -> LogReport {
+  spec steps = analysis.session.steps
+  spec played = analysis.session.history.played()
+
+  claim are_rows_of(analysis.session.history.points, result.playthrough, played)
+
+  // No move is lost: each has one row, either in the playthrough or in a branch.
+  claim every step in steps {
+    if step.action is :move(_) {
+      rows_for(result.playthrough, step.line_number)
+          + result.branches.sum(branch => rows_for(branch.rows, step.line_number))
+        == 1
+    }
+  }
+
+  // All the time counts as effort, and what isn't the playthrough's is in one branch.
+  claim result.effort_ms == steps.sum(step => step.effort)
+  claim result.effort_ms
+    == effort_on(steps, played) + result.branches.sum(branch => branch.effort_ms)
+
+  // Neither the spells nor the scenes come to more than that.
+  claim result.spells.sum(spell => spell.effort_ms) <= result.effort_ms
+  claim time_lost(result.scenes) <= result.effort_ms
+
   history = analysis.session.history
-  LogReport {
+  report = LogReport {
     name,
     moves: history.points.count(point => point.is_move()),
     effort_ms: analysis.session.steps.sum(step => step.effort),
@@ -75,9 +113,26 @@ pub fn describe(name: Str, analysis: Analysis) -> LogReport {
     spells: analysis.spells.map(spell => describe_spell(analysis, spell)),
     scenes: scenes.ranked(scenes.of_log(analysis)),
   }
+
+  proof branches_are_described(history.points, analysis.branches, report.branches)
+  proof path_has_no_repeats(history.points, history.here)
+  prove every step in steps {
+    if step.action is :move(_) {
+      rows_for(report.playthrough, step.line_number)
+          + report.branches.sum(branch => rows_for(branch.rows, step.line_number))
+        == 1
+    }
+  } by {
+    rows_for_point(history.points, report.playthrough, played, step.destination)
+  }
+
+  report
 }
 
 fn describe_branch(analysis: Analysis, number: Int, branch: Branch) -> BranchReport {
+  claim are_rows_of(analysis.session.history.points, result.rows, branch.points)
+  claim result.effort_ms == branch.effort
+
   BranchReport {
     number,
     fork_line: analysis.line_of(branch.fork),
@@ -89,6 +144,8 @@ fn describe_branch(analysis: Analysis, number: Int, branch: Branch) -> BranchRep
 }
 
 fn describe_spell(analysis: Analysis, spell: Spell) -> SpellReport {
+  claim result.effort_ms == spell.effort
+
   session = analysis.session
   var tries = Map<(Text, Text), Try>()
   for id in spell.tries {
@@ -109,6 +166,8 @@ fn describe_spell(analysis: Analysis, spell: Spell) -> SpellReport {
 }
 
 fn row(analysis: Analysis, id: PointId) -> Row {
+  claim analysis.session.history.points.get(id)?.line_number == result.line
+
   (kind, text) = match analysis.session.history.points[id].cause {
     :start => (PointKind.start, "")
     :move(move) => (PointKind.move, move.command)

@@ -62,6 +62,11 @@ pub type Session {
     }
   }
 
+  // No two points have the same line, so a report can name them by it.
+  claim every later, point in @history.points {
+    every earlier in 0..later { @history.points[earlier].line_number < point.line_number }
+  }
+
   // A move goes one point further, and a save stays put.
   claim every step in @steps {
     match step.action {
@@ -171,7 +176,7 @@ pub fn read(source: [u8], max_gap: Milliseconds? = none) -> Session {
       if session is some(begun) { begun.records } else { [] },
     )
 
-    invariant if session is some(begun) { begun.max_gap == max_gap }
+    invariant if session is some(begun) { begun.max_gap == max_gap and begun.ends_by(line_number) }
 
     line_number += 1
     if line.trim().is_empty() { continue }
@@ -190,7 +195,12 @@ pub fn read(source: [u8], max_gap: Milliseconds? = none) -> Session {
   session else fail BadLine { line_number: 1, problem: :no_start }
 }
 
+spec fn Session.ends_by(self, line_number: Int) -> Bool {
+  every point in @history.points { point.line_number <= line_number }
+}
+
 fn begin(record: Record, line_number: Int, max_gap: Milliseconds?) -> Session {
+  claim if succeeds { result.ends_by(line_number) }
   claim if succeeds { result.records == [record] and result.max_gap == max_gap }
 
   if record.action is not :start { fail Problem.no_start }
@@ -210,6 +220,8 @@ fn begin(record: Record, line_number: Int, max_gap: Milliseconds?) -> Session {
 
 // This takes the session, since a record that's refused may leave it half changed.
 fn Session.followed_by(take self, record: Record, line_number: Int) -> Session {
+  proved require @ends_by(line_number - 1)
+  claim if succeeds { result.ends_by(line_number) }
   claim if succeeds { result.latest == record.at and result.began == old @began }
   claim if succeeds {
     result.records == old @records + [record] and result.max_gap == old @max_gap
