@@ -57,6 +57,9 @@ pub fn abandoned(session: Session) -> List<Branch> {
   // meets that exit first.
   for index, step in reverse session.steps {
     invariant includes_parents(points, is_placed) and is_placed[start]
+
+    // Wherever the tester stood is placed, though partway along a row of undos it waits for the
+    // first.
     invariant is_placed[position(session.steps, index)] or is_later_undo(session.steps, index)
     invariant every done in index..session.steps.size {
       session.steps[done].action is :undo or is_placed[session.steps[done].destination]
@@ -65,10 +68,6 @@ pub fn abandoned(session: Session) -> List<Branch> {
     invariant every id in 0..points.size {
       appearances(branches, id) + Int(session.history.played().has(id)) == Int(is_placed[id])
     }
-
-    invariant every branch in branches { is_unbroken(points, branch) }
-
-    invariant every branch in branches { branch.effort == effort_on(session.steps, branch.points) }
 
     exit = exit_at(session.steps, index) else continue
     run = place_run(points, edit is_placed, step.origin)
@@ -104,14 +103,9 @@ fn place_run(points: [Point], edit is_placed: List<Bool>, tip: PointId) -> List<
 
   var backward = List<PointId>(), id = tip
   while not is_placed[id] {
-    invariant is_placed.size == points.size and id < points.size and is_placed[start]
     invariant id == tip or is_placed[tip]
     invariant every other in 0..points.size {
       not is_placed[other] or is_placed[points[other].parent] or points[other].parent == id
-    }
-
-    invariant every other in 0..points.size {
-      Int(is_placed[other]) == Int((old is_placed)[other]) + backward.count_of(other)
     }
 
     invariant every index, each in backward {
@@ -145,19 +139,7 @@ fn effort_by_point(session: Session) -> List<Milliseconds> {
   claim result.size == session.history.points.size and are_efforts(session.steps, result)
 
   var effort = List<Milliseconds>.filled(session.history.points.size, 0)
-  for index, step in session.steps {
-    invariant effort.size == session.history.points.size
-      and effort.sum() == session.steps[..index].sum(each => each.effort)
-    invariant every id, total in effort {
-      total == session.steps[..index].sum(each => if each.charged_point() == id {
-        each.effort
-      } else {
-        0
-      })
-    }
-
-    effort[step.charged_point()] += step.effort
-  }
+  for step in session.steps { effort[step.charged_point()] += step.effort }
 
   effort
 }
@@ -198,17 +180,7 @@ proof fn efforts_of_branches(steps: [Step], branches: [Branch]) {
 
   if branches.last() is some(last) {
     rest = branches[..branches.size - 1]
-    prove every id: PointId {
-      appearances(branches, id) == appearances(rest, id) + last.points.count_of(id)
-    }
-
     efforts_of_branches(steps, rest)
-    prove points_of(branches) == points_of(rest) + last.points
-    prove every id in last.points {
-      last.points.count_of(id) > 0 and appearances(branches, id) <= 1 and appearances(rest, id) == 0
-    }
-
-    prove every id in last.points { not points_of(rest).has(id) }
     effort_on_join(steps, points_of(rest), last.points)
   }
 }

@@ -24,11 +24,8 @@ pub proof fn efforts_sum(steps: [Step], efforts: [Milliseconds], ids: [PointId])
 
   if ids.last() is some(last) {
     rest = ids[..ids.size - 1]
-    prove every id in 0..efforts.size { rest.count_of(id) <= ids.count_of(id) }
     efforts_sum(steps, efforts, rest)
     prove not rest.has(last)
-    effort_on_join(steps, rest, [last])
-    prove ids == rest + [last]
     prove efforts[last] == effort_on(steps, [last])
   }
 }

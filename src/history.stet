@@ -140,7 +140,6 @@ pub fn History.survivors(self) -> List<Bool> {
 
   var survives = List.filled(@points.size, false)
   for index, id in @surviving() {
-    invariant survives.size == @points.size
     invariant every other in 0..@points.size { survives[other] == @played()[..index].has(other) }
 
     survives[id] = true

@@ -40,6 +40,8 @@ pub fn find(session: Session) -> Progress {
   stood_by = with_ancestors(session.history.points, trusted_points(session))
   is_kept = without_losses(session.history.points, stood_by)
   discoveries = first_reached(session.history.points, session.situations.all, is_kept)
+
+  // All that leads to a kept point is kept, so whatever came earlier on its path is already known.
   prove every id in 0..points.size {
     if is_kept[id] {
       every earlier in path(points, id) { is_kept[earlier] }

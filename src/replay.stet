@@ -134,9 +134,10 @@ fn undo(edit history: History, recorded: SituationId?) {
   _ = history.undo()
   situation = recorded else return
   while history.situation() != situation {
-    invariant history.points == (old history).points
     invariant can_undo_to(history.points, history.here, situation)
       == can_undo_to(history.points, (old history).here, situation)
+
+    // No point that has been passed, other than the first, has the recorded situation.
     invariant every id in (old history).played() {
       if not history.played().has(id) {
         history.points[id].is_move()

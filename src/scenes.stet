@@ -101,7 +101,6 @@ fn effort_outside_spells(analysis: Analysis) -> List<Milliseconds> {
   is_covered = covered_steps(analysis.spells, session.steps.size)
   var effort = List<Milliseconds>.filled(session.history.points.size, 0)
   for index, step in session.steps {
-    invariant effort.size == session.history.points.size
     invariant are_efforts(steps_outside(session.steps, analysis.spells, index), effort)
 
     if not is_covered[index] { effort[step.charged_point()] += step.effort }
@@ -115,21 +114,8 @@ fn covered_steps(spells: [Spell], step_count: Size) -> List<Bool> {
   claim every index in 0..step_count { result[index] == is_in_spell(spells, index) }
 
   var is_covered = List.filled(step_count, false)
-  for done, spell in spells {
-    invariant is_covered.size == step_count
-    invariant every index in 0..step_count {
-      is_covered[index] == is_in_spell(spells[..done], index)
-    }
-
-    for index in spell.first_step..spell.end_step {
-      invariant is_covered.size == step_count
-      invariant every other in 0..step_count {
-        is_covered[other]
-          == (is_in_spell(spells[..done], other) or spell.first_step <= other < index)
-      }
-
-      is_covered[index] = true
-    }
+  for spell in spells {
+    for index in spell.first_step..spell.end_step { is_covered[index] = true }
   }
 
   is_covered

@@ -176,8 +176,6 @@ pub fn read(source: [u8], max_gap: Milliseconds? = none) -> Session {
       if session is some(begun) { begun.records } else { [] },
     )
 
-    invariant if session is some(begun) { begun.max_gap == max_gap and begun.ends_by(line_number) }
-
     line_number += 1
     if line.trim().is_empty() { continue }
 

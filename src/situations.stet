@@ -70,7 +70,6 @@ pub proof fn same_id_if_same(
   claim (a == b) == first.is_same(second)
 
   if first.is_same(second) {
-    prove every fact: Fact { first.has(fact) == second.has(fact) }
     prove every number in situations.all[a].facts {
       first.has(situations.facts[number]) and situations.all[b].facts.has(number)
     }
@@ -130,8 +129,6 @@ fn Situations.number_facts(edit self, state: State) -> List<FactId> {
 
   var facts: List<FactId> = [@fact_id(:room(state.room))]
   for index, item in state.items {
-    invariant @extends(old self)
-    invariant every id in facts { id < @facts.size }
     invariant every fact: Fact {
       lists(@facts, facts, fact)
         == (fact == :room(state.room) or (fact is :item(name) and state.items[..index].has(name)))
@@ -141,7 +138,6 @@ fn Situations.number_facts(edit self, state: State) -> List<FactId> {
   }
 
   for index, flag in state.flags {
-    invariant @extends(old self)
     invariant every id in facts { id < @facts.size }
     invariant every fact: Fact {
       lists(@facts, facts, fact)

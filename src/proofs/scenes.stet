@@ -30,9 +30,6 @@ proof fn wasted_once(points: [Point], branches: [Branch], leads_to_win: [Bool], 
   if branches.last() is some(last) {
     rest = branches[..branches.size - 1]
     wasted_once(points, rest, leads_to_win, id)
-    prove branches == rest + [last]
-    prove last.points.filter(each => leads_to_win.get(each) == false).count_of(id)
-      <= last.points.count_of(id)
   }
 }
 
@@ -53,16 +50,7 @@ proof fn last_spell_time(steps: [Step], rest: [Spell], last: Spell, count: Int) 
       + steps[min(last.first_step, count)..min(last.end_step, count)].sum(step => step.effort)
   decreases count
 
-  if count > 0 {
-    last_spell_time(steps, rest, last, count - 1)
-    prove is_in_spell(rest + [last], count - 1)
-      == (is_in_spell(rest, count - 1) or last.first_step <= count - 1 < last.end_step)
-  }
-}
-
-proof fn no_spell_time(steps: [Step], spells: [Spell], count: Int) {
-  require spells.is_empty()
-  claim spell_time_before(steps, spells, count) == 0
+  if count > 0 { last_spell_time(steps, rest, last, count - 1) }
 }
 
 proof fn spell_time(steps: [Step], spells: [Spell]) {
@@ -74,9 +62,6 @@ proof fn spell_time(steps: [Step], spells: [Spell]) {
     rest = spells[..spells.size - 1]
     spell_time(steps, rest)
     last_spell_time(steps, rest, last, steps.size)
-    prove spells == rest + [last]
-  } else {
-    no_spell_time(steps, spells, steps.size)
   }
 }
 
