@@ -84,6 +84,11 @@ pub fn replay(edit history: History, action: Action, recorded: SituationId?, lin
     history.played() == before.held(slot)
   }
 
+  // A save from before the log is kept in its slot, so restoring it again leads to the same point.
+  claim if succeeds and action is :restore(slot) and not before.slots.has(slot) {
+    history.played() == [start, before.points.size] and history.held(slot) == history.played()
+  }
+
   claim every slot: Text {
     if succeeds and before.slots.has(slot) and action != :save(slot) {
       history.held(slot) == before.held(slot)

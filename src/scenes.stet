@@ -162,13 +162,23 @@ fn back_out_room(analysis: Analysis, branch: Branch) -> Str {
   }
 }
 
+spec fn time_lost_in(scenes: [Scene], room: Text) -> Int {
+  scenes.sum(scene => if scene.room == room { scene.lost_ms } else { 0 })
+}
+
 // Combines the scenes of several logs, and puts the most troublesome first.
 pub fn ranked(scenes: [Scene]) -> List<Scene> {
   claim time_lost(result) == time_lost(scenes)
+  claim every scene in result { scene.lost_ms == time_lost_in(scenes, scene.room) }
+  claim every index in 1..result.size { result[index - 1].lost_ms >= result[index].lost_ms }
 
   var totals = Map<Text, Scene>()
   for index, scene in scenes {
     invariant time_lost(totals.values()) == time_lost(scenes[..index])
+    invariant every room, total in totals { total.room == room }
+    invariant every room: Text {
+      (totals.get(room)?.lost_ms else 0) == time_lost_in(scenes[..index], room)
+    }
 
     edit total = totals.get_or_insert(scene.room, Scene { room: scene.room, logs: 0 })
     total.lost_ms += scene.lost_ms
