@@ -26,7 +26,6 @@ pub proof fn efforts_sum(steps: [Step], efforts: [Milliseconds], ids: [PointId])
     rest = ids[..ids.size - 1]
     efforts_sum(steps, efforts, rest)
     prove not rest.has(last)
-    prove efforts[last] == effort_on(steps, [last])
   }
 }
 

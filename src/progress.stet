@@ -47,6 +47,7 @@ pub fn find(session: Session) -> Progress {
       every earlier in path(points, id) { is_kept[earlier] }
     }
   } by {
+    // A kept point's parent is kept, and so on back to the start.
     path_is_marked(points, is_kept, id)
   }
 

@@ -108,13 +108,9 @@ pub fn Situations.recognize(edit self, state: State) -> SituationId {
   facts.sort()
   facts.dedup()
   prove every id in facts { unsorted.has(id) }
-  prove every id in unsorted { facts.has(id) }
   prove every fact: Fact { state.has(fact) == lists(@facts, facts, fact) }
   prove lists(@facts, facts, :room(state.room))
-  if @ids.get(facts) is some(known) {
-    prove state.has(:room(@all[known].room))
-    return known
-  }
+  if @ids.get(facts) is some(known) { return known }
 
   id = @all.size
   @ids[facts] = id
@@ -138,7 +134,6 @@ fn Situations.number_facts(edit self, state: State) -> List<FactId> {
   }
 
   for index, flag in state.flags {
-    invariant every id in facts { id < @facts.size }
     invariant every fact: Fact {
       lists(@facts, facts, fact)
         == if fact is :flag(name) { state.flags[..index].has(name) } else { state.has(fact) }
