@@ -68,23 +68,47 @@ happened, such as `door_open`, and leave out counters, which would make every tu
 
 ## What's proved, and what's tested
 
-Proved, for each event that's accepted:
-- An undo takes the last move out of the playthrough, unless its `state` shows that the game refused
-  it. Nothing but a restore brings a move back.
-- A restore returns to exactly what had been played when that slot was last saved, and nothing but a
-  save to a slot changes what it holds.
-- The tester ends up in the situation that the event recorded.
+The proofs begin once a line's JSON has been read, and end at the report's data, before it's printed.
+They cover runs that finish. That no log makes the program crash or hang is only tested.
 
-Proved of the analysis:
-- A move is never progress if its situation came earlier on its own path, and it never discovers
-  anything that the tester had earlier on that path. Recognizing equal situations is only tested.
+Proved of replaying a log:
+- Every line that isn't blank is replayed, in order, and the tester ends up in the situation that it
+  recorded. Two states are the same situation just if they have the same room, items and flags.
+- An undo takes the last move out of the playthrough, unless its `state` shows that the game refused
+  it, and then it changes nothing. It takes back only moves, and goes further than one only to reach
+  the nearest point that has its `state`. Nothing but a restore brings a move back.
+- A restore returns to exactly what had been played when that slot was last saved, and nothing but a
+  save to a slot changes what it holds. A slot from before the log holds what it was first restored to.
+- An event after the start is replayed just if it could have happened: a move has a state, a save's or
+  a restore's state is the one that the log implies, a slot from before the log comes with a state,
+  and undoing moves can lead to an undo's. Refusing a log for its JSON, its first line or a time that
+  runs backward, and naming the right line, are only tested.
+
+Proved of moves:
+- No move is lost. Each has exactly one row in the report, either in the surviving playthrough or in
+  one abandoned branch, and a branch is an unbroken run from the point that it grew from. Which moves
+  share a branch, how it was left and what a row says besides its line are only tested.
+- A move is never progress if the log gave the same state earlier on its path, and it never discovers
+  anything that the tester had earlier on that path. Which moves do earn a star, and which are
+  called circles or other failed tries, is only tested.
 - A move that won the game is never a failed try, and no spell counts it as one.
 - No spell runs on past a win: a spell that takes in a winning move stops there, and is ended by it.
-  Which of the other moves a spell lists is only tested.
-- Without `--max-gap`, the steps' times add up to the whole length of the log, abandoned or not.
-  Sharing that time among branches, spells and scenes is only tested.
+  Where else spells begin and end, and which of the other moves they list, is only tested.
 
-The rest is only tested: which logs are accepted, which moves are progress or failed tries, the
-branches, spells and scenes, and the printed report, including that a tester whose last move won is
-never shown as still stuck. The tests have worked examples, damaged logs, a comparison with a plain
-model on generated sessions, and a log of 400,001 lines, which takes about a second and 200 MB.
+Proved of time:
+- Each line takes the time since the line before, up to `--max-gap`, and a log's effort is the sum of
+  those. Without `--max-gap`, that's the whole length of the log.
+- All of that time belongs to the playthrough or to exactly one branch, and a branch has just the time
+  that goes to its own rows. Which row a line's time goes to is only tested.
+- Spells never overlap, and each has just the time of its own lines.
+- A log's time lost, over all its scenes, counts each line once if it's in a spell or on a back-out,
+  even if it's both, and counts no other. It's never more than the log's effort. Which room gets that
+  time, and which moves are left out of a back-out for having led to a win, are only tested.
+- In the ranking, a room's time lost is the sum of what it lost in each log, and more comes before
+  less. The other columns, and the order of ties, are only tested.
+
+The options and the printed report are only tested too, including that a tester whose last move won is
+never shown as still stuck. The tests have worked examples, damaged logs, and a log of 400,001 lines,
+which takes about a second and 250 MB. They also compare the playthrough, branches, spells, scenes and
+ranking with a plain model, on generated sessions that have saves from before the log, restarts that
+open differently, undos of several moves, refused undos and a limit on gaps.
