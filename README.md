@@ -81,8 +81,8 @@ Proved of replaying a log:
   save to a slot changes what it holds. A slot from before the log holds what it was first restored to.
 - An event after the start is replayed just if it could have happened: a move has a state, a save's or
   a restore's state is the one that the log implies, a slot from before the log comes with a state,
-  and undoing moves can lead to an undo's. Refusing a log for its JSON, its first line or a time that
-  runs backward, and naming the right line, are only tested.
+  and undoing moves can lead to an undo's. The checks on a log's JSON, its first line and its times,
+  that they let a good log through, and that an error names the right line, are only tested.
 
 Proved of moves:
 - No move is lost. Each has exactly one row in the report, either in the surviving playthrough or in

@@ -225,6 +225,13 @@ fn Session.followed_by(take self, record: Record, line_number: Int) -> Session {
     result.records == old @records + [record] and result.max_gap == old @max_gap
   }
 
+  // The record is replayed once, so the rules of `replay` hold of every line.
+  claim if succeeds {
+    replay(action: record.action) returned _ and replay.replay.calls.size == 1
+  }
+
+  claim before replay(_, _, recorded, _) { (recorded is none) == (record.state is none) }
+
   if record.at < @latest { fail Problem.time_runs_backward }
   gap = Milliseconds(record.at.ms() - @latest.ms())
   effort = if @max_gap is some(longest) { min(gap, longest) } else { gap }
