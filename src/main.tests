@@ -375,6 +375,39 @@ test "--json calls a win without a star won" with scenarios {
   })
 }
 
+test "undoing a death before restoring doesn't take back the move that got through" with scenarios {
+  script = [
+    "start: Gate",
+    "save s",
+    "push: Gate",
+    "pull: Gate",
+    "kick: Gate",
+    "climb gate: Yard",
+    "pet dog: Yard =lost",
+    "undo",
+    "restore s",
+  ]
+  spells_and_scenes = """
+    Spells without progress: 1, taking 50s
+
+      Gate, lines 2 to 6: 3 failed tries in 50s
+        1×  > push  Gate
+        1×  > pull  Gate
+        1×  > kick  Gate
+        Ended on line 6 by > climb gate  ★ new room
+
+    == Most troublesome scenes
+
+        Scene  Time lost  Spells  Unsolved  Failed tries  Back-outs  Logs
+        Gate         50s       1         0             3          0     1
+        Yard         30s       0         0             0          2     1
+
+    """
+  with_tool(() => {
+    expect run_command("-", input: log_of(script)).stdout.ends_with(spells_and_scenes)
+  })
+}
+
 test "--max-gap cuts long pauses short" with scenarios {
   with_tool(() => {
     expect run_command("gate --max-gap 20s").stdout.starts_with("== gate: 7 moves in 1m 50s\n")
