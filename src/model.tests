@@ -3,7 +3,7 @@
 import ./analysis { analyze }
 import ./history { Ending }
 import ./log { Problem }
-import ./report { LogReport, combine, describe }
+import ./report { LogReport, Row, combine, describe }
 import ./scenes { Scene }
 import ./scripts { session_of }
 import ./session { BadLine }
@@ -162,11 +162,14 @@ fn Model.leads_to_win(self, move: Int) -> Bool {
 
 fn Model.is_kept(self, move: Int) -> Bool {
   if @at(move).after.any(played => @at(played).ending() == :lost) { return false }
-  @surviving().has(move) or @leads_to_win(move) or @lines.any(line => match line.input {
-    :save(_) => line.before.has(move)
-    :restore(_) | :restart | :restart_in(_) => line.before.has(move) and last(line.before) != move
-    else => false
-  })
+  is_saved = @lines.any(line => line.input is :save(_) and line.before.has(move))
+  @surviving().has(move) or @leads_to_win(move) or is_saved or not @is_backed_out(move)
+}
+
+// Of a move that didn't survive: it was undone, or left before another was played from it.
+fn Model.is_backed_out(self, move: Int) -> Bool {
+  @lines.any(line => line.input.is_undo() and line.before.has(move) and not line.after.has(move))
+    or not @moves().any(later => last(@at(later).before) == move)
 }
 
 fn Model.brings_news(self, row: Int) -> Bool {
@@ -371,6 +374,24 @@ test "a win is never held against the tester" (
   }
 
   expect actual.scenes.sum(scene => scene.failed_tries) <= model.moves().size - model.wins().size
+}
+
+fn all_rows(log: LogReport) -> List<Row> {
+  (log.playthrough + log.branches.flat_map(branch => branch.rows)).sorted_by(row => row.line)
+}
+
+// This too takes none of the model's rules.
+test "undoing a move just before leaving it changes what no move came to" (
+  inputs: ShortLog,
+  room: Name,
+  slot: Name,
+) {
+  move = each(Input.look, Input.go(room), Input.lose)
+  exit = each(Input.restart, Input.restart_in(room), Input.restore(slot))
+  left = play(inputs + [(move, 1), (exit, 1)]).report(false, 1)
+  undone = play(inputs + [(move, 1), (:undo, 1), (exit, 1)]).report(false, 1)
+  expect all_rows(undone).map(row => (row.outcome, row.discoveries))
+    == all_rows(left).map(row => (row.outcome, row.discoveries))
 }
 
 // Spoils each line in turn. No move sets the flag, so only a line that makes a row could have it.
