@@ -54,8 +54,8 @@ happened, such as `door_open`, and leave out counters, which would make every tu
   it lost the game or the tester backed out of it, and then a later move can earn the star.
 - **A win** is a move marked `"ending":"won"`. It has a star if it's progress. Otherwise its remark is
   `won the game`, and its `outcome` in JSON is `"won"`.
-- **Backing out** of a move is undoing it, or restoring or restarting straight after it, unless the
-  tester saved or won there or further on.
+- **Backing out** of a move is undoing it, or restoring or restarting straight after it, with no
+  other move in between, unless the tester saved or won there or further on.
 - **A failed try** is a move that changed nothing, came round in a circle to a situation from earlier
   on its own path, lost the game or was backed out of. A win never is one. Carrying a key back to
   its door, or replaying after a restart, is neither progress nor a failed try.

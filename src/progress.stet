@@ -54,16 +54,20 @@ pub fn find(session: Session) -> Progress {
   Progress { is_kept, discoveries }
 }
 
-// The points that the tester ended on, saved or won at, and the last one before the move that a
-// restore or a restart backed out of.
+// The points that the tester ended on, saved or won at, and the last that stood when they restored
+// or restarted. That backs out of the move that they were at, unless they had played on from it.
 fn trusted_points(session: Session) -> List<Bool> {
   points = session.history.points
-  var is_trusted = List.filled(points.size, false)
+  var is_trusted = List.filled(points.size, false), has_sequel = List.filled(points.size, false)
   is_trusted[session.history.here] = true
   for step in session.steps {
     match step.action {
-      :move(move) => if move.ending == :won { is_trusted[step.destination] = true }
+      :move(move) => {
+        has_sequel[step.origin] = true
+        if move.ending == :won { is_trusted[step.destination] = true }
+      }
       :save(_) => is_trusted[step.origin] = true
+      :restore(_) | :restart if has_sequel[step.origin] => is_trusted[step.origin] = true
       :restore(_) | :restart => is_trusted[points[step.origin].parent] = true
       :start | :undo => {}
     }
