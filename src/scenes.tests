@@ -27,6 +27,11 @@ test "the way to a win isn't lost time" {
     == [Scene { room: "B", lost_ms: 3000, back_outs: 1 }]
 }
 
+test "a branch that won isn't a back-out, even if the tester typed more before leaving it" {
+  script = ["start: A", "save s", "e: B", "pray: B =won", "amusing: B"]
+  expect scenes_of(script + [each("restart", "restore s", "undo: A")]).is_empty()
+}
+
 test "logs are combined, and ranked by time lost, failed tries, back-outs and name" {
   scenes = ranked([
     Scene { room: "E", lost_ms: 5 },
