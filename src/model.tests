@@ -236,7 +236,8 @@ fn Model.scene_of(self, spell: [Int]) -> Text {
 fn Model.back_outs(self, room: Str) -> List<List<Int>> {
   @branches().filter(rows => {
     tip = last(rows)
-    @at(tip).input.is_move() and not @leads_to_win(tip) and @gave_up_in(tip) == room
+    has_won = @leads_to_win(tip) or @wins().any(win => rows.has(win))
+    @at(tip).input.is_move() and not has_won and @gave_up_in(tip) == room
   })
 }
 
@@ -374,6 +375,8 @@ test "a win is never held against the tester" (
   }
 
   expect actual.scenes.sum(scene => scene.failed_tries) <= model.moves().size - model.wins().size
+  expect actual.scenes.sum(scene => scene.back_outs)
+    <= actual.branches.count(branch => branch.rows.all(row => not model.wins().has(row.line)))
 }
 
 fn all_rows(log: LogReport) -> List<Row> {

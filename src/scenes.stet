@@ -31,6 +31,7 @@ spec fn ends_in_vain(points: [Point], branch: Branch, leads_to_win: [Bool]) -> B
     and points.get(tip) is some(point)
     and point.is_move()
     and leads_to_win.get(tip) == false
+    and every id in branch.points { points.get(id)?.ending() != :won }
 }
 
 // Whether the point led to no win, and is on a branch that the tester backed out of.
