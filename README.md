@@ -64,7 +64,8 @@ happened, such as `door_open`, and leave out counters, which would make every tu
   the room that had the most of them.
 - **A branch** is a run of moves that were left for good by one restore, restart or row of undos.
 - **Time lost** in a scene is the time of its spells, and of the branches that were given up there
-  (its back-outs), with nothing counted twice. A branch that led to a win isn't a back-out.
+  (its back-outs), with nothing counted twice. A branch isn't a back-out if it has a win on it, or
+  if its last move led to one. In any other, the moves that led to a win aren't lost time.
 
 ## What's proved, and what's tested
 

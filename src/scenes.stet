@@ -150,7 +150,10 @@ fn add_back_outs(
 
 // Starting over after a win isn't trouble, and nor is leaving a game before making any move.
 fn is_back_out(analysis: Analysis, branch: Branch, leads_to_win: [Bool]) -> Bool {
-  analysis.session.history.points[branch.tip()].is_move() and not leads_to_win[branch.tip()]
+  points = analysis.session.history.points
+  points[branch.tip()].is_move()
+    and not leads_to_win[branch.tip()]
+    and branch.points.all(id => points[id].ending() != :won)
 }
 
 // A move that was backed out of, such as a fatal one, may have ended anywhere, so the trouble is
