@@ -21,3 +21,9 @@ test "a situation from another branch isn't a circle" {
   expect verdicts(["start: A", "e: B", "e: C", "restart", "e: B"])[3]
     == Verdict { outcome: :old_ground, repeats: none }
 }
+
+test "after another opening, a first walk to where the log began isn't a circle" {
+  script = ["start: Gate", each("restart: Yard", "restore old: Yard"), "s: Gate", "n: Yard"]
+  expect verdicts(script)[2..]
+    == [Verdict { outcome: :old_ground, repeats: none }, Verdict { outcome: :circle, repeats: 1 }]
+}
