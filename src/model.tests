@@ -179,8 +179,14 @@ fn Model.brings_news(self, row: Int) -> Bool {
 
 fn Model.is_progress(self, row: Int) -> Bool { @at(row).input.is_move() and @brings_news(row) }
 
+// The first line with the same state, of those from which moves alone led to this one.
 fn Model.same_as(self, row: Int) -> Int? {
-  @at(row).after.first_where(other => other != row and @at(other).state == @at(row).state)
+  played = @at(row).after
+  played.first_where(
+    other => other != row
+      and @at(other).state == @at(row).state
+      and played.all(later => later <= other or @at(later).input.is_move())
+  )
 }
 
 fn Model.is_failed_try(self, number: Int) -> Bool {
