@@ -39,7 +39,8 @@
 - A save or a restore whose `state` differs from the one that the log implies is an error.
 - A save from before the log, or a restart with a different `state` from the start's, hangs from the
   start. What it brings isn't credited to a move, but if any of that is new, it ends a spell,
-  unless the tester backs out of it as they would of a move.
+  unless the tester backs out of it as they would of a move. A circle after it goes back no further
+  than that line, so a first walk to where the log began isn't one.
 - If play goes on after a move that lost the game, no later move on that path is progress, and one
   that reaches a situation new to the path is called backed out, even if it survives.
 - An event's time is the gap since the line before. A move's goes to that move, and any other event's

@@ -1,5 +1,5 @@
 // Says what each move came to.
-import ./history { Point, PointId, start }
+import ./history { Point, PointId }
 import ./progress { Progress }
 import ./session { Session }
 
@@ -14,8 +14,8 @@ pub table Outcome | is_failed_try: Bool {
   old_ground      | false  // nothing new, but not in vain either, as in carrying a key back to its door
 }
 
-// `repeats` is the first point on the same path that had the same situation, if there's an earlier
-// one.
+// `repeats` is the first point on the same path, from its last opening on, that had the same
+// situation, if there's an earlier one.
 pub data Verdict { outcome: Outcome, repeats: PointId? }
 
 pub fn judge(session: Session, progress: Progress) -> List<Verdict> {
@@ -53,14 +53,16 @@ fn outcome_of(points: [Point], progress: Progress, id: PointId, is_repeat: Bool)
 
 type Visit = enter(PointId) | leave(PointId)
 
-// Walks the tree with a stack of its own, since a path is as deep as a playthrough is long.
+// Walks the tree with a stack of its own, since a path is as deep as a playthrough is long. Each
+// opening begins a walk: it hangs from the start, but the tester didn't get there from the start.
 fn find_repeats(points: [Point], situation_count: Size) -> List<PointId?> {
-  var children = List.filled(points.size, List<PointId>())
-  for id in 1..points.size { children[points[id].parent].push(id) }
+  var children = List.filled(points.size, List<PointId>()), pending = List<Visit>()
+  for id, point in points {
+    if point.is_move() { children[point.parent].push(id) } else { pending.push(:enter(id)) }
+  }
 
   var repeats = List<PointId?>.filled(points.size, none)
   var first_on_path = List<PointId?>.filled(situation_count, none)
-  var pending: List<Visit> = [:enter(start)]
   while pending.pop() is some(visit) {
     match visit {
       :enter(id) => {
