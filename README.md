@@ -70,14 +70,16 @@ happened, such as `door_open`, and leave out counters, which would make every tu
 ## What's proved, and what's tested
 
 The proofs begin once a line's JSON has been read, and end at the report's data, before it's printed.
-They cover runs that finish. That no log makes the program crash or hang is only tested.
+They cover runs that finish. That no log makes the program crash or hang is only tested, and so is
+that lines are numbered as they are in the file.
 
 Proved of replaying a log:
 - Every line that isn't blank is replayed, in order, and the tester ends up in the situation that it
   recorded. Two states are the same situation just if they have the same room, items and flags.
 - An undo takes the last move out of the playthrough, unless its `state` shows that the game refused
   it, and then it changes nothing. It takes back only moves, and goes further than one only to reach
-  the nearest point that has its `state`. Nothing but a restore brings a move back.
+  the nearest point that has its `state`. A restart leaves no move in the playthrough. Nothing but a
+  restore brings a move back.
 - A restore returns to exactly what had been played when that slot was last saved, and nothing but a
   save to a slot changes what it holds. A slot from before the log holds what it was first restored to.
 - An event after the start is replayed just if it could have happened: a move has a state, a save's or

@@ -17,6 +17,7 @@ pub type Analysis {
   claim branches.place_every_point(@session, @branches)
   claim branches.share_all_time(@session, @branches)
   claim spells.share_no_time(@session.steps, @spells)
+  claim spells.stop_at_wins(@session, @spells)
   claim @spells.sum(spell => spell.effort) <= @session.steps.sum(step => step.effort)
 
 pub fn analyze(take session: Session, min_tries: MinTries) -> Analysis {

@@ -56,6 +56,11 @@ pub fn replay(edit history: History, action: Action, recorded: SituationId?, lin
       or history.played() == before.played()
   }
 
+  // A restart leaves no move standing.
+  claim if succeeds and action is :restart {
+    every id in history.played() { not history.points[id].is_move() }
+  }
+
   // An event is accepted just if it could have happened.
   claim succeeds == match action {
     :start => false

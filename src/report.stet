@@ -8,8 +8,9 @@ import ./branches { Branch, Exit, appearances }
 import ./efforts { effort_on }
 import ./history { Point, PointId, is_tree, path, start }
 import ./outcomes { Outcome }
-import ./scenes { Scene, time_lost }
-import ./session { Milliseconds }
+import ./progress
+import ./scenes { Scene, lost_by_step, time_lost, time_lost_in }
+import ./session { Milliseconds, Session }
 import ./situations { Fact }
 import ./spells { Spell }
 
@@ -63,6 +64,15 @@ pub fn combine(take logs: List<LogReport>) -> Report {
   claim time_lost(result.scenes) == (old logs).sum(log => time_lost(log.scenes))
   claim identical(result.logs, old logs)
 
+  // Each room has what it lost in all the logs, and more comes before less.
+  claim every scene in result.scenes {
+    scene.lost_ms == time_lost_in((old logs).flat_map(log => log.scenes), scene.room)
+  }
+
+  claim every index in 1..result.scenes.size {
+    result.scenes[index - 1].lost_ms >= result.scenes[index].lost_ms
+  }
+
   proof time_lost_in_all(logs)
   ranking = scenes.ranked(logs.flat_map(log => log.scenes))
   Report { logs, scenes: ranking }
@@ -76,9 +86,26 @@ spec fn are_rows_of(points: [Point], rows: [Row], ids: [Int]) -> Bool {
     and every index, id in ids { points.get(id)?.line_number == rows[index].line }
 }
 
+// Whether the report has the branch's fork, its rows and its time.
+spec fn shows_branch(points: [Point], report: BranchReport, branch: Branch) -> Bool {
+  points.get(branch.fork)?.line_number == report.fork_line
+    and are_rows_of(points, report.rows, branch.points)
+    and report.effort_ms == branch.effort
+}
+
+// Whether the report has the spell's lines, its time and its ending.
+spec fn shows_spell(session: Session, report: SpellReport, spell: Spell) -> Bool {
+  session.steps.get(spell.first_step)?.line_number == report.first_line
+    and session.steps.get(spell.end_step - 1)?.line_number == report.last_line
+    and report.effort_ms == spell.effort
+    and report.ending?.line
+      == if spell.ending is some(id) { session.history.points.get(id)?.line_number } else { none }
+}
+
 pub fn describe(name: Str, analysis: Analysis) -> LogReport {
   spec steps = analysis.session.steps
   spec played = analysis.session.history.played()
+  spec wins = progress.leads_to_win(analysis.session)
 
   claim are_rows_of(analysis.session.history.points, result.playthrough, played)
 
@@ -99,6 +126,19 @@ pub fn describe(name: Str, analysis: Analysis) -> LogReport {
   // Neither the spells nor the scenes come to more than that.
   claim result.spells.sum(spell => spell.effort_ms) <= result.effort_ms
   claim time_lost(result.scenes) <= result.effort_ms
+
+  // The report has every branch and spell that was found, and all the time that the scenes lost.
+  claim result.branches.size == analysis.branches.size
+    and every index, branch in analysis.branches {
+      shows_branch(analysis.session.history.points, result.branches[index], branch)
+    }
+
+  claim result.spells.size == analysis.spells.size and every index, spell in analysis.spells {
+    shows_spell(analysis.session, result.spells[index], spell)
+  }
+
+  claim time_lost(result.scenes)
+    == range_list(0, steps.size).sum(index => lost_by_step(analysis, wins, index))
 
   history = analysis.session.history
   report = LogReport {
@@ -130,8 +170,7 @@ pub fn describe(name: Str, analysis: Analysis) -> LogReport {
 }
 
 fn describe_branch(analysis: Analysis, number: Int, branch: Branch) -> BranchReport {
-  claim are_rows_of(analysis.session.history.points, result.rows, branch.points)
-  claim result.effort_ms == branch.effort
+  claim shows_branch(analysis.session.history.points, result, branch)
 
   BranchReport {
     number,
@@ -144,7 +183,7 @@ fn describe_branch(analysis: Analysis, number: Int, branch: Branch) -> BranchRep
 }
 
 fn describe_spell(analysis: Analysis, spell: Spell) -> SpellReport {
-  claim result.effort_ms == spell.effort
+  claim shows_spell(analysis.session, result, spell)
 
   session = analysis.session
   var tries = Map<(Text, Text), Try>()

@@ -42,7 +42,7 @@ spec fn is_wasted(points: [Point], branches: [Branch], leads_to_win: [Bool], id:
 }
 
 // A step's time is lost if it's in a spell, or else on a branch that the tester backed out of.
-spec fn lost_by_step(analysis: Analysis, leads_to_win: [Bool], index: Int) -> Int {
+pub spec fn lost_by_step(analysis: Analysis, leads_to_win: [Bool], index: Int) -> Int {
   step = analysis.session.steps.get(index) else return 0
   is_lost = is_in_spell(analysis.spells, index)
     or is_wasted(
@@ -166,7 +166,7 @@ fn back_out_room(analysis: Analysis, branch: Branch) -> Str {
   }
 }
 
-spec fn time_lost_in(scenes: [Scene], room: Text) -> Int {
+pub spec fn time_lost_in(scenes: [Scene], room: Text) -> Int {
   scenes.sum(scene => if scene.room == room { scene.lost_ms } else { 0 })
 }
 

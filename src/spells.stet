@@ -24,6 +24,15 @@ spec fn win_at(session: Session, index: Int) -> PointId? {
   if step.action is :move(move) and move.ending == :won { step.destination } else { none }
 }
 
+// No spell runs on past a win: one that takes in a win stops there, and is ended by it.
+pub spec fn stop_at_wins(session: Session, spells: [Spell]) -> Bool {
+  every spell in spells {
+    every index in spell.first_step..spell.end_step {
+      if win_at(session, index) is some(win) { spell.end_step == index + 1 and spell.ending == win }
+    }
+  }
+}
+
 // Whether each spell has the time of its own steps, and begins after those before it have ended.
 pub spec fn share_no_time(steps: [Step], spells: [Spell]) -> Bool {
   (every spell in spells {
@@ -47,13 +56,7 @@ pub fn find(
     }
   }
 
-  // No spell runs on past a win: one that takes in a win stops there, and is ended by it.
-  claim every spell in result {
-    every index in spell.first_step..spell.end_step {
-      if win_at(session, index) is some(win) { spell.end_step == index + 1 and spell.ending == win }
-    }
-  }
-
+  claim stop_at_wins(session, result)
   claim share_no_time(session.steps, result)
   claim result.sum(spell => spell.effort) <= session.steps.sum(step => step.effort)
 
