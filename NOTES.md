@@ -1,17 +1,30 @@
 # Notes
 
 ## Open questions
-- **Does a save from before the log end a spell, if the tester leaves it at once?** These notes used
-  to say that it does if it brings anything new, but the program has always treated it like a move
-  that was backed out of. That's kept, since otherwise restoring the wrong slot by mistake would take
-  the stars from all that it held, and a tester who then got through could be shown as still stuck.
+- **Can a tester come back to life?** After a move marked lost, no later move on its path is progress.
+  So in a game that resurrects the player, each new room is called backed out, even in the surviving
+  playthrough, and all the rest of the game is one spell. The alternative is to let later moves earn
+  stars, but not for what the death itself brought. For now, don't mark a death that play goes on from.
+- **Are commands typed after a win tries?** Here they are, so a tester who wins and then types
+  AMUSING, SCORE and CREDITS is still stuck when the log ends, and undoing one is a back-out. The
+  alternative is to hold nothing against a tester once their path has a win on it.
+- **What if the game can undo a restore or a restart?** Here an undo takes back only moves. If that
+  undo has a `state` that's not on the restored path, the log is refused. If it has none, the last
+  restored move is taken back instead, and the playthrough is wrong with no warning. The alternative
+  is to return to where the tester stood before, whenever the undo's `state` says so.
+- **Should a save from before the log take the stars for what it holds?** Here it doesn't if the tester
+  leaves it at once, and then it ends no spell. But if they restore the wrong slot and type even LOOK,
+  it does, and they can be shown as still stuck after they get through by themselves. The alternative
+  is to count such a save only if the tester then saves, wins or ends the log on it.
 - **What if a move is saved, undone, and then restored?** The spec says both that no undone move
   survives and that a restore returns to what the slot held. Here the restore wins and the move
   stands again, since the playthrough couldn't be replayed without it.
 - **What do the logs look like?** The spec gives no format, so README.md defines one, in JSON Lines.
 - **What is progress?** Here it's reaching a room, possession or flag for the first time, by a move
   that didn't lose the game and that the tester didn't back out of. So the first lap of a circle is
-  progress where it enters new rooms, and a death isn't, whatever flag it sets.
+  progress where it enters new rooms, and a death isn't, whatever flag it sets. Nor is giving an item
+  away, unless it sets a flag. LOOK, INVENTORY and a tester's comments change nothing, so they count
+  as failed tries.
 - **What is a scene?** Here it's a room.
 
 ## Rules that must always hold
@@ -49,5 +62,6 @@
   was backed out of and led to a situation new to its path, it's the room where that was typed.
 - If rooms tie for a spell's most tries, the one that was tried last is its scene.
 - Scenes are ranked by time lost, then by failed tries in spells, back-outs and name.
+- A log that's named twice counts twice.
 - If any log is bad, each bad one's first error is given, and no report is printed.
 - The text report rounds times down to seconds. JSON has milliseconds.
