@@ -408,6 +408,74 @@ test "undoing a death before restoring doesn't take back the move that got throu
   })
 }
 
+test "a winner who types more isn't stuck" with scenarios {
+  script = [
+    "start: Nave",
+    "north: Altar",
+    "pray: Altar =won",
+    "amusing: Altar",
+    "score: Altar",
+    "credits: Altar",
+  ]
+  expected = """
+    == log: 5 moves in 50s
+
+    Surviving playthrough: 5 moves
+        1  (start)    Nave
+        2  > north    Altar  ★ new room
+        3  > pray     Altar  won the game
+        4  > amusing  Altar  after the win
+        5  > score    Altar  after the win
+        6  > credits  Altar  after the win
+
+    Abandoned branches: none
+
+    Spells without progress: none
+
+    == Most troublesome scenes: none
+
+    """
+  with_tool(() => {
+    write_file("log", log_of(script))
+    expect run_command("log") == CommandResult { stdout: expected }
+  })
+}
+
+test "--json calls a move after a win after_win, and tries on another path count" with scenarios {
+  script = [
+    "start: Altar",
+    "pray: Altar =won",
+    "amusing: Altar",
+    "undo",
+    "restart",
+    "kneel: Altar",
+  ]
+  scene = `{"room":"Altar","lost_ms":40000,"spells":1,"unsolved_spells":1,"failed_tries":1,"back_outs":0,"logs":1}`
+  expected = """
+    \{"logs":[\{"name":"log","moves":3,"effort_ms":50000,
+    "playthrough":[
+    \{"line":1,"kind":"start","text":"","room":"Altar","outcome":"opening",
+    "discoveries":[\{"room":"Altar"}],"branches":[1]},
+    \{"line":6,"kind":"move","text":"kneel","room":"Altar","outcome":"no_change",
+    "discoveries":[],"same_as_line":1,"branches":[]}],
+    "branches":[
+    \{"number":1,"fork_line":1,"exit":"restart","exit_line":5,"effort_ms":20000,"rows":[
+    \{"line":2,"kind":"move","text":"pray","room":"Altar","outcome":"won",
+    "discoveries":[],"same_as_line":1,"branches":[2]}]},
+    \{"number":2,"fork_line":2,"exit":"undo","exit_line":4,"effort_ms":20000,"rows":[
+    \{"line":3,"kind":"move","text":"amusing","room":"Altar","outcome":"after_win",
+    "discoveries":[],"same_as_line":1,"branches":[]}]}],
+    "spells":[\{"scene":"Altar","first_line":3,"last_line":6,"effort_ms":40000,
+    "tries":[\{"command":"kneel","room":"Altar","times":1}]}],
+    "scenes":[{scene}]}],"scenes":[{scene}]}
+    """
+  with_tool(() => {
+    write_file("log", log_of(script))
+    expect run_command("--json --min-tries 1 log")
+      == CommandResult { stdout: expected.replace("\n", "") + "\n" }
+  })
+}
+
 test "--max-gap cuts long pauses short" with scenarios {
   with_tool(() => {
     expect run_command("gate --max-gap 20s").stdout.starts_with("== gate: 7 moves in 1m 50s\n")
