@@ -1,6 +1,6 @@
 // All that's worked out from one session.
 import ./branches { Branch }
-import ./history { PointId }
+import ./history { PointId, has_win }
 import ./outcomes { Verdict }
 import ./progress { Progress }
 import ./session { Session }
@@ -23,9 +23,9 @@ pub type Analysis {
 pub fn analyze(take session: Session, min_tries: MinTries) -> Analysis {
   claim identical(result.session, old session)
 
-  // No spell counts a move that won the game among its tries.
+  // No spell counts a move that won the game among its tries, or a later one on that path.
   claim every spell in result.spells {
-    every id in spell.tries { result.session.history.points[id].ending() != :won }
+    every id in spell.tries { not has_win(result.session.history.points, id) }
   }
 
   // Walking in circles never counts as progress.

@@ -45,6 +45,11 @@ pub spec fn path(points: [Point], tip: Int) -> [Int] {
   path(points, points[tip].parent) + [tip]
 }
 
+// Whether a move won the game at `tip`, or earlier on its path.
+pub spec fn has_win(points: [Point], tip: Int) -> Bool {
+  any id in path(points, tip) { points.get(id)?.ending() == :won }
+}
+
 pub type History {
   pub readonly points: List<Point>,
   pub readonly here: PointId,

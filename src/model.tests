@@ -160,6 +160,10 @@ fn Model.leads_to_win(self, move: Int) -> Bool {
   @lines.any(line => line.ending() == :won and line.after.has(move))
 }
 
+fn Model.is_after_win(self, move: Int) -> Bool {
+  @at(move).before.any(played => @at(played).ending() == :won)
+}
+
 fn Model.is_kept(self, move: Int) -> Bool {
   if @at(move).after.any(played => @at(played).ending() == :lost) { return false }
   is_saved = @lines.any(line => line.input is :save(_) and line.before.has(move))
@@ -192,6 +196,7 @@ fn Model.same_as(self, row: Int) -> Int? {
 fn Model.is_failed_try(self, number: Int) -> Bool {
   @at(number).input.is_move()
     and not @wins().has(number)
+    and not @is_after_win(number)
     and (not @is_kept(number) or @same_as(number) is not none)
 }
 
@@ -238,11 +243,11 @@ fn Model.scene_of(self, spell: [Int]) -> Text {
   rooms.last_where(room => rooms.count(other => other == room) == most) else panic("it has a try")
 }
 
-// The branches that were given up in a room, other than those that won or had no move.
+// The branches that were given up in a room, other than those with a win or with no move.
 fn Model.back_outs(self, room: Str) -> List<List<Int>> {
   @branches().filter(rows => {
     tip = last(rows)
-    has_won = @leads_to_win(tip) or @wins().any(win => rows.has(win))
+    has_won = @leads_to_win(tip) or @is_after_win(tip)
     @at(tip).input.is_move() and not has_won and @gave_up_in(tip) == room
   })
 }
@@ -316,6 +321,9 @@ test "the playthrough and the branches match the model" (
   for row in actual.playthrough[1..] + actual.branches.flat_map(branch => branch.rows) {
     expect (row.outcome is :progress) == model.is_progress(row.line)
     expect (row.outcome is :won) == (model.wins().has(row.line) and not model.is_progress(row.line))
+    is_star_or_win = model.is_progress(row.line) or model.wins().has(row.line)
+    expect (row.outcome.name == "after_win")
+      == (row.kind is :move and model.is_after_win(row.line) and not is_star_or_win)
     expect row.outcome.is_failed_try == model.is_failed_try(row.line)
     expect row.same_as_line == model.same_as(row.line)
   }

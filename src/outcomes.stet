@@ -1,5 +1,5 @@
 // Says what each move came to.
-import ./history { Point, PointId }
+import ./history { Point, PointId, has_win }
 import ./progress { Progress }
 import ./session { Session }
 
@@ -21,9 +21,9 @@ pub data Verdict { outcome: Outcome, repeats: PointId? }
 pub fn judge(session: Session, progress: Progress) -> List<Verdict> {
   claim result.size == session.history.points.size
 
-  // The move that won the game is never a failed try.
-  claim every id, point in session.history.points {
-    if point.ending() == :won { not result[id].outcome.is_failed_try }
+  // Neither the move that won the game nor any later one on its path is a failed try.
+  claim every id, verdict in result {
+    if has_win(session.history.points, id) { not verdict.outcome.is_failed_try }
   }
 
   claim every id, verdict in result {

@@ -5,7 +5,7 @@ import json { Json }
 import ./analysis { Analysis }
 import ./branches { Branch, appearances }
 import ./efforts { are_efforts, effort_on, efforts_sum }
-import ./history { Point, PointId }
+import ./history { Point, PointId, has_win }
 import ./progress
 import ./session { Milliseconds, Step }
 import ./spells { Spell, share_no_time }
@@ -31,6 +31,7 @@ spec fn ends_in_vain(points: [Point], branch: Branch, leads_to_win: [Bool]) -> B
     and points.get(tip) is some(point)
     and point.is_move()
     and leads_to_win.get(tip) == false
+    and not has_win(points, branch.fork)
     and every id in branch.points { points.get(id)?.ending() != :won }
 }
 
