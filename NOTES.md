@@ -5,9 +5,6 @@
   So in a game that resurrects the player, each new room is called backed out, even in the surviving
   playthrough, and all the rest of the game is one spell. The alternative is to let later moves earn
   stars, but not for what the death itself brought. For now, don't mark a death that play goes on from.
-- **Are commands typed after a win tries?** Here they are, so a tester who wins and then types
-  AMUSING, SCORE and CREDITS is still stuck when the log ends, and undoing one is a back-out. The
-  alternative is to hold nothing against a tester once their path has a win on it.
 - **What if the game can undo a restore or a restart?** Here an undo takes back only moves. If that
   undo has a `state` that's not on the restored path, the log is refused. If it has none, the last
   restored move is taken back instead, and the playthrough is wrong with no warning. The alternative
@@ -34,7 +31,7 @@
 4. All my time counts as effort, once, including the time on branches that I abandoned.
 5. No move is lost: each is in the surviving playthrough or in exactly one abandoned branch.
 6. A log that's damaged or contradicts itself is refused with its line number, and never guessed at.
-7. The move that won the game is never a failed try.
+7. The move that won the game is never a failed try, and nor is anything I type after it on that path.
 8. No spell runs on past a win, so if my last move won, I'm never still stuck.
 
 ## Other rules

@@ -53,19 +53,22 @@ happened, such as `door_open`, and leave out counters, which would make every tu
 - **Progress (★)** is a move that first reaches a room, a possession or a flag. It doesn't count if
   it lost the game or the tester backed out of it, and then a later move can earn the star.
 - **A win** is a move marked `"ending":"won"`. It has a star if it's progress. Otherwise its remark is
-  `won the game`, and its `outcome` in JSON is `"won"`.
+  `won the game`, and its `outcome` in JSON is `"won"`. A later move on its path that's neither
+  progress nor a win is `after the win`, or `"after_win"`.
 - **Backing out** of a move is undoing it, or restoring or restarting straight after it, with no
   other move in between, unless the tester saved or won there or further on.
 - **A failed try** is a move that changed nothing, came round in a circle to a situation from earlier
-  on its own path, lost the game or was backed out of. A win never is one. Carrying a key back to
-  its door, or replaying after a restart, is neither progress nor a failed try.
+  on its own path, lost the game or was backed out of. A win never is one, and nor is a move with
+  a win earlier on its path. Carrying a key back to its door, or replaying after a restart, is
+  neither progress nor a failed try.
 - **A spell** runs from one piece of progress or win to the next, through any undos and restores, and
   has enough failed tries. It takes in the line and the time of the move that ended it. Its scene is
   the room that had the most of them.
 - **A branch** is a run of moves that were left for good by one restore, restart or row of undos.
 - **Time lost** in a scene is the time of its spells, and of the branches that were given up there
-  (its back-outs), with nothing counted twice. A branch isn't a back-out if it has a win on it, or
-  if its last move led to one. In any other, the moves that led to a win aren't lost time.
+  (its back-outs), with nothing counted twice. A branch isn't a back-out if there's a win on it or
+  earlier on its path, or if its last move led to one. In any other, the moves that led to a win
+  aren't lost time.
 
 ## What's proved, and what's tested
 
@@ -94,7 +97,8 @@ Proved of moves:
 - A move is never progress if the log gave the same state earlier on its path, and it never discovers
   anything that the tester had earlier on that path. Which moves do earn a star, and which are
   called circles or other failed tries, is only tested.
-- A move that won the game is never a failed try, and no spell counts it as one.
+- A move that won the game, or has a win earlier on its path, is never a failed try, and no spell
+  counts it as one.
 - No spell runs on past a win: a spell that takes in a winning move stops there, and is ended by it.
   Where else spells begin and end, and which of the other moves they list, is only tested.
 
@@ -105,8 +109,9 @@ Proved of time:
   that goes to its own rows. Which row a line's time goes to is only tested.
 - Spells never overlap, and each has just the time of its own lines.
 - A log's time lost, over all its scenes, counts each line once if it's in a spell or on a back-out,
-  even if it's both, and counts no other. It's never more than the log's effort. Which room gets that
-  time, and which moves are left out of a back-out for having led to a win, are only tested.
+  even if it's both, and counts no other. It's never more than the log's effort. A branch with a win
+  on it, or earlier on its path, loses no time as a back-out. Which room gets the time, the number
+  of back-outs, and which moves are left out of one for having led to a win, are only tested.
 - In the ranking, a room's time lost is the sum of what it lost in each log, and more comes before
   less. The other columns, and the order of ties, are only tested.
 

@@ -103,6 +103,7 @@ fn remark(row: Row) -> Text {
   match row.outcome {
     :progress => "★ " + row.discoveries.map(fact => discovery(fact)).join(", ")
     :won => "won the game"
+    :after_win => "after the win"
     :lost => "lost the game"
     :no_change => "no change"
     :circle => "in a circle, as on line {row.same_as_line else panic("a circle repeats a point")}"

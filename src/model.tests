@@ -322,7 +322,7 @@ test "the playthrough and the branches match the model" (
     expect (row.outcome is :progress) == model.is_progress(row.line)
     expect (row.outcome is :won) == (model.wins().has(row.line) and not model.is_progress(row.line))
     is_star_or_win = model.is_progress(row.line) or model.wins().has(row.line)
-    expect (row.outcome.name == "after_win")
+    expect (row.outcome is :after_win)
       == (row.kind is :move and model.is_after_win(row.line) and not is_star_or_win)
     expect row.outcome.is_failed_try == model.is_failed_try(row.line)
     expect row.same_as_line == model.same_as(row.line)

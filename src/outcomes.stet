@@ -1,12 +1,13 @@
 // Says what each move came to.
 import ./history { Point, PointId, has_win }
-import ./progress { Progress }
+import ./progress { Progress, has_won }
 import ./session { Session }
 
 pub table Outcome | is_failed_try: Bool {
   opening         | false  // not a move, but the start, a restart or an outside save
   progress        | false
   won             | false  // a winning move that isn't progress
+  after_win       | false  // any other move that has a win earlier on its path
   lost            | true
   no_change       | true
   circle          | true  // back in a situation from earlier on the same path
@@ -32,19 +33,27 @@ pub fn judge(session: Session, progress: Progress) -> List<Verdict> {
 
   points = session.history.points
   repeats = find_repeats(points, session.situations.all.size)
+  is_won = has_won(session)
   List.filled_by(points.size, id => Verdict {
-    outcome: outcome_of(points, progress, id, repeats[id] is not none),
+    outcome: outcome_of(points, progress, id, is_won[id], repeats[id] is not none),
     repeats: repeats[id],
   })
 }
 
-fn outcome_of(points: [Point], progress: Progress, id: PointId, is_repeat: Bool) -> Outcome {
+fn outcome_of(
+  points: [Point],
+  progress: Progress,
+  id: PointId,
+  is_won: Bool,
+  is_repeat: Bool,
+) -> Outcome {
   claim (result == :progress) == (points[id].is_move() and not progress.discoveries[id].is_empty())
 
   point = points[id]
   if not point.is_move() { return :opening }
   if not progress.discoveries[id].is_empty() { return :progress }
   if point.ending() == :won { return :won }
+  if is_won { return :after_win }
   if point.ending() == :lost { return :lost }
   if point.situation == points[point.parent].situation { return :no_change }
   if is_repeat { return :circle }

@@ -1,7 +1,7 @@
 // Decides which moves were progress: those that first reached a room, a possession or a flag, and
 // that neither lost the game nor were backed out of. A new situation isn't enough, or carrying each
 // new thing around the same rooms would count.
-import ./history { Point, includes_parents, is_tree, path, start }
+import ./history { Point, has_win, includes_parents, is_tree, path, start }
 import ./session { Session, circles_are_recognized }
 import ./situations { FactId, Situation }
 
@@ -82,6 +82,19 @@ pub fn leads_to_win(session: Session) -> List<Bool> {
 
   points = session.history.points
   with_ancestors(points, points.map(point => point.ending() == :won))
+}
+
+// For each point, whether a winning move was made there or earlier on its path.
+pub fn has_won(session: Session) -> List<Bool> {
+  claim result.size == session.history.points.size
+  claim every id, is_won in result { is_won == has_win(session.history.points, id) }
+
+  var marks = List<Bool>()
+  for id, point in session.history.points {
+    marks.push(point.ending() == :won or (id != start and marks[point.parent]))
+  }
+
+  marks
 }
 
 fn with_ancestors(points: [Point], take marks: List<Bool>) -> List<Bool> {

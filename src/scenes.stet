@@ -31,8 +31,7 @@ spec fn ends_in_vain(points: [Point], branch: Branch, leads_to_win: [Bool]) -> B
     and points.get(tip) is some(point)
     and point.is_move()
     and leads_to_win.get(tip) == false
-    and not has_win(points, branch.fork)
-    and every id in branch.points { points.get(id)?.ending() != :won }
+    and not has_win(points, tip)
 }
 
 // Whether the point led to no win, and is on a branch that the tester backed out of.
@@ -135,12 +134,13 @@ fn add_back_outs(
     == time_lost((old scenes).values())
       + wasted(points, analysis.branches, leads_to_win).sum(id => effort.get(id) else 0)
 
+  has_won = progress.has_won(analysis.session)
   for index, branch in analysis.branches {
     invariant time_lost(scenes.values())
       == time_lost((old scenes).values())
         + wasted(points, analysis.branches[..index], leads_to_win).sum(id => effort.get(id) else 0)
 
-    if not is_back_out(analysis, branch, leads_to_win) { continue }
+    if not is_back_out(analysis, branch, leads_to_win, has_won) { continue }
 
     room = back_out_room(analysis, branch)
     edit scene = scenes.get_or_insert(room, Scene { room })
@@ -150,11 +150,9 @@ fn add_back_outs(
 }
 
 // Starting over after a win isn't trouble, and nor is leaving a game before making any move.
-fn is_back_out(analysis: Analysis, branch: Branch, leads_to_win: [Bool]) -> Bool {
-  points = analysis.session.history.points
-  points[branch.tip()].is_move()
-    and not leads_to_win[branch.tip()]
-    and branch.points.all(id => points[id].ending() != :won)
+fn is_back_out(analysis: Analysis, branch: Branch, leads_to_win: [Bool], has_won: [Bool]) -> Bool {
+  tip = branch.tip()
+  analysis.session.history.points[tip].is_move() and not leads_to_win[tip] and not has_won[tip]
 }
 
 // A move that was backed out of, such as a fatal one, may have ended anywhere, so the trouble is
