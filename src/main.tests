@@ -476,6 +476,49 @@ test "--json calls a move after a win after_win, and tries on another path count
   })
 }
 
+test "moves after a resurrection earn stars, but not for what the death brought" with scenarios {
+  script = [
+    "start: Cliff",
+    "save top",
+    "jump: Hades !died =lost",
+    "look: Hades !died",
+    "north: Forest !died",
+    "take axe: Forest +axe !died",
+    "look: Forest +axe !died",
+    "restore top",
+    "climb down: Hades",
+  ]
+  expected = """
+    == log: 6 moves in 1m 20s
+
+    Surviving playthrough: 1 move
+        1  (start)       Cliff
+           └─ branch 1
+        9  > climb down  Hades  ★ new room
+
+    Abandoned branches: 1, taking 1m 00s
+
+      Branch 1, from line 1: 5 moves in 1m 00s, left by restoring "top" on line 8
+        3  > jump      Hades   lost the game
+        4  > look      Hades   no change
+        5  > north     Forest  ★ new room
+        6  > take axe  Forest  ★ got axe
+        7  > look      Forest  no change
+
+    Spells without progress: none
+
+    == Most troublesome scenes
+
+        Scene   Time lost  Spells  Unsolved  Failed tries  Back-outs  Logs
+        Forest     1m 00s       0         0             0          1     1
+
+    """
+  with_tool(() => {
+    write_file("log", log_of(script))
+    expect run_command("log") == CommandResult { stdout: expected }
+  })
+}
+
 test "--max-gap cuts long pauses short" with scenarios {
   with_tool(() => {
     expect run_command("gate --max-gap 20s").stdout.starts_with("== gate: 7 moves in 1m 50s\n")

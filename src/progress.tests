@@ -44,3 +44,9 @@ test "a move that won or was saved is progress, even if the tester then goes bac
 test "what came with an outside save isn't credited to a move" {
   expect progress_lines(["start: A", "restore old: B +key", "look: B +key"]).is_empty()
 }
+
+test "what a death brought earns no star on its path, even after it has been left behind" {
+  script = ["start: A", "jump: Hades !died =lost", "n: B", "s: Hades", "pray: Hades !died !freed"]
+  found = find(session_of(script))
+  expect found.discoveries.map(facts => facts.size) == [1, 0, 1, 0, 1]
+}
