@@ -33,6 +33,9 @@ pub fn analyze(take session: Session, min_tries: MinTries) -> Analysis {
     if result.session.is_circle(id) { verdict.outcome != :progress }
   }
 
+  // No move in the surviving playthrough is called backed out.
+  claim every id in result.session.history.played() { result.verdicts[id].outcome != :backed_out }
+
   abandoned = branches.abandoned(session)
   var forks = List.filled(session.history.points.size, List<Size>())
   for index, branch in abandoned { forks[branch.fork].push(index) }

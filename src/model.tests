@@ -7,6 +7,7 @@ import ./report { LogReport, Row, combine, describe }
 import ./scenes { Scene }
 import ./scripts { session_of }
 import ./session { BadLine }
+import ./situations { Fact }
 
 type Name = a | b | c
 type Seconds = Int where 0 <= it <= 100
@@ -59,6 +60,14 @@ fn changed(state: [Text], input: Input) -> List<Text> {
   }
 
   [room] + things.sorted()
+}
+
+fn word_for(fact: Fact) -> Text {
+  match fact {
+    :room(name) => name
+    :item(name) => "+{name}"
+    :flag(name) => "!{name}"
+  }
 }
 
 // What a slot held before the log. One holds just what the log starts with.
@@ -165,7 +174,7 @@ fn Model.is_after_win(self, move: Int) -> Bool {
 }
 
 fn Model.is_kept(self, move: Int) -> Bool {
-  if @at(move).after.any(played => @at(played).ending() == :lost) { return false }
+  if @at(move).ending() == :lost { return false }
   is_saved = @lines.any(line => line.input is :save(_) and line.before.has(move))
   @surviving().has(move) or @leads_to_win(move) or is_saved or not @is_backed_out(move)
 }
@@ -176,10 +185,16 @@ fn Model.is_backed_out(self, move: Int) -> Bool {
     or not @moves().any(later => last(@at(later).before) == move)
 }
 
-fn Model.brings_news(self, row: Int) -> Bool {
-  earlier = [1] + @rows().filter(other => other < row and @is_kept(other))
-  @is_kept(row) and @at(row).state.any(fact => earlier.all(other => not @at(other).state.has(fact)))
+// Whether the row could earn a star for the fact, unless an earlier one has.
+fn Model.could_earn(self, row: Int, fact: Text) -> Bool {
+  @at(row).after.filter(played => @at(played).state.has(fact)) == [row] and @is_kept(row)
 }
+
+fn Model.news(self, row: Int) -> List<Text> {
+  @at(row).state.filter(fact => @rows().first_where(other => @could_earn(other, fact)) == row)
+}
+
+fn Model.brings_news(self, row: Int) -> Bool { not @news(row).is_empty() }
 
 fn Model.is_progress(self, row: Int) -> Bool { @at(row).input.is_move() and @brings_news(row) }
 
@@ -319,6 +334,7 @@ test "the playthrough and the branches match the model" (
   }
 
   for row in actual.playthrough[1..] + actual.branches.flat_map(branch => branch.rows) {
+    expect row.discoveries.map(fact => word_for(fact)).sorted() == model.news(row.line).sorted()
     expect (row.outcome is :progress) == model.is_progress(row.line)
     expect (row.outcome is :won) == (model.wins().has(row.line) and not model.is_progress(row.line))
     is_star_or_win = model.is_progress(row.line) or model.wins().has(row.line)
