@@ -1,10 +1,6 @@
 # Notes
 
 ## Open questions
-- **Can a tester come back to life?** After a move marked lost, no later move on its path is progress.
-  So in a game that resurrects the player, each new room is called backed out, even in the surviving
-  playthrough, and all the rest of the game is one spell. The alternative is to let later moves earn
-  stars, but not for what the death itself brought. For now, don't mark a death that play goes on from.
 - **What if the game can undo a restore or a restart?** Here an undo takes back only moves. If that
   undo has a `state` that's not on the restored path, the log is refused. If it has none, the last
   restored move is taken back instead, and the playthrough is wrong with no warning. The alternative
@@ -27,12 +23,13 @@
 ## Rules that must always hold
 1. The surviving playthrough has no move that I undid, unless I restored a save that held it.
 2. Restoring a save takes me to what the slot held at that time, even if I overwrite it later.
-3. Walking in circles never counts as progress.
+3. Walking in circles never counts as progress, even after a death.
 4. All my time counts as effort, once, including the time on branches that I abandoned.
 5. No move is lost: each is in the surviving playthrough or in exactly one abandoned branch.
 6. A log that's damaged or contradicts itself is refused with its line number, and never guessed at.
 7. The move that won the game is never a failed try, and nor is anything I type after it on that path.
 8. No spell runs on past a win, so if my last move won, I'm never still stuck.
+9. No move in my surviving playthrough is called backed out.
 
 ## Other rules
 - Rooms, items, flags and slots are compared exactly. The order and repeats of items and flags are
@@ -51,8 +48,6 @@
   start. What it brings isn't credited to a move, but if any of that is new, it ends a spell,
   unless the tester backs out of it as they would of a move. A circle after it goes back no further
   than that line, so a first walk to where the log began isn't one.
-- If play goes on after a move that lost the game, no later move on that path is progress, and one
-  that reaches a situation new to the path is called backed out, even if it survives.
 - An event's time is the gap since the line before. A move's goes to that move, and any other event's
   to the move that the tester stood at. Time that runs backward, by a microsecond or more, is an error.
 - A branch is given up in the room where the tester stood. But if its last move lost the game, or

@@ -51,7 +51,9 @@ happened, such as `door_open`, and leave out counters, which would make every tu
 ## How to read the report
 
 - **Progress (★)** is a move that first reaches a room, a possession or a flag. It doesn't count if
-  it lost the game or the tester backed out of it, and then a later move can earn the star.
+  it lost the game or the tester backed out of it, and then a later move can earn the star. But no
+  move earns one for anything that an earlier state on its own path held. So if play goes on after a
+  death, a room or flag that the death brought can earn its star only on another path.
 - **A win** is a move marked `"ending":"won"`. It has a star if it's progress. Otherwise its remark is
   `won the game`, and its `outcome` in JSON is `"won"`. A later move on its path that's neither
   progress nor a win is `after the win`, or `"after_win"`.
@@ -95,8 +97,10 @@ Proved of moves:
   one abandoned branch, and a branch is an unbroken run from the point that it grew from. Which moves
   share a branch, how it was left and what a row says besides its line are only tested.
 - A move is never progress if the log gave the same state earlier on its path, and it never discovers
-  anything that the tester had earlier on that path. Which moves do earn a star, and which are
-  called circles or other failed tries, is only tested.
+  anything that the tester had earlier on that path, even by dying.
+- No move in the surviving playthrough is called backed out. Unless it lost the game, it earns a star
+  for each thing that it brought to its path, if nothing that counts did so first. Which abandoned
+  moves and openings count, and which moves are called circles or other failed tries, is only tested.
 - A move that won the game, or has a win earlier on its path, is never a failed try, and no spell
   counts it as one.
 - No spell runs on past a win: a spell that takes in a winning move stops there, and is ended by it.

@@ -31,6 +31,12 @@ pub fn judge(session: Session, progress: Progress) -> List<Verdict> {
     if verdict.outcome == :progress { not progress.discoveries[id].is_empty() }
   }
 
+  claim every id, verdict in result {
+    if verdict.outcome == :backed_out {
+      not progress.is_kept[id] and session.history.points[id].ending() != :lost
+    }
+  }
+
   points = session.history.points
   repeats = find_repeats(points, session.situations.all.size)
   is_won = has_won(session)

@@ -2,8 +2,9 @@
 // that neither lost the game nor were backed out of. A new situation isn't enough, or carrying each
 // new thing around the same rooms would count.
 import ./history { Point, has_win, includes_parents, is_tree, path, start }
+import ./novelty { brings, brought_by_point }
 import ./session { Session, circles_are_recognized }
-import ./situations { FactId, Situation }
+import ./situations { FactId }
 
 pub data Progress {
   is_kept: List<Bool>,              // for each point, whether it can count as progress
@@ -36,19 +37,39 @@ pub fn find(session: Session) -> Progress {
     if session.is_circle(id) { result.discoveries[id].is_empty() }
   }
 
+  // A surviving move counts unless it lost the game, whatever came before it.
+  claim every id in session.history.played() {
+    result.is_kept[id] == (points[id].ending() != :lost)
+  }
+
+  // Of the points that count and bring a fact to their paths, the first discovers it.
+  claim every id in 0..points.size {
+    every fact: FactId {
+      result.discoveries[id].has(fact)
+        == (result.is_kept[id]
+          and brings(points, session.situations.all, id, fact)
+          and every earlier in 0..id {
+            not (result.is_kept[earlier] and brings(points, session.situations.all, earlier, fact))
+          })
+    }
+  }
+
   proof circles_are_recognized(session)
   stood_by = with_ancestors(session.history.points, trusted_points(session))
-  is_kept = without_losses(session.history.points, stood_by)
-  discoveries = first_reached(session.history.points, session.situations.all, is_kept)
+  is_kept = List.filled_by(
+    stood_by.size,
+    id => stood_by[id] and session.history.points[id].ending() != :lost,
+  )
 
-  // All that leads to a kept point is kept, so whatever came earlier on its path is already known.
+  // A death takes no star, but later moves on its path can't earn one for what it brought.
+  brought = brought_by_point(session.history.points, session.situations.all)
+  discoveries = first_reached(brought, is_kept)
+  prove every id in session.history.played() { stood_by[id] } by {
+    path_is_marked(points, stood_by, session.history.here)
+  }
+
   prove every id in 0..points.size {
-    if is_kept[id] {
-      every earlier in path(points, id) { is_kept[earlier] }
-    }
-  } by {
-    // A kept point's parent is kept, and so on back to the start.
-    path_is_marked(points, is_kept, id)
+    discoveries[id].is_empty() or brings(points, session.situations.all, id, discoveries[id][0])
   }
 
   Progress { is_kept, discoveries }
@@ -57,6 +78,8 @@ pub fn find(session: Session) -> Progress {
 // The points that the tester ended on, saved or won at, and the last that stood when they restored
 // or restarted. That backs out of the move that they were at, unless they had played on from it.
 fn trusted_points(session: Session) -> List<Bool> {
+  claim result.size == session.history.points.size and result[session.history.here]
+
   points = session.history.points
   var is_trusted = List.filled(points.size, false), has_sequel = List.filled(points.size, false)
   is_trusted[session.history.here] = true
@@ -101,24 +124,13 @@ fn with_ancestors(points: [Point], take marks: List<Bool>) -> List<Bool> {
   proved require is_tree(points)
   require marks.size == points.size
   claim includes_parents(points, result)
+  claim every id, is_marked in old marks { not is_marked or result[id] }
 
   for id in reverse 0..points.size {
     // A parent comes before its children, so one pass backward is enough.
     invariant every done in id..points.size { not marks[done] or marks[points[done].parent] }
 
     if marks[id] { marks[points[id].parent] = true }
-  }
-
-  marks
-}
-
-// Unmarks each move that lost the game, and all that follows it.
-fn without_losses(points: [Point], take marks: List<Bool>) -> List<Bool> {
-  proved require is_tree(points), marks.size == points.size
-  claim includes_parents(points, result)
-
-  for id, point in points {
-    if point.ending() == :lost or not marks[point.parent] { marks[id] = false }
   }
 
   marks
@@ -132,60 +144,36 @@ proof fn path_is_marked(points: [Point], marks: [Bool], tip: Int) {
   if tip != start { path_is_marked(points, marks, points[tip].parent) }
 }
 
-// Whether a kept point before `end` has the fact.
-spec fn was_reached(
-  points: [Point],
-  situations: [Situation],
-  is_kept: [Bool],
-  end: Int,
-  fact: FactId,
-) -> Bool {
-  any id in 0..end {
-    is_kept.get(id) == true and holds(points, situations, id, fact)
-  }
+// Whether a kept point before `end` brought the fact.
+spec fn was_reached(brought: [List<FactId>], is_kept: [Bool], end: Int, fact: FactId) -> Bool {
+  any id in 0..end { reaches(brought, is_kept, id, fact) }
 }
 
-spec fn holds(points: [Point], situations: [Situation], id: Int, fact: FactId) -> Bool {
-  points.get(id) is some(point)
-    and situations.get(point.situation) is some(situation)
-    and situation.facts.has(fact)
+spec fn reaches(brought: [List<FactId>], is_kept: [Bool], id: Int, fact: FactId) -> Bool {
+  is_kept.get(id) == true and brought.get(id) is some(facts) and facts.has(fact)
 }
 
-spec fn is_first(
-  points: [Point],
-  situations: [Situation],
-  is_kept: [Bool],
-  id: Int,
-  fact: FactId,
-) -> Bool {
-  is_kept.get(id) == true
-    and holds(points, situations, id, fact)
-    and not was_reached(points, situations, is_kept, id, fact)
+spec fn is_first(brought: [List<FactId>], is_kept: [Bool], id: Int, fact: FactId) -> Bool {
+  reaches(brought, is_kept, id, fact) and not was_reached(brought, is_kept, id, fact)
 }
 
-fn first_reached(points: [Point], situations: [Situation], is_kept: [Bool]) -> List<List<FactId>> {
-  require is_kept.size == points.size
-  claim result.size == points.size
-  claim every id in 0..points.size {
-    every fact: FactId {
-      result[id].has(fact) == is_first(points, situations, is_kept, id, fact)
-    }
+fn first_reached(brought: [List<FactId>], is_kept: [Bool]) -> List<List<FactId>> {
+  require is_kept.size == brought.size
+  claim result.size == brought.size
+  claim every id in 0..brought.size {
+    every fact: FactId { result[id].has(fact) == is_first(brought, is_kept, id, fact) }
   }
 
   var known = Set<FactId>(), discoveries = List<List<FactId>>()
-  for id, point in points {
+  for id, facts in brought {
     invariant discoveries.size == id
-    invariant every fact: FactId {
-      known.has(fact) == was_reached(points, situations, is_kept, id, fact)
-    }
-
+    invariant every fact: FactId { known.has(fact) == was_reached(brought, is_kept, id, fact) }
     invariant every done in 0..id {
       every fact: FactId {
-        discoveries[done].has(fact) == is_first(points, situations, is_kept, done, fact)
+        discoveries[done].has(fact) == is_first(brought, is_kept, done, fact)
       }
     }
 
-    facts = situations[point.situation].facts
     fresh: List<FactId> = if is_kept[id] { facts.filter(fact => not known.has(fact)) } else { [] }
     known.extend(fresh)
     discoveries.push(fresh)

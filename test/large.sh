@@ -1,16 +1,18 @@
 #!/bin/sh
-# Runs a log of 400,001 lines through the built program, with a playthrough that's 100,000 moves deep
-# and 100,000 abandoned branches.
+# Runs logs of up to 400,001 lines through the built program.
 set -eu
 
-awk 'function event(fields) {
+helpers='function event(fields) {
   printf "{\"at\":\"2027-01-%02dT%02d:%02d:%02dZ\",%s}\n",
     1 + t / 86400, t / 3600 % 24, t / 60 % 60, t % 60, fields
   t++
 }
 function state(room) {
   return "\"state\":{\"room\":\"" room "\",\"items\":[\"lamp\",\"key\"],\"flags\":[\"lit\"]}"
-}
+}'
+
+# A playthrough that's 100,000 moves deep, and 100,000 abandoned branches.
+awk "$helpers"'
 BEGIN {
   event("\"event\":\"start\"," state("room 0"))
   for (i = 1; i <= 100000; i++) {
@@ -29,3 +31,17 @@ grep -qxF 'Spells without progress: 100,000, taking 111h 06m 40s' out
 
 "$PROGRAM" log --json > out
 grep -qF '"moves":200000,"effort_ms":400000000' out
+
+# One path with 100,000 deaths, each in a new room, that keeps going back to the first of those.
+awk "$helpers"'
+BEGIN {
+  event("\"event\":\"start\"," state("room 0"))
+  for (i = 1; i <= 100000; i++) {
+    event("\"event\":\"move\",\"command\":\"jump\",\"ending\":\"lost\"," state("pit " i))
+    event("\"event\":\"move\",\"command\":\"north\"," state("room " i))
+    event("\"event\":\"move\",\"command\":\"down\"," state("pit 1"))
+  }
+}' > log
+
+"$PROGRAM" log > out
+test "$(grep -c '^ *[0-9].*★' out)" = 100000
