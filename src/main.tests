@@ -519,6 +519,57 @@ test "moves after a resurrection earn stars, but not for what the death brought"
   })
 }
 
+test "a look at the wrong slot takes no later star" with scenarios {
+  script = [
+    "start: Hall",
+    "restore old: Tower +key !open",
+    "look: Tower +key !open",
+    "restart",
+    "knock: Hall",
+    "push door: Hall",
+    "take key: Hall +key",
+    "unlock door: Hall +key !open",
+    "up: Tower +key !open",
+  ]
+  expected = """
+    == log: 6 moves in 1m 20s
+
+    Surviving playthrough: 5 moves
+        1  (start)        Hall
+           └─ branch 1
+        5  > knock        Hall   no change
+        6  > push door    Hall   no change
+        7  > take key     Hall   ★ got key
+        8  > unlock door  Hall   ★ set open
+        9  > up           Tower  ★ new room
+
+    Abandoned branches: 1, taking 20s
+
+      Branch 1, from line 1: 1 move in 20s, left by restarting on line 4
+        2  (restore "old", from before this log)  Tower
+        3  > look                                 Tower  no change
+
+    Spells without progress: 1, taking 1m 00s
+
+      Hall, lines 2 to 7: 3 failed tries in 1m 00s
+        1×  > look       Tower
+        1×  > knock      Hall
+        1×  > push door  Hall
+        Ended on line 7 by > take key  ★ got key
+
+    == Most troublesome scenes
+
+        Scene  Time lost  Spells  Unsolved  Failed tries  Back-outs  Logs
+        Hall      1m 00s       1         0             3          0     1
+        Tower         0s       0         0             0          1     1
+
+    """
+  with_tool(() => {
+    write_file("log", log_of(script))
+    expect run_command("log") == CommandResult { stdout: expected }
+  })
+}
+
 test "--max-gap cuts long pauses short" with scenarios {
   with_tool(() => {
     expect run_command("gate --max-gap 20s").stdout.starts_with("== gate: 7 moves in 1m 50s\n")

@@ -50,3 +50,15 @@ test "what a death brought earns no star on its path, even after it has been lef
   found = find(session_of(script))
   expect found.discoveries.map(facts => facts.size) == [1, 0, 1, 0, 1]
 }
+
+test "another opening takes stars only if the tester saves, wins or changes something there" {
+  opening = ["start: A", each("restore old: Z", "restart: Z"), "look: Z"]
+  (there, is_taken) = each(
+    ("wait: Z", false),
+    ("jump: Z =lost", false),
+    ("save s", true),
+    ("pray: Z =won", true),
+    ("n: A", true),
+  )
+  expect progress_lines(opening + [there, "undo", "restart", "e: Z"]).is_empty() == is_taken
+}
