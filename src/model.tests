@@ -173,7 +173,17 @@ fn Model.is_after_win(self, move: Int) -> Bool {
   @at(move).before.any(played => @at(played).ending() == :won)
 }
 
+// Of an opening: there or further on, the tester saved, won, changed the situation or ended the
+// log.
+fn Model.is_taken_up(self, opening: Int) -> Bool {
+  @surviving().has(opening) or @lines.any(line => {
+    is_change = line.input.is_move() and line.state != @at(last(line.before)).state
+    line.before.has(opening) and (line.input is :save(_) or line.ending() == :won or is_change)
+  })
+}
+
 fn Model.is_kept(self, move: Int) -> Bool {
+  if not @at(move).input.is_move() { return @is_taken_up(move) }
   if @at(move).ending() == :lost { return false }
   is_saved = @lines.any(line => line.input is :save(_) and line.before.has(move))
   @surviving().has(move) or @leads_to_win(move) or is_saved or not @is_backed_out(move)
@@ -425,6 +435,26 @@ test "undoing a move just before leaving it changes what no move came to" (
   undone = play(inputs + [(move, 1), (:undo, 1), (exit, 1)]).report(false, 1)
   expect all_rows(undone).map(row => (row.outcome, row.discoveries))
     == all_rows(left).map(row => (row.outcome, row.discoveries))
+}
+
+// Nor does this.
+test "looking around in the wrong game changes no star" (
+  earlier: ShortLog,
+  later: ShortLog,
+  looks: FewMoves,
+) {
+  script = play(earlier + [(:restart, 1)] + later).script(false)
+  state = "b +a +b !a !b"
+  visit = ["{each("restore wrong", "restart")}: {state}"] + List.filled(looks, "look: {state}")
+  at = earlier.size + 1
+  expect stars_of(script[..at] + visit + script[at..]) == stars_of(script)
+}
+
+// What each of the model's own moves discovered, in the order that they were made.
+fn stars_of(script: [Text]) -> List<List<Text>> {
+  log = describe("log", analyze(session_of(script.map(line => line[..])), 1))
+  moves = all_rows(log).filter(row => row.text == "act")
+  moves.map(row => row.discoveries.map(fact => word_for(fact)).sorted())
 }
 
 // Spoils each line in turn. No move sets the flag, so only a line that makes a row could have it.
