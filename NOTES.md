@@ -5,10 +5,6 @@
   undo has a `state` that's not on the restored path, the log is refused. If it has none, the last
   restored move is taken back instead, and the playthrough is wrong with no warning. The alternative
   is to return to where the tester stood before, whenever the undo's `state` says so.
-- **Should a save from before the log take the stars for what it holds?** Here it doesn't if the tester
-  leaves it at once, and then it ends no spell. But if they restore the wrong slot and type even LOOK,
-  it does, and they can be shown as still stuck after they get through by themselves. The alternative
-  is to count such a save only if the tester then saves, wins or ends the log on it.
 - **What if a move is saved, undone, and then restored?** The spec says both that no undone move
   survives and that a restore returns to what the slot held. Here the restore wins and the move
   stands again, since the playthrough couldn't be replayed without it.
@@ -45,9 +41,8 @@
 - An undo with no move to take back changes nothing.
 - A save or a restore whose `state` differs from the one that the log implies is an error.
 - A save from before the log, or a restart with a different `state` from the start's, hangs from the
-  start. What it brings isn't credited to a move, but if any of that is new, it ends a spell,
-  unless the tester backs out of it as they would of a move. A circle after it goes back no further
-  than that line, so a first walk to where the log began isn't one.
+  start. A circle after it goes back no further than that line, so a first walk to where the log
+  began isn't one.
 - An event's time is the gap since the line before. A move's goes to that move, and any other event's
   to the move that the tester stood at. Time that runs backward, by a microsecond or more, is an error.
 - A branch is given up in the room where the tester stood. But if its last move lost the game, or

@@ -54,6 +54,11 @@ happened, such as `door_open`, and leave out counters, which would make every tu
   it lost the game or the tester backed out of it, and then a later move can earn the star. But no
   move earns one for anything that an earlier state on its own path held. So if play goes on after a
   death, a room or flag that the death brought can earn its star only on another path.
+- **Another opening** is a save from before the log, or a restart whose `state` isn't the start's. If
+  it holds anything new, it takes the stars for that from later moves, and ends a spell. But it does
+  so only if the tester ever saves, wins, changes the situation by a move or ends the log, there or
+  further on. So LOOK in the wrong slot takes no stars. The limit is that one step into another room
+  does, even if it's undone, and a tester who then gets through can be shown as still stuck.
 - **A win** is a move marked `"ending":"won"`. It has a star if it's progress. Otherwise its remark is
   `won the game`, and its `outcome` in JSON is `"won"`. A later move on its path that's neither
   progress nor a win is `after the win`, or `"after_win"`.

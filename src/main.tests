@@ -99,9 +99,10 @@ test "the report on a log with a loss, restarts and a save from before it" with 
         6  > OPEN  Box                      Yard  no change
         7  > open box!                      Yard  no change
 
-    Spells without progress: 1, taking 40s
+    Spells without progress: 1, taking 1m 00s
 
-      Yard, lines 5 to 8: 3 failed tries in 40s
+      Yard, lines 3 to 8: 4 failed tries in 1m 00s
+        1×  > jump       Gate
         2×  > open box   Yard
         1×  > open box!  Yard
         Skipped on line 8 (restore "old", from before this log)
@@ -109,8 +110,8 @@ test "the report on a log with a loss, restarts and a save from before it" with 
     == Most troublesome scenes
 
         Scene  Time lost  Spells  Unsolved  Failed tries  Back-outs  Logs
-        Yard         40s       1         0             3          1     1
-        Gate         30s       0         0             0          1     1
+        Yard      1m 00s       1         0             4          1     1
+        Gate         10s       0         0             0          1     1
 
     """
   with_tool(() => {

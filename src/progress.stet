@@ -56,16 +56,18 @@ pub fn find(session: Session) -> Progress {
 
   proof circles_are_recognized(session)
   stood_by = with_ancestors(session.history.points, trusted_points(session))
-  is_kept = List.filled_by(
-    stood_by.size,
-    id => stood_by[id] and session.history.points[id].ending() != :lost,
-  )
+  taken_up = with_ancestors(session.history.points, used_points(session))
+  is_kept = List.filled_by(stood_by.size, id => {
+    point = session.history.points[id]
+    if point.is_move() { stood_by[id] and point.ending() != :lost } else { taken_up[id] }
+  })
 
   // A death takes no star, but later moves on its path can't earn one for what it brought.
   brought = brought_by_point(session.history.points, session.situations.all)
   discoveries = first_reached(brought, is_kept)
-  prove every id in session.history.played() { stood_by[id] } by {
+  prove every id in session.history.played() { stood_by[id] and taken_up[id] } by {
     path_is_marked(points, stood_by, session.history.here)
+    path_is_marked(points, taken_up, session.history.here)
   }
 
   prove every id in 0..points.size {
@@ -97,6 +99,24 @@ fn trusted_points(session: Session) -> List<Bool> {
   }
 
   is_trusted
+}
+
+// The points that the tester ended on, saved or won at, or changed the situation to reach. An
+// opening that leads to none of them was only looked at, as a wrong slot would be.
+fn used_points(session: Session) -> List<Bool> {
+  claim result.size == session.history.points.size and result[session.history.here]
+
+  points = session.history.points
+  var is_used = points.map(
+    point => point.ending() == :won
+      or (point.is_move() and point.situation != points[point.parent].situation)
+  )
+  is_used[session.history.here] = true
+  for step in session.steps {
+    if step.action is :save(_) { is_used[step.origin] = true }
+  }
+
+  is_used
 }
 
 // For each point, whether a winning move was made there or further on.
