@@ -571,6 +571,95 @@ test "a look at the wrong slot takes no later star" with scenarios {
   })
 }
 
+test "an undo can take back a restart" with scenarios {
+  script = [
+    "start: Gate",
+    "north: Yard",
+    "take key: Yard +key",
+    "restart",
+    "undo: Yard +key",
+    "south: Gate +key",
+  ]
+  expected = """
+    == log: 3 moves in 50s
+
+    Surviving playthrough: 3 moves
+        1  (start)     Gate
+        2  > north     Yard  ★ new room
+        3  > take key  Yard  ★ got key
+        6  > south     Gate
+
+    Abandoned branches: none
+
+    Spells without progress: none
+
+    == Most troublesome scenes: none
+
+    """
+  with_tool(() => {
+    write_file("log", log_of(script))
+    expect run_command("log") == CommandResult { stdout: expected }
+  })
+}
+
+test "an undo that takes back a restore leaves a branch of its own" with scenarios {
+  script = [
+    "start: Gate",
+    "north: Yard",
+    "take key: Yard +key",
+    "restore old: Tower +crown",
+    "look: Tower +crown",
+    "undo",
+    "undo: Yard +key",
+    "undo",
+  ]
+  expected = """
+    == log: 3 moves in 1m 10s
+
+    Surviving playthrough: 1 move
+        1  (start)      Gate
+           └─ branch 2
+        2  > north      Yard  ★ new room
+           └─ branch 1
+
+    Abandoned branches: 3, taking 1m 00s
+
+      Branch 1, from line 2: 1 move in 30s, undone on line 8
+        3  > take key  Yard  backed out
+
+      Branch 2, from line 1: 0 moves in 10s, undone on line 7
+        4  (restore "old", from before this log)  Tower
+           └─ branch 3
+
+      Branch 3, from line 4: 1 move in 20s, undone on line 6
+        5  > look  Tower  no change
+
+    Spells without progress: none
+
+    == Most troublesome scenes
+
+        Scene  Time lost  Spells  Unsolved  Failed tries  Back-outs  Logs
+        Yard         30s       0         0             0          1     1
+        Tower        20s       0         0             0          1     1
+
+    """
+  with_tool(() => {
+    write_file("log", log_of(script))
+    expect run_command("log") == CommandResult { stdout: expected }
+  })
+}
+
+test "a restart can be taken back only once" with scenarios {
+  script = ["start: Gate", "north: Yard", "restart", "undo: Yard", "undo", "undo: Yard"]
+  with_tool(() => {
+    write_file("log", log_of(script))
+    expect run_command("log") == CommandResult {
+      exit_code: 1,
+      stderr: "playthroughs: log:6: undoing moves can't lead to this state\n",
+    }
+  })
+}
+
 test "--max-gap cuts long pauses short" with scenarios {
   with_tool(() => {
     expect run_command("gate --max-gap 20s").stdout.starts_with("== gate: 7 moves in 1m 50s\n")
