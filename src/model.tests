@@ -24,20 +24,32 @@ type Input =
   | end_in(Name, Ending)  // ends the game in any room, and sets no flag
   | undo
   | undo_by(FewMoves)  // records the state from that many moves ago, so with 0 the game refused
+  | undo_jump  // records the state from before the latest restore or restart, if the rules allow it
   | save(Name)
   | restore(Name)  // of a save from before the log, if this one hasn't saved the slot
   | restart
   | restart_in(Name)  // the log starts in a, so b and c are other openings
 
 // Line n of the log is at index n - 1.
-data Line { input: Input, seconds: Int, before: List<Int>, after: List<Int>, state: List<Text> }
+data Line {
+  input: Input,
+  seconds: Int,
+  before: List<Int>,
+  after: List<Int>,
+  state: List<Text>,
+  is_take_back: Bool = false,
+}
+
 data Model { lines: List<Line>, max_gap: MaxGap? }
 
 fn Input.is_move(self) -> Bool {
   self is :look | :go(_) | :toggle_item(_) | :set_flag(_) | :win | :lose | :end_in(_, _)
 }
 
-fn Input.is_undo(self) -> Bool { self is :undo | :undo_by(_) }
+fn Input.is_undo(self) -> Bool { self is :undo | :undo_by(_) | :undo_jump }
+fn Input.is_jump(self) -> Bool { self is :restore(_) | :restart | :restart_in(_) }
+
+fn Line.undoes_moves(self) -> Bool { @input.is_undo() and not @is_take_back }
 
 fn Line.ending(self) -> Ending? {
   if not @input.is_move() { return none }
@@ -91,6 +103,30 @@ fn undone_by(lines: [Line], played: [Int], count: Int) -> List<Int> {
   played[..(nearest else panic("an earlier point has it")) + 1]
 }
 
+// How many moves ago the tester last had the state, unless an opening has come since.
+fn moves_since(lines: [Line], state: [Text]) -> Int? {
+  played = lines[lines.size - 1].after
+  moves = played.count(number => lines[number - 1].input.is_move())
+  played.last_items(moves + 1).reversed().find_where(number => lines[number - 1].state == state)
+}
+
+// The index of the latest restore or restart, or else of the start.
+fn latest_jump(lines: [Line]) -> Int {
+  lines.find_last_where(line => line.input.is_jump()) else panic("the start is one")
+}
+
+fn state_before(lines: [Line], index: Int) -> List<Text> {
+  lines[last(lines[index].before) - 1].state
+}
+
+// Whether an undo with this state, if it can't be one of moves, takes that line back.
+fn may_take_back(lines: [Line], state: [Text]) -> Bool {
+  jump = latest_jump(lines)
+  lines[lines.size - 1].after == lines[jump].after
+    and state == state_before(lines, jump)
+    and not lines[jump..].any(line => line.is_take_back)
+}
+
 fn play(inputs: [(Input, Seconds)], max_gap: MaxGap? = none) -> Model {
   var lines: List<Line> = [
     Line { input: :restart, seconds: 0, before: [1], after: [1], state: ["a"] },
@@ -99,10 +135,21 @@ fn play(inputs: [(Input, Seconds)], max_gap: MaxGap? = none) -> Model {
   for (input, seconds) in inputs {
     before = copy lines[lines.size - 1].after
     number = lines.size + 1
-    var after = copy before, opening: List<Text>? = none
+    var after = copy before, opening: List<Text>? = none, is_take_back = false
     match input {
       :undo => if lines[last(after) - 1].input.is_move() { _ = after.pop() }
       :undo_by(count) => after = undone_by(lines, before, count)
+      :undo_jump => {
+        recorded = state_before(lines, latest_jump(lines))
+        if moves_since(lines, recorded) is some(count) {
+          after = undone_by(lines, before, count)
+        } else if may_take_back(lines, recorded) {
+          after = lines[latest_jump(lines)].before
+          is_take_back = true
+        } else {
+          after = undone_by(lines, before, 0)
+        }
+      }
       :save(slot) => slots[slot] = after
       :restore(slot) => {
         if not slots.has(slot) { opening = old_save(slot) }
@@ -118,7 +165,7 @@ fn play(inputs: [(Input, Seconds)], max_gap: MaxGap? = none) -> Model {
 
     state = opening else changed(lines[last(after) - 1].state, input)
     if input.is_move() { after.push(number) }
-    lines.push(Line { input, seconds, before, after, state })
+    lines.push(Line { input, seconds, before, after, state, is_take_back })
   }
 
   Model { lines, max_gap }
@@ -143,14 +190,15 @@ fn Model.script(self, records_every_state: Bool) -> List<Text> {
   for number in @numbers() {
     line = @at(number)
     typed = match line.input {
-      :undo | :undo_by(_) => "undo"
+      :undo | :undo_by(_) | :undo_jump => "undo"
       :restart | :restart_in(_) => "restart"
       :save(slot) => "save {slot}"
       :restore(slot) => "restore {slot}"
       else => "act"
     }
 
-    needs_state = last(line.after) == number or line.input is :restart_in(_) | :undo_by(_)
+    needs_state =
+      last(line.after) == number or line.input is :restart_in(_) | :undo_by(_) | :undo_jump
     state = if needs_state or records_every_state { ": {line.state.join(" ")}" } else { "" }
     mark = if line.input is :end_in(_, ending) { " ={ending.name}" } else { "" }
     script.push("{line.seconds} {typed}{state}{mark}")
@@ -230,7 +278,7 @@ fn Model.ends_spell(self, row: Int) -> Bool { @wins().has(row) or @brings_news(r
 // The line on which a move was left for the last time, or the first of that row of undos.
 fn Model.exit_line(self, move: Int) -> Int {
   var number = last(@numbers().filter(later => @at(later).before.has(move)))
-  while @at(number).input.is_undo() and @at(number - 1).input.is_undo() { number -= 1 }
+  while @at(number).undoes_moves() and @at(number - 1).undoes_moves() { number -= 1 }
   number
 }
 
@@ -443,7 +491,8 @@ test "looking around in the wrong game changes no star" (
   later: ShortLog,
   looks: FewMoves,
 ) {
-  script = play(earlier + [(:restart, 1)] + later).script(false)
+  // With two restarts, no later undo takes back the one that leaves the visit.
+  script = play(earlier + [(:restart, 1), (:restart, 1)] + later).script(false)
   state = "b +a +b !a !b"
   visit = ["{each("restore wrong", "restart")}: {state}"] + List.filled(looks, "look: {state}")
   at = earlier.size + 1
@@ -455,6 +504,48 @@ fn stars_of(script: [Text]) -> List<List<Text>> {
   log = describe("log", analyze(session_of(script.map(line => line[..])), 1))
   moves = all_rows(log).filter(row => row.text == "act")
   moves.map(row => row.discoveries.map(fact => word_for(fact)).sorted())
+}
+
+// This takes from the model only whether the undo is one that takes the restore or restart back.
+test "a restore or a restart that's taken back might as well not have happened" (
+  earlier: ShortLog,
+  later: ShortLog,
+  room: Name,
+  looks: FewMoves,
+) {
+  jump = each(Input.restart, Input.restart_in(room), Input.restore(room))
+  away = [jump] + List.filled(looks, Input.look) + List.filled(looks, Input.undo) + [:undo_jump]
+  rest = later.filter(((input, _)) => input is not :undo_jump)
+  model = play(earlier + away.map(input => (input, 1)) + rest)
+  last_line = earlier.size + 1
+  if not model.at(last_line + away.size).is_take_back { return }
+
+  left = model.report(false, 1)
+  stayed = play(earlier + rest).report(false, 1)
+  expect left.playthrough.map(row => row.line).filter(line => line <= last_line)
+    == stayed.playthrough.map(row => row.line).filter(line => line <= last_line)
+  expect left.playthrough.map(row => row.room) == stayed.playthrough.map(row => row.room)
+  for index, row in all_rows(stayed).filter(each => each.line <= last_line) {
+    same = all_rows(left)[index]
+    expect (same.outcome, same.discoveries) == (row.outcome, row.discoveries)
+  }
+}
+
+test "an undo is refused unless it takes back moves, or the latest restore or restart" (
+  inputs: ShortLog,
+) {
+  model = play(inputs)
+  for state in Set.of(model.lines.map(line => line.state)) {
+    script = model.script(false) + ["undo: {state.join(" ")}"]
+    if moves_since(model.lines, state) is not none or may_take_back(model.lines, state) {
+      _ = session_of(script.map(each => each[..]))
+    } else {
+      expect session_of(script.map(each => each[..])) fails BadLine {
+        line_number: script.size,
+        problem: :undo_leads_nowhere,
+      }
+    }
+  }
 }
 
 // Spoils each line in turn. No move sets the flag, so only a line that makes a row could have it.
@@ -471,7 +562,7 @@ test "a session with one impossible line is refused at that line" (inputs: Short
     }
 
     problem: Problem = match line.input {
-      :undo | :undo_by(_) => :undo_leads_nowhere
+      :undo | :undo_by(_) | :undo_jump => :undo_leads_nowhere
       :save(_) | :restore(_) if not model.rows().has(number) => :contradicts(last(line.after))
       else => continue
     }
