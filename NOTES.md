@@ -1,10 +1,10 @@
 # Notes
 
 ## Open questions
-- **What if the game can undo a restore or a restart?** Here an undo takes back only moves. If that
-  undo has a `state` that's not on the restored path, the log is refused. If it has none, the last
-  restored move is taken back instead, and the playthrough is wrong with no warning. The alternative
-  is to return to where the tester stood before, whenever the undo's `state` says so.
+- **Should a wrong slot take stars if the tester walks a step, and then undoes both that and the
+  restore?** Here it does, since they did change the situation there. It takes them from moves made
+  after that slot was first restored, even ones that the undo returns to. The alternative is that a
+  restore or a restart that's taken back takes no stars, unless the tester saved or won there.
 - **What if a move is saved, undone, and then restored?** The spec says both that no undone move
   survives and that a restore returns to what the slot held. Here the restore wins and the move
   stands again, since the playthrough couldn't be replayed without it.
@@ -26,6 +26,7 @@
 7. The move that won the game is never a failed try, and nor is anything I type after it on that path.
 8. No spell runs on past a win, so if my last move won, I'm never still stuck.
 9. No move in my surviving playthrough is called backed out.
+10. Taking back a restore or restart returns me to exactly the moves that I had just before it.
 
 ## Other rules
 - Rooms, items, flags and slots are compared exactly. The order and repeats of items and flags are
@@ -34,10 +35,11 @@
 - Any progress ends a spell, even if it has nothing to do with the puzzle that the tester was on.
 - A win ends a spell even if it's then undone, or the game was lost earlier on its path.
 - Tries are listed together if they were typed in one room, and differ only in case or spacing.
-- An undo takes back one move, also right after a restore. It can't take back a restore or a restart.
+- An undo takes back one move, also right after a restore.
 - An undo with a `state` goes back to the nearest point on the path that has it, and is an error if
-  there's none. But if that state is the present one and not the previous move's, the game is taken
-  to have refused the undo.
+  there's none and it can't take back a restore or a restart. But if that state is the present one
+  and not the previous move's, the game is taken to have refused the undo.
+- Once the latest restore or restart is taken back, the one before it can't be.
 - An undo with no move to take back changes nothing.
 - A save or a restore whose `state` differs from the one that the log implies is an error.
 - A save from before the log, or a restart with a different `state` from the start's, hangs from the

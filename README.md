@@ -48,6 +48,12 @@ are skipped.
 A `state` is the whole situation after the event, and any event may have one. Name flags for what has
 happened, such as `door_open`, and leave out counters, which would make every turn look new.
 
+An undo takes back the latest restore or restart, once, if the tester stands where that left them, its
+`state` is the one that they had just before, and undoing moves can't lead to that state. They're then
+back where they stood, with the same moves, and slots keep what they hold. **An undo with no `state`
+never takes back a restore or restart.** It's read as undoing a move, with no warning, so log the
+`state` of each undo if your game can undo those.
+
 ## How to read the report
 
 - **Progress (★)** is a move that first reaches a room, a possession or a flag. It doesn't count if
@@ -63,7 +69,8 @@ happened, such as `door_open`, and leave out counters, which would make every tu
   `won the game`, and its `outcome` in JSON is `"won"`. A later move on its path that's neither
   progress nor a win is `after the win`, or `"after_win"`.
 - **Backing out** of a move is undoing it, or restoring or restarting straight after it, with no
-  other move in between, unless the tester saved or won there or further on.
+  other move in between, unless the tester saved or won there or further on. A restore or restart
+  that's taken back backs out of nothing.
 - **A failed try** is a move that changed nothing, came round in a circle to a situation from earlier
   on its own path, lost the game or was backed out of. A win never is one, and nor is a move with
   a win earlier on its path. Carrying a key back to its door, or replaying after a restart, is
@@ -71,7 +78,8 @@ happened, such as `door_open`, and leave out counters, which would make every tu
 - **A spell** runs from one piece of progress or win to the next, through any undos and restores, and
   has enough failed tries. It takes in the line and the time of the move that ended it. Its scene is
   the room that had the most of them.
-- **A branch** is a run of moves that were left for good by one restore, restart or row of undos.
+- **A branch** is a run of moves that were left for good by one restore, restart or row of undos. An
+  undo that takes back a restore or restart is in no row, so what it leaves is a branch of its own.
 - **Time lost** in a scene is the time of its spells, and of the branches that were given up there
   (its back-outs), with nothing counted twice. A branch isn't a back-out if there's a win on it or
   earlier on its path, or if its last move led to one. In any other, the moves that led to a win
@@ -86,16 +94,19 @@ that lines are numbered as they are in the file.
 Proved of replaying a log:
 - Every line that isn't blank is replayed, in order, and the tester ends up in the situation that it
   recorded. Two states are the same situation just if they have the same room, items and flags.
-- An undo takes the last move out of the playthrough, unless its `state` shows that the game refused
-  it, and then it changes nothing. It takes back only moves, and goes further than one only to reach
-  the nearest point that has its `state`. A restart leaves no move in the playthrough. Nothing but a
-  restore brings a move back.
+- An undo takes back a restore or restart just when "The log" above says so, and then returns to
+  exactly the moves from before it. That they earn stars as if the tester had never left is only tested.
+- Any other undo takes the last move out of the playthrough, unless its `state` shows that the game
+  refused it, and then it changes nothing. It takes back only moves, and goes further than one only to
+  reach the nearest point that has its `state`. A restart leaves no move in the playthrough. Nothing
+  brings a move back but a restore, or taking back a restore or restart.
 - A restore returns to exactly what had been played when that slot was last saved, and nothing but a
   save to a slot changes what it holds. A slot from before the log holds what it was first restored to.
 - An event after the start is replayed just if it could have happened: a move has a state, a save's or
   a restore's state is the one that the log implies, a slot from before the log comes with a state,
-  and undoing moves can lead to an undo's. The checks on a log's JSON, its first line and its times,
-  that they let a good log through, and that an error names the right line, are only tested.
+  and undoing moves, or taking back a restore or restart, can lead to an undo's. The checks on a
+  log's JSON, its first line and its times, that they let a good log through, and that an error names
+  the right line, are only tested.
 
 Proved of moves:
 - No move is lost. Each has exactly one row in the report, either in the surviving playthrough or in
@@ -128,4 +139,5 @@ The options and the printed report are only tested too, including that a tester 
 never shown as still stuck. The tests have worked examples, damaged logs, and a log of 400,001 lines,
 which takes about a second and 250 MB. They also compare the playthrough, branches, spells, scenes and
 ranking with a plain model, on generated sessions that have saves from before the log, restarts that
-open differently, undos of several moves, refused undos and a limit on gaps.
+open differently, undos of several moves, refused undos, restores and restarts that are taken back,
+play after a death or a win, and a limit on gaps.

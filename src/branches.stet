@@ -1,5 +1,6 @@
 // Divides the points that didn't survive into branches. A branch is a run of points that the tester
-// left for good at one time, by a restore, a restart, or one or more undos in a row.
+// left for good at one time, by a restore, a restart, an undo that took one of those back, or one
+// or more other undos in a row.
 import ./efforts { are_efforts, effort_on, effort_on_join, efforts_sum }
 import ./history { Point, PointId, includes_parents, is_tree, path, start }
 import ./session { Milliseconds, Session, Step, position }
@@ -121,13 +122,19 @@ fn place_run(points: [Point], edit is_placed: List<Bool>, tip: PointId) -> List<
 }
 
 spec fn is_later_undo(steps: [Step], index: Int) -> Bool {
-  steps.get(index)?.action == :undo and steps.get(index - 1)?.action == :undo
+  steps.get(index) is some(step)
+    and steps.get(index - 1) is some(previous)
+    and undoes_moves(step)
+    and undoes_moves(previous)
 }
+
+fn undoes_moves(step: Step) -> Bool { step.action is :undo and not step.is_take_back }
 
 // The first of several undos in a row stands for them all.
 fn exit_at(steps: [Step], index: Size) -> Exit? {
   match steps[index].action {
-    :undo => if index > 0 and steps[index - 1].action is :undo { none } else { :undo }
+    :undo if index > 0 and undoes_moves(steps[index - 1]) and undoes_moves(steps[index]) => none
+    :undo => :undo
     :restore(slot) => :restore(slot)
     :restart => :restart
     :start | :move(_) | :save(_) => none

@@ -50,13 +50,18 @@ pub spec fn has_win(points: [Point], tip: Int) -> Bool {
   any id in path(points, tip) { points.get(id)?.ending() == :won }
 }
 
+// Where a restore or a restart took the tester from, and to.
+pub data Jump { origin: PointId, destination: PointId }
+
 pub type History {
   pub readonly points: List<Point>,
   pub readonly here: PointId,
   pub readonly slots: Map<Text, PointId>,
+  pub readonly last_jump: Jump? = none,  // none once it has been taken back
 }
   claim is_tree(@points) and @here < @points.size
   claim every _, id in @slots { id < @points.size }
+  claim if @last_jump is some(jump) { jump.origin < @points.size }
 
 // What has been played, and still stands.
 pub spec fn History.played(self) -> [Int] { path(@points, @here) }
@@ -121,6 +126,18 @@ pub fn History.undo(edit self) -> Bool {
   if not @points[@here].is_move() { return false }
   @here = @points[@here].parent
   true
+}
+
+// Notes that a restore or a restart has just brought the tester here.
+pub fn History.note_jump(edit self, origin: PointId) {
+  require origin < @points.size
+
+  @last_jump = Jump { origin, destination: @here }
+}
+
+pub fn History.take_back_jump(edit self) {
+  jump = @last_jump.take() else panic("there's a restore or a restart to take back")
+  @here = jump.origin
 }
 
 pub fn History.surviving(self) -> List<PointId> {

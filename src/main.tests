@@ -698,7 +698,10 @@ test "each fault in a log has its message" with scenarios {
     (["start: A", "-1 undo"], "2: the time is earlier than on the line before"),
     (["start: A", "e: B", "save s: A"], "3: the state should be the same as on line 2"),
     (["start: A", "e: B", "undo: C"], "3: undoing moves can't lead to this state"),
-    (["start: A", "restore old: B", "undo: A"], "3: undoing moves can't lead to this state"),
+    (
+      ["start: A", "e: C", "restore old: B", "undo: A"],
+      "4: undoing moves can't lead to this state",
+    ),
   )
   with_tool(() => {
     expect run_command("-", input: log_of(script))

@@ -1,7 +1,7 @@
 // Decides which moves were progress: those that first reached a room, a possession or a flag, and
 // that neither lost the game nor were backed out of. A new situation isn't enough, or carrying each
 // new thing around the same rooms would count.
-import ./history { Point, has_win, includes_parents, is_tree, path, start }
+import ./history { Point, PointId, has_win, includes_parents, is_tree, path, start }
 import ./novelty { brings, brought_by_point }
 import ./session { Session, circles_are_recognized }
 import ./situations { FactId }
@@ -79,11 +79,13 @@ pub fn find(session: Session) -> Progress {
 
 // The points that the tester ended on, saved or won at, and the last that stood when they restored
 // or restarted. That backs out of the move that they were at, unless they had played on from it.
+// A restore or a restart that was taken back counts for nothing.
 fn trusted_points(session: Session) -> List<Bool> {
   claim result.size == session.history.points.size and result[session.history.here]
 
   points = session.history.points
   var is_trusted = List.filled(points.size, false), has_sequel = List.filled(points.size, false)
+  var left_standing = List<PointId>()
   is_trusted[session.history.here] = true
   for step in session.steps {
     match step.action {
@@ -92,12 +94,14 @@ fn trusted_points(session: Session) -> List<Bool> {
         if move.ending == :won { is_trusted[step.destination] = true }
       }
       :save(_) => is_trusted[step.origin] = true
-      :restore(_) | :restart if has_sequel[step.origin] => is_trusted[step.origin] = true
-      :restore(_) | :restart => is_trusted[points[step.origin].parent] = true
+      :restore(_) | :restart if has_sequel[step.origin] => left_standing.push(step.origin)
+      :restore(_) | :restart => left_standing.push(points[step.origin].parent)
+      :undo if step.is_take_back => _ = left_standing.pop()
       :start | :undo => {}
     }
   }
 
+  for id in left_standing { is_trusted[id] = true }
   is_trusted
 }
 

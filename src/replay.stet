@@ -1,5 +1,5 @@
 // What each action in a log does to the history.
-import ./history { History, Point, start }
+import ./history { History, Jump, Point, start }
 import ./log { Action, Problem }
 import ./situations { SituationId }
 
@@ -12,9 +12,35 @@ spec fn can_undo_to(points: [Point], tip: Int, situation: SituationId) -> Bool {
     or (point.is_move() and point.parent < tip and can_undo_to(points, point.parent, situation))
 }
 
-// `recorded` is the situation that the log gives for after the action.
-pub fn replay(edit history: History, action: Action, recorded: SituationId?, line_number: Int) {
+// `recorded` is the situation that the log gives for after the action. Returns whether the action
+// took back a restore or a restart.
+pub fn replay(
+  edit history: History,
+  action: Action,
+  recorded: SituationId?,
+  line_number: Int,
+) -> ignorable Bool {
   spec before = old history
+
+  // An undo takes back the latest restore or restart if the tester stands where that left them, and
+  // its state is the one from before, to which undoing moves can't lead.
+  spec takes_back = action is :undo
+    and recorded is some(earlier)
+    and before.last_jump is some(latest)
+    and before.here == latest.destination
+    and before.points[latest.origin].situation == earlier
+    and not can_undo_to(before.points, before.here, earlier)
+  claim if succeeds { result == takes_back }
+
+  // That returns the tester to where they stood then, and can be done only once.
+  claim if succeeds and takes_back { before.last_jump?.origin == history.here }
+  claim if succeeds {
+    history.last_jump == match action {
+      :restore(_) | :restart => Jump { origin: before.here, destination: history.here }
+      :undo if takes_back => none
+      :start | :move(_) | :save(_) | :undo => before.last_jump
+    }
+  }
 
   claim if succeeds and action is :move(_) {
     history.played() == before.played() + [before.points.size]
@@ -29,8 +55,11 @@ pub fn replay(edit history: History, action: Action, recorded: SituationId?, lin
         and history.points[history.here].line_number == line_number)
   }
 
-  // An undo takes the last move away, unless the log shows that the game refused it.
-  claim if succeeds and action is :undo and before.points[before.here].is_move() {
+  // Any other undo takes the last move away, unless the log shows that the game refused it.
+  claim if succeeds
+      and action is :undo
+      and not takes_back
+      and before.points[before.here].is_move() {
     if recorded is none or recorded == before.points[before.points[before.here].parent].situation {
       history.played() + [before.here] == before.played()
     } else {
@@ -40,7 +69,7 @@ pub fn replay(edit history: History, action: Action, recorded: SituationId?, lin
 
   // It takes back only moves. It takes more than one only to reach the recorded situation, and
   // never goes past a point that has it. As it ends up in that situation, it stops at the nearest.
-  claim if succeeds and action is :undo {
+  claim if succeeds and action is :undo and not takes_back {
     every id in before.played() {
       if not history.played().has(id) {
         before.points[id].is_move()
@@ -71,15 +100,15 @@ pub fn replay(edit history: History, action: Action, recorded: SituationId?, lin
       none => recorded is not none
     }
     :undo => if recorded is some(goal) {
-      can_undo_to(before.points, before.here, goal)
+      takes_back or can_undo_to(before.points, before.here, goal)
     } else {
       true
     }
     :restart => true
   }
 
-  // Nothing but a restore brings back a move that's gone.
-  claim if succeeds and action is not :restore(_) {
+  // Nothing brings back a move that's gone but a restore, or taking back what left it.
+  claim if succeeds and action is not :restore(_) and not takes_back {
     every id in history.played() { before.played().has(id) or id == before.points.size }
   }
 
@@ -103,6 +132,12 @@ pub fn replay(edit history: History, action: Action, recorded: SituationId?, lin
   // The tester ends up in the situation that the log recorded.
   claim if succeeds and recorded is some(situation) { history.situation() == situation }
 
+  if action is :undo and is_take_back(history, recorded) {
+    history.take_back_jump()
+    return true
+  }
+
+  origin = history.here
   match action {
     :start => fail Problem.second_start
     :move(move) => {
@@ -127,6 +162,33 @@ pub fn replay(edit history: History, action: Action, recorded: SituationId?, lin
   if recorded is some(situation) and situation != history.situation() {
     fail Problem.contradicts(history.points[history.here].line_number)
   }
+
+  if action is :restore(_) | :restart { history.note_jump(origin) }
+  false
+}
+
+// Where the log could mean either, an undo takes back moves and not the restore or restart.
+fn is_take_back(history: History, recorded: SituationId?) -> Bool {
+  jump = history.last_jump else return false
+  situation = history.points[jump.origin].situation
+  history.here == jump.destination
+    and recorded == situation
+    and not is_within_undo(history, situation)
+}
+
+fn is_within_undo(history: History, situation: SituationId) -> Bool {
+  claim result == can_undo_to(history.points, history.here, situation)
+
+  var id = history.here
+  while history.points[id].situation != situation {
+    invariant can_undo_to(history.points, id, situation)
+      == can_undo_to(history.points, history.here, situation)
+
+    if not history.points[id].is_move() { return false }
+    id = history.points[id].parent
+  }
+
+  true
 }
 
 // The log shows that the tester stayed put, though the last move had changed something.

@@ -29,7 +29,7 @@ test "an undo that the game refused changes nothing, even at the end of a circle
   expect surviving_after_undo([1, 2, 1], 1) == [0, 1, 2, 3]
 }
 
-test "a save from before the log can be restored again, and can't be undone" {
+test "a save from before the log can be restored again, and an undo with no state leaves it" {
   var history = after_moves([1])
   expect replay(edit history, :restore("old"), none, 3) fails Problem.unknown_slot("old")
   replay(edit history, :restore("old"), 7, 3)
@@ -57,4 +57,23 @@ test "a save or a restore that contradicts the log is refused" {
     2,
     4,
   ) fails Problem.contradicts(2)
+}
+
+test "an undo that could be of moves doesn't take back the restore" {
+  var history = after_moves([1, 2])
+  replay(edit history, :save("a"), none, 4)
+  replay(edit history, :move(Move { command: "back" }), 1, 5)
+  replay(edit history, :restore("a"), none, 6)
+  expect not replay(edit history, :undo, 1, 7)
+  expect history.surviving() == [0, 1]
+}
+
+test "only the latest restore or restart can be taken back, and slots keep what they hold" {
+  var history = after_moves([1])
+  replay(edit history, :restore("old"), 7, 3)
+  replay(edit history, :restart, none, 4)
+  replay(edit history, :save("a"), none, 5)
+  expect replay(edit history, :undo, 7, 6)
+  expect history.surviving() == [0, 2] and history.slots.get("a") == 0
+  expect replay(edit history, :undo, 1, 7) fails Problem.undo_leads_nowhere
 }

@@ -1,5 +1,5 @@
 // A whole log, replayed: its tree, and what the tester did in the order that they did it.
-import ./history { History, PointId, path, start }
+import ./history { History, Jump, PointId, path, start }
 import ./log { Action, Problem, Record }
 import ./replay { replay }
 import ./situations { Situation, Situations, same_id_if_same }
@@ -13,6 +13,7 @@ pub data Step {
   effort: Milliseconds,
   origin: PointId,
   destination: PointId,
+  is_take_back: Bool,  // an undo that took back a restore or a restart
 }
 
 // A move's time goes to the point that it made, and any other time to where the tester stood.
@@ -23,6 +24,19 @@ pub fn Step.charged_point(self) -> PointId {
 // Where the tester stood after that many steps.
 pub spec fn position(steps: [Step], count: Int) -> PointId {
   if steps.get(count - 1) is some(step) { step.destination } else { start }
+}
+
+// The latest restore or restart in the first `count` steps, unless one of those took it back.
+spec fn latest_jump(steps: [Step], count: Int) -> Jump? {
+  decreases max(count, 0)
+
+  step = try steps.get(count - 1)
+  if step.is_take_back { return none }
+  if step.action is :restore(_) | :restart {
+    Jump { origin: step.origin, destination: step.destination }
+  } else {
+    latest_jump(steps, count - 1)
+  }
 }
 
 pub type Session {
@@ -74,6 +88,17 @@ pub type Session {
       :move(_) => @history.points.get(step.destination)?.parent == step.origin
       :save(_) => step.destination == step.origin
       :restore(_) | :undo | :restart => true
+    }
+  }
+
+  // Taking back a restore or a restart leads from where it left the tester to the very point that
+  // they were at before it, and so to the same moves.
+  claim @history.last_jump == latest_jump(@steps, @steps.size)
+  claim every index, step in @steps {
+    if step.is_take_back {
+      step.action is :undo
+        and latest_jump(@steps, index)
+          == Jump { origin: step.destination, destination: step.origin }
     }
   }
 
@@ -237,13 +262,14 @@ fn Session.followed_by(take self, record: Record, line_number: Int) -> Session {
   effort = if @max_gap is some(longest) { min(gap, longest) } else { gap }
   recorded = record.state.map(state => @situations.recognize(state))
   origin = @history.here
-  replay(edit @history, record.action, recorded, line_number)
+  is_take_back = replay(edit @history, record.action, recorded, line_number)
   @steps.push(Step {
     line_number,
     action: record.action,
     effort,
     origin,
     destination: @history.here,
+    is_take_back,
   })
 
   @records = proof_only(@records + [record])
