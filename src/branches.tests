@@ -23,3 +23,9 @@ test "what a restore brings back isn't abandoned" {
 test "a restore that leaves nothing behind makes no branch" {
   expect shapes(["start: A", "undo", "a: B", "save s", "restore s"]).is_empty()
 }
+
+test "a branch names the first undo of its row that took something back" {
+  script = ["start: A", "a: B", "b: C", "undo: C", "undo", "undo: B", "undo"]
+  expect abandoned(session_of(script)).map(branch => (branch.points, branch.exit_line))
+    == [([1, 2], 5)]
+}
