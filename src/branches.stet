@@ -50,6 +50,13 @@ pub fn abandoned(session: Session) -> List<Branch> {
   claim place_every_point(session, result)
   claim share_all_time(session, result)
 
+  // A branch names a line on which the tester went somewhere else, and so not a refused undo.
+  claim every branch in result {
+    any step in session.steps {
+      step.line_number == branch.exit_line and step.destination != step.origin
+    }
+  }
+
   points = session.history.points
   effort = effort_by_point(session)
   var is_placed = session.history.survivors(), branches = List<Branch>()

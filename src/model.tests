@@ -275,10 +275,12 @@ fn Model.is_failed_try(self, number: Int) -> Bool {
 
 fn Model.ends_spell(self, row: Int) -> Bool { @wins().has(row) or @brings_news(row) }
 
-// The line on which a move was left for the last time, or the first of that row of undos.
+// The line on which a move was left for the last time, or the first of that row of undos that took
+// something back.
 fn Model.exit_line(self, move: Int) -> Int {
   var number = last(@numbers().filter(later => @at(later).before.has(move)))
   while @at(number).undoes_moves() and @at(number - 1).undoes_moves() { number -= 1 }
+  while @at(number).after == @at(number).before { number += 1 }
   number
 }
 
