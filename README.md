@@ -78,8 +78,9 @@ never takes back a restore or restart.** It's read as undoing a move, with no wa
 - **A spell** runs from one piece of progress or win to the next, through any undos and restores, and
   has enough failed tries. It takes in the line and the time of the move that ended it. Its scene is
   the room that had the most of them.
-- **A branch** is a run of moves that were left for good by one restore, restart or row of undos. An
-  undo that takes back a restore or restart is in no row, so what it leaves is a branch of its own.
+- **A branch** is a run of moves that were left for good by one restore, restart or row of undos. Of a
+  row, it names the first undo that took something back. An undo that takes back a restore or restart
+  is in no row, so what it leaves is a branch of its own.
 - **Time lost** in a scene is the time of its spells, and of the branches that were given up there
   (its back-outs), with nothing counted twice. A branch isn't a back-out if there's a win on it or
   earlier on its path, or if its last move led to one. In any other, the moves that led to a win
@@ -110,8 +111,9 @@ Proved of replaying a log:
 
 Proved of moves:
 - No move is lost. Each has exactly one row in the report, either in the surviving playthrough or in
-  one abandoned branch, and a branch is an unbroken run from the point that it grew from. Which moves
-  share a branch, how it was left and what a row says besides its line are only tested.
+  one abandoned branch, and a branch is an unbroken run from the point that it grew from. It never
+  names a line on which the tester stayed put. Which moves share a branch, just which line left it and
+  how, and what a row says besides its line are only tested.
 - A move is never progress if the log gave the same state earlier on its path, and it never discovers
   anything that the tester had earlier on that path, even by dying.
 - No move in the surviving playthrough is called backed out. Unless it lost the game, it earns a star

@@ -45,21 +45,23 @@ pub spec fn share_all_time(session: Session, branches: [Branch]) -> Bool {
       == session.steps.sum(step => step.effort)
 }
 
+spec fn goes_elsewhere(steps: [Step], line_number: Int) -> Bool {
+  any step in steps {
+    step.line_number == line_number and step.destination != step.origin
+  }
+}
+
 // Returns the branches in the order in which they began.
 pub fn abandoned(session: Session) -> List<Branch> {
   claim place_every_point(session, result)
   claim share_all_time(session, result)
 
   // A branch names a line on which the tester went somewhere else, and so not a refused undo.
-  claim every branch in result {
-    any step in session.steps {
-      step.line_number == branch.exit_line and step.destination != step.origin
-    }
-  }
+  claim every branch in result { goes_elsewhere(session.steps, branch.exit_line) }
 
   points = session.history.points
   effort = effort_by_point(session)
-  var is_placed = session.history.survivors(), branches = List<Branch>()
+  var is_placed = session.history.survivors(), branches = List<Branch>(), exit_line = 0
 
   // A restore can bring a point back, so it belongs to the last exit that left it. Going backward
   // meets that exit first.
@@ -77,6 +79,11 @@ pub fn abandoned(session: Session) -> List<Branch> {
       appearances(branches, id) + Int(session.history.played().has(id)) == Int(is_placed[id])
     }
 
+    invariant is_placed[position(session.steps, index)] or goes_elsewhere(session.steps, exit_line)
+    invariant every branch in branches { goes_elsewhere(session.steps, branch.exit_line) }
+
+    // At the first undo of a row, this is the first that took something back.
+    if step.destination != step.origin { exit_line = step.line_number }
     exit = exit_at(session.steps, index) else continue
     run = place_run(points, edit is_placed, step.origin)
     if run.is_empty() { continue }
@@ -85,7 +92,7 @@ pub fn abandoned(session: Session) -> List<Branch> {
       fork: points[run[0]].parent,
       points: run,
       exit,
-      exit_line: step.line_number,
+      exit_line,
       effort: run.sum(each => effort[each]),
     })
   }
@@ -106,6 +113,7 @@ fn place_run(points: [Point], edit is_placed: List<Bool>, tip: PointId) -> List<
     Int(is_placed[id]) == Int((old is_placed)[id]) + result.count_of(id)
   }
 
+  claim if (old is_placed)[tip] { result.is_empty() }
   claim every id in result { id < points.size }
   claim every index in 1..result.size { points[result[index]].parent == result[index - 1] }
 
