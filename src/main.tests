@@ -660,6 +660,40 @@ test "a restart can be taken back only once" with scenarios {
   })
 }
 
+test "a first line with only a byte-order mark is blank, and a refused undo isn't named"
+    with scenarios {
+  script = [
+    "start: Gate",
+    "north: Yard",
+    "undo: Yard",
+    "undo",
+  ]
+  expected = """
+    == log: 1 move in 30s
+
+    Surviving playthrough: 0 moves
+        2  (start)      Gate
+           └─ branch 1
+
+    Abandoned branches: 1, taking 30s
+
+      Branch 1, from line 2: 1 move in 30s, undone on line 5
+        3  > north  Yard  backed out
+
+    Spells without progress: none
+
+    == Most troublesome scenes
+
+        Scene  Time lost  Spells  Unsolved  Failed tries  Back-outs  Logs
+        Gate         30s       0         0             0          1     1
+
+    """
+  with_tool(() => {
+    write_file("log", "\u{feff}\n" + log_of(script))
+    expect run_command("log") == CommandResult { stdout: expected }
+  })
+}
+
 test "--max-gap cuts long pauses short" with scenarios {
   with_tool(() => {
     expect run_command("gate --max-gap 20s").stdout.starts_with("== gate: 7 moves in 1m 50s\n")
