@@ -18,6 +18,25 @@ test "blank lines, CR LF and a byte-order mark are accepted" {
   expect read("\u{feff}" + log).steps.map(step => step.line_number) == [3]
 }
 
+type Space = space | tab | carriage_return | line_feed
+
+test "a byte-order mark changes nothing, whatever blank space follows it" (spaces: List<Space>) {
+  blank = spaces
+    .map(space => match space {
+      :space => " "
+      :tab => "\t"
+      :carriage_return => "\r"
+      :line_feed => "\n"
+    })
+    .join("")
+  log = log_of(["start: Hall", "look: Hall"])
+  expect read("\u{feff}" + blank + log).steps == read(blank + log).steps
+  expect read("\u{feff}" + blank) fails BadLine { line_number: 1, problem: :no_start }
+
+  // It's only a mark at the very start.
+  expect read(blank + "\n\u{feff}\n" + log) fails BadLine { problem: :malformed(_), .. }
+}
+
 test "a bad log is refused with the line that's at fault" {
   expect session_of([]) fails BadLine { line_number: 1, problem: :no_start }
   expect session_of(["look: Hall"]) fails BadLine { line_number: 1, problem: :no_start }
