@@ -31,7 +31,7 @@ code is 1 for a bad log, 2 for a wrong option or an unreadable file, and 3 if ou
 ## The log
 
 Each line is a JSON object, with a time `at` in RFC 3339 and an `event`. Other fields than those below
-are skipped.
+are skipped. So are blank lines, and a first line with only a byte-order mark.
 
     {"at":"2027-01-04T10:00:00Z","event":"start","state":{"room":"Jetty","items":[],"flags":[]}}
     {"at":"2027-01-04T10:00:12Z","event":"move","command":"take oar","state":{"room":"Jetty","items":["oar"],"flags":[]}}

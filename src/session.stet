@@ -176,9 +176,14 @@ proof fn same_state_is_recognized(session: Session, a: Int, b: Int) {
 
 pub data BadLine { line_number: Int, problem: Problem }
 
+const byte_order_mark = "\u{feff}"
+
 spec fn are_read_as(lines: [[u8]], records: [Record]) -> Bool {
   line = lines.last() else return records.is_empty()
-  if line.trim().is_empty() { return are_read_as(lines[..lines.size - 1], records) }
+  has_mark = lines.size == 1 and line.starts_with(byte_order_mark)
+  if line[if has_mark { byte_order_mark.size } else { 0 }..].trim().is_empty() {
+    return are_read_as(lines[..lines.size - 1], records)
+  }
 
   records.last() is some(record)
     and log.parse(line) returns parsed
@@ -189,7 +194,7 @@ spec fn are_read_as(lines: [[u8]], records: [Record]) -> Bool {
 pub fn read(source: [u8], max_gap: Milliseconds? = none) -> Session {
   spec lines = source.parts('\n')
 
-  // Nothing is skipped but blank lines.
+  // Nothing is skipped but blank lines. A byte-order mark that begins the log counts as blank.
   claim if succeeds { are_read_as(lines, result.records) }
   claim if succeeds { result.max_gap == max_gap }
 
@@ -202,7 +207,8 @@ pub fn read(source: [u8], max_gap: Milliseconds? = none) -> Session {
     )
 
     line_number += 1
-    if line.trim().is_empty() { continue }
+    content = if line_number == 1 { line.strip_prefix(byte_order_mark) else line } else { line }
+    if content.trim().is_empty() { continue }
 
     {
       record = log.parse(line)
