@@ -5,16 +5,6 @@
   restore?** Here it does, since they did change the situation there. It takes them from moves made
   after that slot was first restored, even ones that the undo returns to. The alternative is that a
   restore or a restart that's taken back takes no stars, unless the tester saved or won there.
-- **What if a move is saved, undone, and then restored?** The spec says both that no undone move
-  survives and that a restore returns to what the slot held. Here the restore wins and the move
-  stands again, since the playthrough couldn't be replayed without it.
-- **What do the logs look like?** The spec gives no format, so README.md defines one, in JSON Lines.
-- **What is progress?** Here it's reaching a room, possession or flag for the first time, by a move
-  that didn't lose the game and that the tester didn't back out of. So the first lap of a circle is
-  progress where it enters new rooms, and a death isn't, whatever flag it sets. Nor is giving an item
-  away, unless it sets a flag. LOOK, INVENTORY and a tester's comments change nothing, so they count
-  as failed tries.
-- **What is a scene?** Here it's a room.
 
 ## Rules that must always hold
 1. The surviving playthrough has no move that I undid, unless I restored a save that held it.
@@ -31,15 +21,18 @@
 ## Other rules
 - Rooms, items, flags and slots are compared exactly. The order and repeats of items and flags are
   ignored, so two coins need two names.
-- Losing an item or clearing a flag is never progress.
+- The first lap of a circle is progress where it enters new rooms.
+- Losing an item, giving one away or clearing a flag is never progress by itself.
+- LOOK, INVENTORY and a tester's comments change nothing, so they count as failed tries.
 - Any progress ends a spell, even if it has nothing to do with the puzzle that the tester was on.
-- A win ends a spell even if it's then undone, or the game was lost earlier on its path.
+- A win ends a spell even if it's then undone.
 - Tries are listed together if they were typed in one room, and differ only in case or spacing.
 - An undo takes back one move, also right after a restore.
 - An undo with a `state` goes back to the nearest point on the path that has it, and is an error if
   there's none and it can't take back a restore or a restart. But if that state is the present one
   and not the previous move's, the game is taken to have refused the undo.
 - Once the latest restore or restart is taken back, the one before it can't be.
+- A restore brings back a saved move, even if it was undone after the save.
 - An undo with no move to take back changes nothing.
 - A save or a restore whose `state` differs from the one that the log implies is an error.
 - A save from before the log, or a restart with a different `state` from the start's, hangs from the

@@ -3,7 +3,7 @@
 Turns the test logs of a text adventure, with all their undos, restores and restarts, into branching
 histories. For each log it prints the surviving playthrough, the abandoned branches, and the spells
 of trying things without progress, with the action that ended each. Then it ranks the most
-troublesome scenes over all the logs.
+troublesome scenes over all the logs. A scene is a room.
 
     stet build                                  # writes tmp/main
     tmp/main examples/ada.jsonl                 # the whole report
