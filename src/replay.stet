@@ -181,9 +181,6 @@ fn is_within_undo(history: History, situation: SituationId) -> Bool {
 
   var id = history.here
   while history.points[id].situation != situation {
-    invariant can_undo_to(history.points, id, situation)
-      == can_undo_to(history.points, history.here, situation)
-
     if not history.points[id].is_move() { return false }
     id = history.points[id].parent
   }
