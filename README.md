@@ -96,7 +96,7 @@ Proved of replaying a log:
 - Every line that isn't blank is replayed, in order, and the tester ends up in the situation that it
   recorded. Two states are the same situation just if they have the same room, items and flags.
 - An undo takes back a restore or restart just when "The log" above says so, and then returns to
-  exactly the moves from before it. That they earn stars as if the tester had never left is only tested.
+  exactly the moves from before it. That leaving them didn't back out of any is only tested.
 - Any other undo takes the last move out of the playthrough, unless its `state` shows that the game
   refused it, and then it changes nothing. It takes back only moves, and goes further than one only to
   reach the nearest point that has its `state`. A restart leaves no move in the playthrough. Nothing
@@ -143,3 +143,6 @@ which takes about a second and 250 MB. They also compare the playthrough, branch
 ranking with a plain model, on generated sessions that have saves from before the log, restarts that
 open differently, undos of several moves, refused undos, restores and restarts that are taken back,
 play after a death or a win, and a limit on gaps.
+
+Taking back a restore searches the restored playthrough, so 100,000 of those, in a game that grows to
+100,000 moves deep, take about half a minute.
