@@ -1,10 +1,7 @@
 # Notes
 
 ## Open questions
-- **Should a wrong slot take stars if the tester walks a step, and then undoes both that and the
-  restore?** Here it does, since they did change the situation there. It takes them from moves made
-  after that slot was first restored, even ones that the undo returns to. The alternative is that a
-  restore or a restart that's taken back takes no stars, unless the tester saved or won there.
+None.
 
 ## Rules that must always hold
 1. The surviving playthrough has no move that I undid, unless I restored a save that held it.
@@ -17,6 +14,10 @@
 8. No spell runs on past a win, so if my last move won, I'm never still stuck.
 9. No move in my surviving playthrough is called backed out.
 10. Taking back a restore or restart returns me to exactly the moves that I had just before it.
+11. Every failed try that I type in a puzzle's rooms while it's open is counted for it exactly once,
+    and nothing after its solution is counted.
+12. A puzzle's time in a log is never more than that log's effort.
+13. Adding or removing a puzzle never changes another's figures.
 
 ## Other rules
 - Rooms, items, flags and slots are compared exactly. The order and repeats of items and flags are
@@ -32,6 +33,8 @@
   there's none and it can't take back a restore or a restart. But if that state is the present one
   and not the previous move's, the game is taken to have refused the undo.
 - Once the latest restore or restart is taken back, the one before it can't be.
+- A step in a wrong slot takes stars, even if both the step and the restore are undone. It takes them
+  from moves made after that slot was first restored, even ones that the undo returns to.
 - A restore brings back a saved move, even if it was undone after the save.
 - An undo with no move to take back changes nothing.
 - A save or a restore whose `state` differs from the one that the log implies is an error.
@@ -47,3 +50,10 @@
 - A log that's named twice counts twice.
 - If any log is bad, each bad one's first error is given, and no report is printed.
 - The text report rounds times down to seconds. JSON has milliseconds.
+- A puzzle's goal can have no other field, not even a null one. Only a name with no characters is
+  empty, and a room that's listed twice counts once.
+- A bad file of puzzles is named first, and the logs are still checked.
+- A puzzle that a save from before the log skipped is skipped on the line that first restored it.
+- A puzzle stays solved or skipped, even if the tester then restarts and is stuck on it again.
+- A save that's made at a puzzle's failed try, outside its rooms, isn't that puzzle's time.
+- A puzzle's try is spelled as it was first typed while that puzzle was open.

@@ -64,7 +64,8 @@ never takes back a restore or restart.** It's read as undoing a move, with no wa
   it holds anything new, it takes the stars for that from later moves, and ends a spell. But it does
   so only if the tester ever saves, wins, changes the situation by a move or ends the log, there or
   further on. So LOOK in the wrong slot takes no stars. The limit is that one step into another room
-  does, even if it's undone, and a tester who then gets through can be shown as still stuck.
+  does, even if both it and the restore are undone, and a tester who then gets through can be shown
+  as still stuck.
 - **A win** is a move marked `"ending":"won"`. It has a star if it's progress. Otherwise its remark is
   `won the game`, and its `outcome` in JSON is `"won"`. A later move on its path that's neither
   progress nor a win is `after the win`, or `"after_win"`.
