@@ -62,3 +62,9 @@ test "another opening takes stars only if the tester saves, wins or changes some
   )
   expect progress_lines(opening + [there, "undo", "restart", "e: Z"]).is_empty() == is_taken
 }
+
+test "a step in a wrong slot takes stars, even if both it and the restore are undone" {
+  (typed, stars) = each(("look: Z", [2, 7]), ("n: Y", [2]))
+  script = ["start: A", "e: B", "restore old: Z", typed, "undo", "undo: B", "e: Z"]
+  expect progress_lines(script) == stars
+}
