@@ -31,6 +31,14 @@ pub fn Problem.message(self) -> Text {
   }
 }
 
+pub const byte_order_mark = "\u{feff}"
+
+// A byte-order mark that begins a file counts as blank.
+pub fn is_blank(line: [u8], line_number: Int) -> Bool {
+  content = if line_number == 1 { line.strip_prefix(byte_order_mark) else line } else { line }
+  content.trim().is_empty()
+}
+
 type Event = start | move | save | restore | undo | restart
 
 data Line is Json {

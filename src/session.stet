@@ -1,6 +1,6 @@
 // A whole log, replayed: its tree, and what the tester did in the order that they did it.
 import ./history { History, Jump, PointId, path, start }
-import ./log { Action, Problem, Record }
+import ./log { Action, Problem, Record, byte_order_mark }
 import ./replay { replay }
 import ./situations { Situation, Situations, same_id_if_same }
 
@@ -176,8 +176,6 @@ proof fn same_state_is_recognized(session: Session, a: Int, b: Int) {
 
 pub data BadLine { line_number: Int, problem: Problem }
 
-const byte_order_mark = "\u{feff}"
-
 spec fn are_read_as(lines: [[u8]], records: [Record]) -> Bool {
   line = lines.last() else return records.is_empty()
   has_mark = lines.size == 1 and line.starts_with(byte_order_mark)
@@ -207,8 +205,7 @@ pub fn read(source: [u8], max_gap: Milliseconds? = none) -> Session {
     )
 
     line_number += 1
-    content = if line_number == 1 { line.strip_prefix(byte_order_mark) else line } else { line }
-    if content.trim().is_empty() { continue }
+    if log.is_blank(line, line_number) { continue }
 
     {
       record = log.parse(line)
