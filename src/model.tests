@@ -1,8 +1,10 @@
 // Compares the report with a slow model of the rules in README.md. The model has no tree: it keeps
 // what has been played as a list of log lines, and a save is a copy of that list.
-import ./analysis { analyze }
+import ./analysis { Analysis, analyze }
+import ./attempts { Status, follow }
 import ./history { Ending }
 import ./log { Problem }
+import ./puzzles { Puzzle }
 import ./report { LogReport, Row, combine, describe }
 import ./scenes { Scene }
 import ./scripts { session_of }
@@ -207,10 +209,14 @@ fn Model.script(self, records_every_state: Bool) -> List<Text> {
   script
 }
 
-fn Model.report(self, records_every_state: Bool, min_tries: Int) -> LogReport {
+fn Model.analysis(self, records_every_state: Bool, min_tries: Int) -> Analysis {
   script = @script(records_every_state)
   played = session_of(script.map(line => line[..]), @max_gap.map(seconds => seconds * 1000))
-  describe("log", analyze(played, min_tries))
+  analyze(played, min_tries)
+}
+
+fn Model.report(self, records_every_state: Bool, min_tries: Int) -> LogReport {
+  describe("log", @analysis(records_every_state, min_tries))
 }
 
 fn Model.leads_to_win(self, move: Int) -> Bool {
@@ -572,4 +578,69 @@ test "a session with one impossible line is refused at that line" (inputs: Short
     script[number - 1] = good + " !impossible"
     expect session_of(script.map(each => each[..])) fails BadLine { line_number: number, problem }
   }
+}
+
+type Rooms = List<Name> where 1 <= it.size <= 3
+type Goal = room(Name) | item(Name) | flag(Name)
+
+fn puzzle_of(name: Str, rooms: [Name], goal: Goal) -> Puzzle {
+  fact: Fact = match goal {
+    :room(room) => :room(room.name)
+    :item(item) => :item(item.name)
+    :flag(flag) => :flag(flag.name)
+  }
+
+  Puzzle { name, rooms: rooms.map(room => "{room}"), goal: fact }
+}
+
+// The line that solved or skipped the puzzle.
+fn Model.star_line(self, puzzle: Puzzle) -> Int? {
+  goal = word_for(puzzle.goal)
+  if @at(1).state.has(goal) { 1 } else { @rows().first_where(row => @news(row).has(goal)) }
+}
+
+fn Model.status(self, puzzle: Puzzle) -> Status {
+  if @star_line(puzzle) is some(line) {
+    return if @moves().has(line) { :solved } else { :skipped }
+  }
+
+  if not @lines.any(line => puzzle.rooms.has(line.state[0])) { return :unreached }
+  if @wins().is_empty() { :unsolved } else { :bypassed }
+}
+
+fn Model.open_lines(self, puzzle: Puzzle) -> List<Int> {
+  @numbers()[..(@star_line(puzzle) else @lines.size) - 1]
+}
+
+fn Model.tries_at(self, puzzle: Puzzle) -> List<Int> {
+  @tries(@open_lines(puzzle)).filter(move => puzzle.rooms.has(@typed_in(move)))
+}
+
+fn Model.ms_at(self, puzzle: Puzzle) -> Int {
+  tries = @tries_at(puzzle)
+  open = @open_lines(puzzle).filter(number => not @is_after_win(number))
+  inside = open.filter(number => puzzle.rooms.has(@at(number - 1).state[0]))
+  going_back = open.filter(number => {
+    line = @at(number)
+    (line.input.is_undo() or line.input.is_jump()) and tries.has(last(line.before))
+  })
+
+  @ms(Set.of(inside + going_back).keys())
+}
+
+test "a puzzle's status, failed tries and time match the model" (
+  inputs: List<(Input, Seconds)>,
+  rooms: Rooms,
+  goal: Goal,
+  min_tries: FewTries,
+  max_gap: MaxGap?,
+) {
+  model = play(inputs, max_gap)
+  puzzle = puzzle_of("Door", rooms, goal)
+  found = model.analysis(false, min_tries)
+  actual = follow(found, puzzle)
+  expect actual.status == model.status(puzzle)
+  expect actual.star.map(id => found.line_of(id)) == model.star_line(puzzle)
+  expect actual.tries.map(id => found.line_of(id)) == model.tries_at(puzzle)
+  expect actual.effort == model.ms_at(puzzle)
 }
