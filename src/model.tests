@@ -4,6 +4,7 @@ import ./analysis { Analysis, analyze }
 import ./attempts { Status, follow }
 import ./history { Ending }
 import ./log { Problem }
+import ./puzzle_report { LogRow, PuzzleReport, PuzzleTry }
 import ./puzzles { Puzzle }
 import ./report { LogReport, Row, combine, describe }
 import ./scenes { Scene }
@@ -52,6 +53,9 @@ fn Input.is_undo(self) -> Bool { self is :undo | :undo_by(_) | :undo_jump }
 fn Input.is_jump(self) -> Bool { self is :restore(_) | :restart | :restart_in(_) }
 
 fn Line.undoes_moves(self) -> Bool { @input.is_undo() and not @is_take_back }
+
+// A move's seconds choose its words too, so that some tries differ only in case or spacing.
+fn Line.command(self) -> Text { ["act", "act on", "Act", "act  ON", "acton"][@seconds % 5] }
 
 fn Line.ending(self) -> Ending? {
   if not @input.is_move() { return none }
@@ -187,6 +191,10 @@ fn Model.wins(self) -> List<Int> { @moves().filter(move => @at(move).ending() ==
 fn Model.surviving(self) -> List<Int> { @at(@lines.size).after }
 fn Model.typed_in(self, move: Int) -> Text { @at(last(@at(move).before)).state[0] }
 
+fn Model.try_key(self, move: Int) -> Text {
+  "{@typed_in(move)}: {@at(move).command().lower_ascii().replace("  ", " ")}"
+}
+
 fn Model.script(self, records_every_state: Bool) -> List<Text> {
   var script: List<Text> = ["start: a"]
   for number in @numbers() {
@@ -196,7 +204,7 @@ fn Model.script(self, records_every_state: Bool) -> List<Text> {
       :restart | :restart_in(_) => "restart"
       :save(slot) => "save {slot}"
       :restore(slot) => "restore {slot}"
-      else => "act"
+      else => line.command()
     }
 
     needs_state =
@@ -426,9 +434,9 @@ test "the spells and the scenes match the model" (
     spell = actual.spells[index]
     expect (spell.first_line, spell.last_line) == (numbers[0], last(numbers))
     expect spell.effort_ms == model.ms(numbers) and spell.scene == model.scene_of(numbers)
-    by_room = model.tries(numbers).group_by(move => model.typed_in(move))
-    expect spell.tries.map(tried => (tried.room, tried.times))
-      == by_room.map((room, moves) => (room, moves.size))
+    alike = model.tries(numbers).group_by(move => model.try_key(move)).values()
+    expect spell.tries.map(tried => (tried.command, tried.room, tried.times))
+      == alike.map(moves => (model.at(moves[0]).command(), model.typed_in(moves[0]), moves.size))
     ending = model.rows().first_where(row => numbers.has(row) and model.ends_spell(row))
     expect spell.ending?.line == ending
   }
@@ -510,7 +518,7 @@ test "looking around in the wrong game changes no star" (
 // What each of the model's own moves discovered, in the order that they were made.
 fn stars_of(script: [Text]) -> List<List<Text>> {
   log = describe("log", analyze(session_of(script.map(line => line[..])), 1))
-  moves = all_rows(log).filter(row => row.text == "act")
+  moves = all_rows(log).filter(row => row.kind is :move and row.text != "look")
   moves.map(row => row.discoveries.map(fact => word_for(fact)).sorted())
 }
 
@@ -643,4 +651,120 @@ test "a puzzle's status, failed tries and time match the model" (
   expect actual.star.map(id => found.line_of(id)) == model.star_line(puzzle)
   expect actual.tries.map(id => found.line_of(id)) == model.tries_at(puzzle)
   expect actual.effort == model.ms_at(puzzle)
+}
+
+fn Model.row_for(self, name: Str, puzzle: Puzzle) -> LogRow {
+  line = @star_line(puzzle)
+  LogRow {
+    name,
+    status: @status(puzzle),
+    effort_ms: @ms_at(puzzle),
+    failed_tries: @tries_at(puzzle).size,
+    line,
+    command: if line is some(move) and @moves().has(move) { @at(move).command() } else { none },
+  }
+}
+
+// Takes the tries in the order typed, and puts each before the first that's less common.
+fn common_tries(models: [Model], puzzle: Puzzle) -> List<PuzzleTry> {
+  var typed = List<(Int, Int)>(), ranked = List<PuzzleTry>()
+  for index, model in models {
+    typed.append(model.tries_at(puzzle).map(move => (index, move)))
+  }
+
+  for _, alike in typed.group_by(((log, move)) => models[log].try_key(move)) {
+    (first_log, first_move) = alike[0]
+    total = PuzzleTry {
+      command: models[first_log].at(first_move).command(),
+      room: models[first_log].typed_in(first_move),
+      times: alike.size,
+      logs: Set.of(alike.map(((log, _)) => log)).size,
+    }
+
+    place = ranked.find_where(other => (other.logs, other.times) < (total.logs, total.times))
+    ranked.insert(place else ranked.size, total)
+  }
+
+  ranked
+}
+
+// Takes the puzzles in their own order, and puts each before the first that gave less trouble.
+fn puzzle_ranking(models: [Model], puzzles: [Puzzle]) -> List<PuzzleReport> {
+  var ranked = List<PuzzleReport>()
+  states = models.flat_map(model => model.lines.flat_map(line => line.state))
+  for puzzle in puzzles {
+    var unseen = List<Fact>()
+    for fact in puzzle.rooms.map(room => Fact.room(room)) + [puzzle.goal] {
+      if not states.has(word_for(fact)) { unseen.push_unique(fact) }
+    }
+
+    rows = List.filled_by(models.size, index => models[index].row_for("log {index}", puzzle))
+    total = PuzzleReport {
+      name: puzzle.name,
+      effort_ms: rows.sum(row => row.effort_ms),
+      failed_tries: rows.sum(row => row.failed_tries),
+      unsolved: rows.count(row => row.status == :unsolved),
+      solved: rows.count(row => row.status == :solved),
+      bypassed: rows.count(row => row.status == :bypassed),
+      skipped: rows.count(row => row.status == :skipped),
+      unreached: rows.count(row => row.status == :unreached),
+      unseen,
+      logs: rows.filter(row => row.status != :unreached),
+      tries: common_tries(models, puzzle),
+    }
+
+    trouble = (total.unsolved, total.effort_ms)
+    place = ranked.find_where(other => (other.unsolved, other.effort_ms) < trouble)
+    ranked.insert(place else ranked.size, total)
+  }
+
+  ranked
+}
+
+type FewPuzzles = List<(Rooms, Goal)> where 1 <= it.size <= 3
+
+// Their names run backward, so that ranking by name would show.
+fn puzzles_of(drawn: FewPuzzles) -> List<Puzzle> {
+  List.filled_by(drawn.size, index => puzzle_of("{9 - index}", drawn[index].0, drawn[index].1))
+}
+
+fn report_on(models: [Model], puzzles: [Puzzle]) -> List<PuzzleReport> {
+  logs = List.filled_by(
+    models.size,
+    index => puzzle_report.describe("log {index}", models[index].analysis(false, 3), puzzles),
+  )
+  puzzle_report.combine(puzzles, logs)
+}
+
+test "the puzzle report over several logs matches the model" (
+  logs: FewLogs,
+  drawn: FewPuzzles,
+  max_gap: MaxGap?,
+) {
+  models = logs.map(inputs => play(inputs, max_gap))
+  puzzles = puzzles_of(drawn)
+  expect report_on(models, puzzles) == puzzle_ranking(models, puzzles)
+}
+
+// This takes only the logs from the model, and none of its rules.
+test "a puzzle has the same figures alone as among others" (logs: FewLogs, drawn: FewPuzzles) {
+  models = logs.map(inputs => play(inputs))
+  together = report_on(models, puzzles_of(drawn))
+  for puzzle in puzzles_of(drawn) {
+    expect together.filter(each => each.name == puzzle.name) == report_on(models, [puzzle])
+  }
+}
+
+// Nor does this.
+test "a puzzle that's everywhere and never solved has each failed try, and no more time than the log" (
+  inputs: List<(Input, Seconds)>,
+) {
+  model = play(inputs)
+  log = model.report(false, 1)
+  puzzle = Puzzle { name: "All", rooms: ["a", "b", "c", "a"], goal: :flag("impossible") }
+  actual = report_on([model], [puzzle])[0]
+  expect actual.failed_tries == all_rows(log).count(row => row.outcome.is_failed_try)
+  expect actual.tries.sum(tried => tried.times) == actual.failed_tries
+  expect actual.effort_ms <= log.effort_ms
+  if model.wins().is_empty() { expect actual.effort_ms == log.effort_ms }
 }

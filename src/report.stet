@@ -39,6 +39,17 @@ pub data BranchReport {
 // One command that was tried in one room, as it was first typed.
 pub data Try { command: Text, room: Text, times: Int }
 
+// Tries are joined if they were typed in one room, and differ only in case or spacing.
+pub fn Try.key(self) -> (Text, Text) {
+  (unicode.name_key(unicode.words(@command).join(" ")), @room)
+}
+
+// The move to a point, as a try that hasn't been counted yet.
+pub fn try_at(session: Session, id: PointId) -> Try {
+  :move(move) = session.history.points[id].cause else panic("only a move is a try")
+  Try { command: move.command, room: session.room_before(id), times: 0 }
+}
+
 pub data SpellReport {
   scene: Text,
   first_line: Int,
@@ -188,10 +199,8 @@ fn describe_spell(analysis: Analysis, spell: Spell) -> SpellReport {
   session = analysis.session
   var tries = Map<(Text, Text), Try>()
   for id in spell.tries {
-    :move(move) = session.history.points[id].cause else panic("only a move is a try")
-    first = Try { command: move.command, room: session.room_before(id), times: 0 }
-    key = (unicode.name_key(unicode.words(move.command).join(" ")), first.room)
-    tries.get_or_insert(key, first).times += 1
+    first = try_at(session, id)
+    tries.get_or_insert(first.key(), first).times += 1
   }
 
   SpellReport {

@@ -1,0 +1,134 @@
+// What the writers are told about their puzzles, over all the logs.
+import json { Json }
+import ./analysis { Analysis }
+import ./attempts { Status, follow }
+import ./history { PointId }
+import ./puzzles { Puzzle }
+import ./report { Try, try_at }
+import ./session { Milliseconds, Session }
+import ./situations { Fact }
+
+// How a puzzle went in one log.
+pub data LogRow {
+  name: Text,
+  status: Status,
+  effort_ms: Milliseconds,
+  failed_tries: Size,
+  line: Int?,      // the one that solved or skipped it
+  command: Text?,  // the one that solved it
+}
+
+// All that's kept of one log for one puzzle. `unseen` is what no state in that log has.
+pub data Finding { row: LogRow, tries: List<Try>, unseen: Set<Fact> }
+
+pub data PuzzleTry { command: Text, room: Text, times: Int, logs: Int }
+
+pub data PuzzleReport is Json {
+  name: Text,
+  effort_ms: Milliseconds,
+  failed_tries: Size,
+  unsolved: Size,
+  solved: Size,
+  bypassed: Size,
+  skipped: Size,
+  unreached: Size,
+  unseen: List<Fact>,
+  logs: List<LogRow>,
+  tries: List<PuzzleTry>,
+}
+
+// Returns a finding for each puzzle, in order.
+pub fn describe(name: Str, analysis: Analysis, puzzles: [Puzzle]) -> List<Finding> {
+  groups = group_tries(analysis)
+  puzzles.map(puzzle => finding(name, analysis, groups, puzzle))
+}
+
+// For each point that's a failed try, the first one with the same key. A key is slow to work out,
+// so that's done once, however many puzzles share the room.
+fn group_tries(analysis: Analysis) -> List<PointId> {
+  var firsts = Map<(Text, Text), PointId>(), groups = List<PointId>()
+  for id, verdict in analysis.verdicts {
+    groups.push(
+      if verdict.outcome.is_failed_try {
+        firsts.get_or_insert(try_at(analysis.session, id).key(), id)
+      } else {
+        id
+      }
+    )
+  }
+
+  groups
+}
+
+fn finding(name: Str, analysis: Analysis, groups: [PointId], puzzle: Puzzle) -> Finding {
+  session = analysis.session
+  attempt = follow(analysis, puzzle)
+  row = LogRow {
+    name,
+    status: attempt.status,
+    effort_ms: attempt.effort,
+    failed_tries: attempt.tries.size,
+    line: attempt.star.map(id => analysis.line_of(id)),
+    command: if attempt.star is some(id) and session.history.points[id].cause is :move(move) {
+      move.command
+    } else {
+      none
+    },
+  }
+
+  unseen = named_by(puzzle).filter(fact => session.situations.id_of(fact) is none)
+  Finding { row, tries: count_tries(session, groups, attempt.tries), unseen }
+}
+
+// The puzzle's rooms, and then its goal.
+fn named_by(puzzle: Puzzle) -> Set<Fact> {
+  Set.of(puzzle.rooms.map(room => Fact.room(room)) + [puzzle.goal])
+}
+
+fn count_tries(session: Session, groups: [PointId], ids: [PointId]) -> List<Try> {
+  var tries = Map<PointId, Try>()
+  for id in ids {
+    tries.get_or_insert_by(groups[id], () => try_at(session, id)).times += 1
+  }
+
+  tries.values()
+}
+
+// `logs` has what `describe` returned for each log. The most troublesome puzzle comes first.
+pub fn combine(puzzles: [Puzzle], logs: [List<Finding>]) -> List<PuzzleReport> {
+  var reports =
+    List.filled_by(puzzles.size, index => sum_up(puzzles[index], logs.map(log => log[index])))
+  reports.sort_by(report => (-report.unsolved, -report.effort_ms))
+  reports
+}
+
+fn sum_up(puzzle: Puzzle, findings: [Finding]) -> PuzzleReport {
+  rows = findings.map(found => found.row)
+  PuzzleReport {
+    name: puzzle.name,
+    effort_ms: rows.sum(row => row.effort_ms),
+    failed_tries: rows.sum(row => row.failed_tries),
+    unsolved: rows.count(row => row.status is :unsolved),
+    solved: rows.count(row => row.status is :solved),
+    bypassed: rows.count(row => row.status is :bypassed),
+    skipped: rows.count(row => row.status is :skipped),
+    unreached: rows.count(row => row.status is :unreached),
+    unseen: named_by(puzzle).keys().filter(fact => findings.all(found => found.unseen.has(fact))),
+    logs: rows.filter(row => row.status is not :unreached),
+    tries: join_tries(findings),
+  }
+}
+
+fn join_tries(findings: [Finding]) -> List<PuzzleTry> {
+  var totals = Map<(Text, Text), PuzzleTry>()
+  for found in findings {
+    for tried in found.tries {
+      first = PuzzleTry { command: tried.command, room: tried.room, times: 0, logs: 0 }
+      edit total = totals.get_or_insert(tried.key(), first)
+      total.times += tried.times
+      total.logs += 1
+    }
+  }
+
+  totals.values().sorted_by(total => (-total.logs, -total.times))
+}
