@@ -3,12 +3,14 @@
 Turns the test logs of a text adventure, with all their undos, restores and restarts, into branching
 histories. For each log it prints the surviving playthrough, the abandoned branches, and the spells
 of trying things without progress, with the action that ended each. Then it ranks the most
-troublesome scenes over all the logs. A scene is a room.
+troublesome scenes over all the logs. A scene is a room. Given a list of the game's puzzles, it
+instead follows each to its solution, across all the testers.
 
     stet build                                  # writes tmp/main
     tmp/main examples/ada.jsonl                 # the whole report
     tmp/main --scenes examples/*.jsonl          # only the ranking
     tmp/main --json --max-gap 10m examples/ben.jsonl
+    tmp/main --puzzles puzzles.jsonl examples/*.jsonl   # see "Puzzles" below
 
 The first report includes this spell, and the second has the table below it.
 
@@ -26,7 +28,8 @@ The first report includes this spell, and the second has the table below it.
 
 `--min-tries N` sets how many failed tries make a spell, which is 3 by default. `--max-gap TIME`
 counts a longer pause, such as a night's sleep, as only that long. `-` names standard input. The exit
-code is 1 for a bad log, 2 for a wrong option or an unreadable file, and 3 if output was lost.
+code is 1 for a bad log or file of puzzles, 2 for a wrong option or an unreadable file, and 3 if
+output was lost.
 
 ## The log
 
@@ -86,6 +89,57 @@ never takes back a restore or restart.** It's read as undoing a move, with no wa
   (its back-outs), with nothing counted twice. A branch isn't a back-out if there's a win on it or
   earlier on its path, or if its last move led to one. In any other, the moves that led to a win
   aren't lost time.
+
+## Puzzles
+
+`--puzzles FILE` prints a puzzle report in place of the usual one. It can't be used with `--scenes`,
+and `--min-tries` has no effect on it. FILE has a puzzle on each line:
+
+    {"name":"Door","rooms":["Porch"],"goal":{"flag":"door_open"}}
+
+Each needs a name of its own, at least one room, and a goal that's exactly one `room`, `item` or
+`flag`. Names are compared exactly. Blank lines, a byte-order mark and a puzzle's other fields are
+skipped. A bad FILE is refused at its first bad line, and one with no puzzles at line 1.
+
+In each log, a puzzle is the first of these that fits:
+
+| | |
+|-|-|
+| `solved` | A move earned the star for its goal, on any branch and in any room. |
+| `skipped` | The start or another opening took that star. |
+| `unreached` | No state in the log is in its rooms. |
+| `bypassed` | The log has a win. |
+| `unsolved` | None of those. |
+
+It's open from the log's start through the line that solved or skipped it, or else to the end. While
+it's open, on every branch:
+- **Its failed tries** are those that were typed in its rooms, whatever else is found between them.
+- **Its time** is that of each line just before which the tester stood in one of its rooms, and of
+  each undo, restore or restart made while standing at one of its failed tries, such as a death. A
+  line counts once, and not at all if the path where the tester stood already had a win. `--max-gap`
+  applies.
+
+There are two limits. **Puzzles that share a room each count what happens there,** whichever one the
+tester had in mind. And **a goal that only a death brings is never solved,** since a move that lost
+the game earns no star.
+
+The report's table sums each puzzle over the logs, and ranks by most unsolved logs, then most time,
+then order in FILE. Then each puzzle has a section:
+
+    == Door
+
+        Not in any log: room Prch
+
+        ada  1m 20s  4 failed tries  solved on line 8 by > pry door
+        ben     20s  1 failed try    unsolved
+
+        2×  > Open Door  Porch  in 2 logs
+        3×  > knock      Porch  in 1 log
+
+`Not in any log` lists those of its rooms, and its goal, that no state has, which catches
+misspellings. A log in which it's unreached has no row. Failed tries are joined as in a spell, and
+those in the most logs come first, then those typed most often, then those typed first. `--json`
+gives the same as a list.
 
 ## What's proved, and what's tested
 

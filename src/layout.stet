@@ -1,6 +1,7 @@
 // Lays out a report for a terminal. Text from a log can't put control characters in it.
 import printf
 import unicode
+import ./puzzle_report { LogRow, PuzzleReport }
 import ./report { BranchReport, LogReport, Report, Row, SpellReport }
 import ./scenes { Scene }
 import ./session { Milliseconds }
@@ -61,7 +62,7 @@ fn branch_section(branch: BranchReport) -> Text {
 }
 
 fn spell_section(spell: SpellReport) -> Text {
-  tries = spell.tries.sum(tried => tried.times).with_noun("failed try", "failed tries")
+  tries = try_count(spell.tries.sum(tried => tried.times))
   lines = "lines {spell.first_line} to {spell.last_line}"
   cells: List<List<Text>> =
     spell.tries.map(tried => ["{tried.times}×", "> {tried.command}", tried.room])
@@ -75,6 +76,8 @@ fn ending(last: Row?) -> Text {
   if row.kind is not :move { return "Skipped on line {row.line} {label(row)}" }
   "Ended on line {row.line} by {label(row)}  {remark(row)}"
 }
+
+fn try_count(count: Int) -> Text { count.with_noun("failed try", "failed tries") }
 
 fn move_count(rows: [Row]) -> Text {
   rows.count(row => row.kind is :move).with_noun("move", "moves")
@@ -117,6 +120,62 @@ fn discovery(fact: Fact) -> Text {
     :room(_) => "new room"
     :item(name) => "got {name}"
     :flag(name) => "set {name}"
+  }
+}
+
+pub fn puzzles_report(puzzles: [PuzzleReport]) -> Text {
+  var cells: List<List<Text>> = [
+    ["Puzzle", "Time", "Failed tries", "Unsolved", "Solved", "Bypassed", "Skipped", "Unreached"],
+  ]
+  for puzzle in puzzles {
+    logs = [puzzle.unsolved, puzzle.solved, puzzle.bypassed, puzzle.skipped, puzzle.unreached]
+    cells.push(
+      [puzzle.name, clock(puzzle.effort_ms), "{puzzle.failed_tries}"] + logs.map(count => "{count}")
+    )
+  }
+
+  var out = "== Puzzles\n\n"
+    + indented_table(cells, [:left, :right, :right, :right, :right, :right, :right, :right])
+  for puzzle in puzzles { out.add("\n" + puzzle_section(puzzle)) }
+  out
+}
+
+fn puzzle_section(puzzle: PuzzleReport) -> Text {
+  var out = line("== {puzzle.name}")
+  if not puzzle.unseen.is_empty() {
+    out.add("\n" + line("    Not in any log: {puzzle.unseen.map(fact => named(fact)).join(", ")}"))
+  }
+
+  logs: List<List<Text>> = puzzle.logs.map(log => [
+    log.name,
+    clock(log.effort_ms),
+    try_count(log.failed_tries),
+    status(log),
+  ])
+  if not logs.is_empty() { out.add("\n" + indented_table(logs, [:left, :right])) }
+
+  tries: List<List<Text>> = puzzle.tries.map(tried => [
+    "{tried.times}×",
+    "> {tried.command}",
+    tried.room,
+    "in {tried.logs.with_noun("log", "logs")}",
+  ])
+  if not tries.is_empty() { out.add("\n" + indented_table(tries, [:right])) }
+  out
+}
+
+fn status(log: LogRow) -> Text {
+  var out = copy log.status.name
+  if log.line is some(number) { out.add(" on line {number}") }
+  if log.command is some(command) { out.add(" by > {command}") }
+  out
+}
+
+fn named(fact: Fact) -> Text {
+  match fact {
+    :room(name) => "room {name}"
+    :item(name) => "item {name}"
+    :flag(name) => "flag {name}"
   }
 }
 

@@ -3,8 +3,10 @@ import cli
 import io
 import json
 import system
-import ./analysis
+import ./analysis { Analysis }
 import ./layout
+import ./puzzle_report { Finding }
+import ./puzzles
 import ./report
 import ./session
 import ./spells
@@ -16,14 +18,15 @@ type Gap = Duration where it > 0s, "must be more than 0s"
 data Options {
   logs: Logs,                      // a log in JSON Lines, or - for standard input
   scenes: Bool,                    // print only the most troublesome scenes
+  puzzles: cli.FileOrDash?,        // report on the puzzles in this file, or - for standard input
   json: Bool,                      // print JSON, for other programs
   min_tries: spells.MinTries = 3,  // how many failed tries make a spell
   max_gap: Gap?,                   // count a longer pause as only this long, such as 10m
-}
+} where not scenes or puzzles is none, "--scenes can't be used with --puzzles"
 
 Options is cli.Cli { logs as "LOG" }
 
-const bad_log: u8 = 1
+const bad_input: u8 = 1
 const unreadable: u8 = 2
 const output_lost: u8 = 3
 
@@ -31,10 +34,30 @@ fn complain(exit_code: u8, message: Str) -> u8 {
   io.report(exit_code, "playthroughs: {system.unquoted_line(message)}")
 }
 
-fn read_log(file: cli.FileOrDash, options: Options) -> report.LogReport {
+fn refuse(file: cli.FileOrDash, line_number: Int, message: Str) -> u8 {
+  complain(bad_input, "{file.text()}:{line_number}: {message}")
+}
+
+fn read_log(file: cli.FileOrDash, options: Options) -> Analysis {
   source = io.reader_or_stdin(file.path()).read_all()
   played = session.read(source, options.max_gap.map(gap => Size(gap.ms())))
-  report.describe(file.text(), analysis.analyze(played, options.min_tries))
+  analysis.analyze(played, options.min_tries)
+}
+
+// Passes on each good log with its name, complains of the others, and returns an exit code. Unless
+// that's 0, a report would mislead, since it would leave out a log.
+fn read_logs(options: Options, handle: fn(Str, Analysis)) -> u8 {
+  var exit_code: u8 = 0
+  for file in options.logs {
+    handle(file.text(), read_log(file, options)) catch e {
+      exit_code = max(exit_code, match e {
+        session.BadLine(bad) => refuse(file, bad.line_number, bad.problem.message())
+        io.Error(reason) => complain(unreadable, "{reason}")
+      })
+    }
+  }
+
+  exit_code
 }
 
 fn render(whole: report.Report, options: Options) -> Text {
@@ -45,26 +68,47 @@ fn render(whole: report.Report, options: Options) -> Text {
   if options.scenes { layout.scenes_section(whole.scenes) } else { layout.whole_report(whole) }
 }
 
-fn main() -> u8 {
-  options = cli.read<Options>("playthroughs") catch e { return cli.report(e) }
-  var logs = List<report.LogReport>(), exit_code: u8 = 0
-  for file in options.logs {
-    logs.push(read_log(file, options)) catch e {
-      exit_code = max(exit_code, match e {
-        session.BadLine(bad) =>
-          complain(bad_log, "{file.text()}:{bad.line_number}: {bad.problem.message()}")
-        io.Error(reason) => complain(unreadable, "{reason}")
-      })
-    }
-  }
-
-  // A report that left out a log would mislead.
-  if exit_code != 0 { return exit_code }
-
-  output = render(report.combine(logs), options)
+fn print(output: Str) -> u8 {
   io.with_stdout(add => add(output)) catch e {
     return complain(output_lost, "the output is incomplete: {e}")
   }
 
   0
+}
+
+fn report_on_logs(options: Options) -> u8 {
+  var logs = List<report.LogReport>()
+  exit_code = read_logs(options, (name, found) => logs.push(report.describe(name, found)))
+  if exit_code != 0 { return exit_code }
+
+  print(render(report.combine(logs), options))
+}
+
+fn report_on_puzzles(file: cli.FileOrDash, options: Options) -> u8 {
+  listed = puzzles.read(io.reader_or_stdin(file.path()).read_all()) catch e {
+    refusal = match e {
+      puzzles.BadLine(bad) => refuse(file, bad.line_number, bad.problem.message())
+      io.Error(reason) => complain(unreadable, "{reason}")
+    }
+
+    // Any bad logs are named too.
+    return max(refusal, read_logs(options, (_, _) => {}))
+  }
+
+  var logs = List<List<Finding>>()
+  exit_code =
+    read_logs(options, (name, found) => logs.push(puzzle_report.describe(name, found, listed)))
+  if exit_code != 0 { return exit_code }
+
+  ranked = puzzle_report.combine(listed, logs)
+  print(if options.json { json.encode(ranked) + "\n" } else { layout.puzzles_report(ranked) })
+}
+
+fn main() -> u8 {
+  options = cli.read<Options>("playthroughs") catch e { return cli.report(e) }
+  if options.puzzles is some(file) {
+    report_on_puzzles(file, options)
+  } else {
+    report_on_logs(options)
+  }
 }
