@@ -18,7 +18,7 @@ type Gap = Duration where it > 0s, "must be more than 0s"
 data Options {
   logs: Logs,                      // a log in JSON Lines, or - for standard input
   scenes: Bool,                    // print only the most troublesome scenes
-  puzzles: cli.FileOrDash?,        // report on the puzzles in this file, or - for standard input
+  puzzles: cli.FileOrDash?,        // report on the puzzles in this file instead
   json: Bool,                      // print JSON, for other programs
   min_tries: spells.MinTries = 3,  // how many failed tries make a spell
   max_gap: Gap?,                   // count a longer pause as only this long, such as 10m
