@@ -201,3 +201,6 @@ play after a death or a win, and a limit on gaps.
 
 Taking back a restore searches the restored playthrough, so 100,000 of those, in a game that grows to
 100,000 moves deep, take about half a minute.
+
+With 100 puzzles, a log of 400,001 lines takes about 4 s, even if they all share one room. Each row of
+joined tries then adds to that, at about 2 s and 200 MB for a million rows.

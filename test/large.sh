@@ -32,6 +32,19 @@ grep -qxF 'Spells without progress: 100,000, taking 111h 06m 40s' out
 "$PROGRAM" log --json > out
 grep -qF '"moves":200000,"effort_ms":400000000' out
 
+# 100 puzzles of 1,000 rooms each, which divide that playthrough between them.
+awk 'BEGIN {
+  for (p = 0; p < 100; p++) {
+    printf "{\"name\":\"P%d\",\"rooms\":[\"room %d\"", p, p * 1000
+    for (i = 1; i < 1000; i++) printf ",\"room %d\"", p * 1000 + i
+    printf "],\"goal\":{\"room\":\"room %d\"}}\n", (p + 1) * 1000
+  }
+}' > puzzles
+
+"$PROGRAM" --puzzles puzzles log > out
+test "$(grep -c '^    log  1h 06m 40s  1,000 failed tries  solved on line ' out)" = 100
+test "$(grep -c '^    1×  > jump  room [0-9]* *in 1 log$' out)" = 100000
+
 # One path with 100,000 deaths, each in a new room, that keeps going back to the first of those.
 awk "$helpers"'
 BEGIN {
@@ -45,3 +58,22 @@ BEGIN {
 
 "$PROGRAM" log > out
 test "$(grep -c '^ *[0-9].*★' out)" = 100000
+
+# 100 puzzles that share a room, and 400,000 failed tries there.
+awk "$helpers"'
+BEGIN {
+  event("\"event\":\"start\"," state("Porch"))
+  for (i = 1; i <= 400000; i++) {
+    event("\"event\":\"move\",\"command\":\"Say word " i % 1000 "\"," state("Porch"))
+  }
+}' > log
+
+awk 'BEGIN {
+  for (p = 0; p < 100; p++) {
+    printf "{\"name\":\"P%d\",\"rooms\":[\"Porch\"],\"goal\":{\"flag\":\"f%d\"}}\n", p, p
+  }
+}' > puzzles
+
+"$PROGRAM" --puzzles puzzles log > out
+test "$(grep -cxF '    log  111h 06m 40s  400,000 failed tries  unsolved' out)" = 100
+test "$(grep -c '^    400×  > Say word [0-9]* *Porch  in 1 log$' out)" = 100000
