@@ -14,6 +14,16 @@ pub type Analysis {
   pub readonly verdicts: List<Verdict>,  // for each point
   pub readonly spells: List<Spell>,
 }
+  claim @verdicts.size == @session.history.points.size
+  claim @progress.discoveries.size == @session.history.points.size
+
+  // Each star is taken only once.
+  claim every later, facts in @progress.discoveries {
+    every earlier in 0..later {
+      every fact in facts { not @progress.discoveries[earlier].has(fact) }
+    }
+  }
+
   claim branches.place_every_point(@session, @branches)
   claim branches.share_all_time(@session, @branches)
   claim spells.share_no_time(@session.steps, @spells)

@@ -1,10 +1,10 @@
 // Follows one puzzle through one log. Unlike a spell, it stays open whatever else the tester finds,
 // until something takes the star for its goal.
 import ./analysis { Analysis }
-import ./history { PointId }
+import ./history { PointId, has_win }
 import ./progress
 import ./puzzles { Puzzle }
-import ./session { Milliseconds }
+import ./session { Milliseconds, Session, Step }
 import ./situations { Fact }
 
 pub type Status = solved | skipped | unreached | bypassed | unsolved
@@ -16,44 +16,161 @@ pub data Attempt {
   effort: Milliseconds,
 }
 
-pub fn follow(analysis: Analysis, puzzle: Puzzle) -> Attempt {
-  session = analysis.session
-  points = session.history.points
-  star = find_star(analysis, puzzle.goal)
-  last_line = star.map(id => analysis.line_of(id))
-  rooms = Set.of(puzzle.rooms)
-  is_inside = List.filled_by(points.size, id => rooms.has(session.situation_at(id).room))
+spec fn took_star(analysis: Analysis, goal: Fact, id: Int) -> Bool {
+  analysis.progress.discoveries.get(id) is some(facts)
+    and any fact in facts { analysis.session.situations.facts.get(fact) == goal }
+}
 
-  var tries = List<PointId>(), is_try = List.filled(points.size, false)
-  for id, point in points {
-    if analysis.verdicts[id].outcome.is_failed_try
-        and is_inside[point.parent]
-        and is_open(point.line_number, last_line) {
-      tries.push(id)
-      is_try[id] = true
-    }
+// Whether no earlier line took the star for the goal.
+spec fn is_open_on(analysis: Analysis, puzzle: Puzzle, line_number: Int) -> Bool {
+  every id, point in analysis.session.history.points {
+    not took_star(analysis, puzzle.goal, id) or line_number <= point.line_number
+  }
+}
+
+spec fn is_in_rooms(session: Session, puzzle: Puzzle, id: Int) -> Bool {
+  session.history.points.get(id) is some(point)
+    and session.situations.all.get(point.situation) is some(situation)
+    and puzzle.rooms.has(situation.room)
+}
+
+// Whether the point is a failed try that was typed in the puzzle's rooms while it was open.
+pub spec fn is_try_at(analysis: Analysis, puzzle: Puzzle, id: Int) -> Bool {
+  analysis.session.history.points.get(id) is some(point)
+    and analysis.verdicts.get(id) is some(verdict)
+    and verdict.outcome.is_failed_try
+    and is_in_rooms(analysis.session, puzzle, point.parent)
+    and is_open_on(analysis, puzzle, point.line_number)
+}
+
+spec fn is_spent_on(analysis: Analysis, puzzle: Puzzle, step: Step) -> Bool {
+  goes_back = step.action is :undo | :restore(_) | :restart
+  is_open_on(analysis, puzzle, step.line_number)
+    and not has_win(analysis.session.history.points, step.origin)
+    and (is_in_rooms(analysis.session, puzzle, step.origin)
+      or (goes_back and is_try_at(analysis, puzzle, step.origin)))
+}
+
+pub spec fn time_on(analysis: Analysis, puzzle: Puzzle) -> Int {
+  analysis.session.steps.sum(step => if is_spent_on(analysis, puzzle, step) {
+    step.effort
+  } else {
+    0
+  })
+}
+
+// The first that fits.
+pub spec fn status_of(analysis: Analysis, puzzle: Puzzle) -> Status {
+  points = analysis.session.history.points
+  if any id, point in points { point.is_move() and took_star(analysis, puzzle.goal, id) } {
+    :solved
+  } else if any id in 0..points.size { took_star(analysis, puzzle.goal, id) } {
+    :skipped
+  } else if every id in 0..points.size { not is_in_rooms(analysis.session, puzzle, id) } {
+    :unreached
+  } else if any point in points { point.ending() == :won } {
+    :bypassed
+  } else {
+    :unsolved
+  }
+}
+
+pub fn follow(analysis: Analysis, puzzle: Puzzle) -> Attempt {
+  spec steps = analysis.session.steps
+
+  claim result.status == status_of(analysis, puzzle)
+  claim every id: PointId { (result.star == id) == took_star(analysis, puzzle.goal, id) }
+
+  // Each failed try that was typed in its rooms while it was open counts once, and no other move.
+  claim every id: PointId {
+    result.tries.count_of(id) == Int(is_try_at(analysis, puzzle, id))
   }
 
-  // A failed try can end outside the puzzle's rooms, and getting back from it is the puzzle's time.
+  claim result.effort == time_on(analysis, puzzle)
+
+  // A puzzle never takes more time than the tester spent.
+  claim result.effort <= steps.sum(step => step.effort)
+
+  // Nothing after its solution is counted.
+  claim if result.star is some(star) {
+    solved_on = analysis.line_of(star)
+    (every id in result.tries { analysis.line_of(id) <= solved_on })
+      and result.effort
+        <= steps.sum(step => if step.line_number <= solved_on { step.effort } else { 0 })
+  }
+
+  // The report has no row for a log that didn't reach it, and that hides nothing.
+  claim if result.status is :unreached { result.tries.is_empty() and result.effort == 0 }
+
+  session = analysis.session
+  star = find_star(analysis, puzzle.goal)
+  last_line = star.map(id => analysis.line_of(id))
+  is_inside = points_in_rooms(session, puzzle)
+  prove every line: Int {
+    is_open(line, last_line) == is_open_on(analysis, puzzle, line)
+  }
+
+  is_try = List.filled_by(is_inside.size, id => {
+    point = session.history.points[id]
+    analysis.verdicts[id].outcome.is_failed_try
+      and is_inside[point.parent]
+      and is_open(point.line_number, last_line)
+  })
+
+  prove every id, is_marked in is_try { is_marked == is_try_at(analysis, puzzle, id) }
+  Attempt {
+    status: status(session, star, is_inside),
+    star,
+    tries: marked(is_try),
+    effort: time_spent(session, is_inside, is_try, last_line),
+  }
+}
+
+fn points_in_rooms(session: Session, puzzle: Puzzle) -> List<Bool> {
+  claim result.size == session.history.points.size
+  claim every id, is_inside in result { is_inside == is_in_rooms(session, puzzle, id) }
+
+  rooms = Set.of(puzzle.rooms)
+  List.filled_by(session.history.points.size, id => rooms.has(session.situation_at(id).room))
+}
+
+fn marked(marks: [Bool]) -> List<PointId> {
+  claim every id: PointId { result.count_of(id) == Int(marks.get(id) == true) }
+
+  var ids = List<PointId>()
+  for id, is_marked in marks {
+    invariant every other: PointId { ids.count_of(other) == Int(other < id and marks[other]) }
+
+    if is_marked { ids.push(id) }
+  }
+
+  ids
+}
+
+// A failed try can end outside the puzzle's rooms, and getting back from it is the puzzle's time.
+fn time_spent(
+  session: Session,
+  is_inside: [Bool],
+  is_try: [Bool],
+  last_line: Int?,
+) -> Milliseconds {
   has_won = progress.has_won(session)
-  effort = session.steps.sum(step => {
+  session.steps.sum(step => {
     is_at_puzzle = is_inside[step.origin]
       or (is_try[step.origin] and step.action is :undo | :restore(_) | :restart)
     counts = is_at_puzzle and not has_won[step.origin] and is_open(step.line_number, last_line)
     if counts { step.effort } else { 0 }
   })
+}
 
-  status: Status = if star is some(id) {
-    if points[id].is_move() { :solved } else { :skipped }
-  } else if not is_inside.has(true) {
-    :unreached
-  } else if points.any(point => point.ending() == :won) {
-    :bypassed
-  } else {
-    :unsolved
+fn status(session: Session, star: PointId?, is_inside: [Bool]) -> Status {
+  points = session.history.points
+  if star is some(id) {
+    return if points[id].is_move() { :solved } else { :skipped }
   }
 
-  Attempt { status, star, tries, effort }
+  if not is_inside.has(true) { return :unreached }
+  if points.any(point => point.ending() == :won) { :bypassed } else { :unsolved }
 }
 
 fn is_open(line_number: Int, last_line: Int?) -> Bool {
@@ -61,6 +178,8 @@ fn is_open(line_number: Int, last_line: Int?) -> Bool {
 }
 
 fn find_star(analysis: Analysis, goal: Fact) -> PointId? {
+  claim every id: PointId { (result == id) == took_star(analysis, goal, id) }
+
   fact = try analysis.session.situations.id_of(goal)
   analysis.progress.discoveries.find_where(facts => facts.has(fact))
 }

@@ -95,7 +95,11 @@ pub proof fn same_id_if_same(
 pub fn Situations.new() -> Situations { Situations {} }
 
 // Returns none if no state has had the fact.
-pub fn Situations.id_of(self, fact: Fact) -> FactId? { @fact_ids.get(fact) }
+pub fn Situations.id_of(self, fact: Fact) -> FactId? {
+  claim every id: FactId { (result == id) == (@facts.get(id) == fact) }
+
+  @fact_ids.get(fact)
+}
 
 pub fn Situations.recognize(edit self, state: State) -> SituationId {
   claim result < @all.size and @all.size >= old @all.size
