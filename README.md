@@ -192,12 +192,25 @@ Proved of time:
 - In the ranking, a room's time lost is the sum of what it lost in each log, and more comes before
   less. The other columns, and the order of ties, are only tested.
 
+Proved of puzzles, given which moves are failed tries and which took stars:
+- Each star is taken only once, and in each log a puzzle has the first status that fits.
+- Each failed try that's typed in a puzzle's rooms while it's open counts for it exactly once, and no
+  other move does. The counts of its joined tries add up to that number. Which tries are joined, their
+  spelling, their order and how many logs they're in are only tested.
+- Its time in a log is just what "Puzzles" above says, and is never more than that log's effort.
+  Neither a try nor any time is counted after the line that solved or skipped it.
+- Its figures are worked out from that puzzle and the logs alone, so no other puzzle changes them.
+- Its time and failed tries in the table are their sums over the logs, and a log that didn't reach it
+  adds none. The five statuses add up to the number of logs. Puzzles are ranked by unsolved logs, and
+  then by time. The count for each status, the order of ties, the line and command that a row names,
+  `Not in any log` and reading FILE are only tested.
+
 The options and the printed report are only tested too, including that a tester whose last move won is
 never shown as still stuck. The tests have worked examples, damaged logs, and a log of 400,001 lines,
-which takes about a second and 250 MB. They also compare the playthrough, branches, spells, scenes and
-ranking with a plain model, on generated sessions that have saves from before the log, restarts that
-open differently, undos of several moves, refused undos, restores and restarts that are taken back,
-play after a death or a win, and a limit on gaps.
+which takes about a second and 250 MB. They also compare the playthrough, branches, spells, scenes,
+ranking and puzzle report with a plain model, on generated sessions that have saves from before the
+log, restarts that open differently, undos of several moves, refused undos, restores and restarts that
+are taken back, play after a death or a win, and a limit on gaps.
 
 Taking back a restore searches the restored playthrough, so 100,000 of those, in a game that grows to
 100,000 moves deep, take about half a minute.

@@ -86,6 +86,8 @@ pub fn follow(analysis: Analysis, puzzle: Puzzle) -> Attempt {
     result.tries.count_of(id) == Int(is_try_at(analysis, puzzle, id))
   }
 
+  claim result.tries.size == range_list(0, analysis.session.history.points.size)
+    .count(id => is_try_at(analysis, puzzle, id))
   claim result.effort == time_on(analysis, puzzle)
 
   // A puzzle never takes more time than the tester spent.
@@ -136,6 +138,7 @@ fn points_in_rooms(session: Session, puzzle: Puzzle) -> List<Bool> {
 
 fn marked(marks: [Bool]) -> List<PointId> {
   claim every id: PointId { result.count_of(id) == Int(marks.get(id) == true) }
+  claim result.size == range_list(0, marks.size).count(id => marks[id])
 
   var ids = List<PointId>()
   for id, is_marked in marks {

@@ -1,7 +1,7 @@
 // What the writers are told about their puzzles, over all the logs.
 import json { Json }
 import ./analysis { Analysis }
-import ./attempts { Status, follow }
+import ./attempts { Status, follow, is_try_at, status_of, time_on }
 import ./history { PointId }
 import ./puzzles { Puzzle }
 import ./report { Try, try_at }
@@ -37,8 +37,30 @@ pub data PuzzleReport is Json {
   tries: List<PuzzleTry>,
 }
 
+// Whether the finding has the puzzle's status, time and number of failed tries in the log.
+spec fn shows_attempt(found: Finding, analysis: Analysis, puzzle: Puzzle) -> Bool {
+  found.row.status == status_of(analysis, puzzle)
+    and found.row.effort_ms == time_on(analysis, puzzle)
+    and found.row.failed_tries == range_list(0, analysis.session.history.points.size)
+      .count(id => is_try_at(analysis, puzzle, id))
+    and found.tries.sum(tried => tried.times) == found.row.failed_tries
+}
+
 // Returns a finding for each puzzle, in order.
 pub fn describe(name: Str, analysis: Analysis, puzzles: [Puzzle]) -> List<Finding> {
+  claim result.size == puzzles.size
+  claim every index, puzzle in puzzles { shows_attempt(result[index], analysis, puzzle) }
+
+  // A puzzle's time in a log is never more than that log's effort.
+  claim every found in result {
+    found.row.effort_ms <= analysis.session.steps.sum(step => step.effort)
+  }
+
+  // What's found for a puzzle depends on no other.
+  claim every index, puzzle in puzzles {
+    identical(result[index], finding(name, analysis, group_tries(analysis), puzzle))
+  }
+
   groups = group_tries(analysis)
   puzzles.map(puzzle => finding(name, analysis, groups, puzzle))
 }
@@ -61,6 +83,9 @@ fn group_tries(analysis: Analysis) -> List<PointId> {
 }
 
 fn finding(name: Str, analysis: Analysis, groups: [PointId], puzzle: Puzzle) -> Finding {
+  claim shows_attempt(result, analysis, puzzle)
+  claim result.row.effort_ms <= analysis.session.steps.sum(step => step.effort)
+
   session = analysis.session
   attempt = follow(analysis, puzzle)
   row = LogRow {
@@ -86,8 +111,12 @@ fn named_by(puzzle: Puzzle) -> Set<Fact> {
 }
 
 fn count_tries(session: Session, groups: [PointId], ids: [PointId]) -> List<Try> {
+  claim result.sum(tried => tried.times) == ids.size
+
   var tries = Map<PointId, Try>()
-  for id in ids {
+  for index, id in ids {
+    invariant tries.values().sum(tried => tried.times) == index
+
     tries.get_or_insert_by(groups[id], () => try_at(session, id)).times += 1
   }
 
@@ -96,13 +125,37 @@ fn count_tries(session: Session, groups: [PointId], ids: [PointId]) -> List<Try>
 
 // `logs` has what `describe` returned for each log. The most troublesome puzzle comes first.
 pub fn combine(puzzles: [Puzzle], logs: [List<Finding>]) -> List<PuzzleReport> {
+  // Each puzzle has one report, which is made from its own findings and no others.
+  claim result.size == puzzles.size
+  claim every index, puzzle in puzzles { result.has(sum_up(puzzle, logs.map(log => log[index]))) }
+
+  claim every index in 1..result.size {
+    (above, below) = (result[index - 1], result[index])
+    above.unsolved > below.unsolved
+      or (above.unsolved == below.unsolved and above.effort_ms >= below.effort_ms)
+  }
+
   var reports =
     List.filled_by(puzzles.size, index => sum_up(puzzles[index], logs.map(log => log[index])))
   reports.sort_by(report => (-report.unsolved, -report.effort_ms))
   reports
 }
 
+spec fn times_tried(findings: [Finding]) -> Int {
+  findings.sum(found => found.tries.sum(tried => tried.times))
+}
+
 fn sum_up(puzzle: Puzzle, findings: [Finding]) -> PuzzleReport {
+  claim result.name == puzzle.name
+  claim result.effort_ms == findings.sum(found => found.row.effort_ms)
+  claim result.failed_tries == findings.sum(found => found.row.failed_tries)
+  claim result.tries.sum(tried => tried.times) == times_tried(findings)
+
+  // Each log is counted under one status, and has a row unless that's unreached.
+  claim result.unsolved + result.solved + result.bypassed + result.skipped + result.unreached
+    == findings.size
+  claim result.logs == findings.map(found => found.row).filter(row => row.status != :unreached)
+
   rows = findings.map(found => found.row)
   PuzzleReport {
     name: puzzle.name,
@@ -120,9 +173,16 @@ fn sum_up(puzzle: Puzzle, findings: [Finding]) -> PuzzleReport {
 }
 
 fn join_tries(findings: [Finding]) -> List<PuzzleTry> {
+  claim result.sum(total => total.times) == times_tried(findings)
+
   var totals = Map<(Text, Text), PuzzleTry>()
-  for found in findings {
-    for tried in found.tries {
+  for log, found in findings {
+    invariant totals.values().sum(total => total.times) == times_tried(findings[..log])
+
+    for index, tried in found.tries {
+      invariant totals.values().sum(total => total.times)
+        == times_tried(findings[..log]) + found.tries[..index].sum(each => each.times)
+
       first = PuzzleTry { command: tried.command, room: tried.room, times: 0, logs: 0 }
       edit total = totals.get_or_insert(tried.key(), first)
       total.times += tried.times
