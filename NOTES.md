@@ -18,13 +18,17 @@ None.
     and nothing after its solution is counted.
 12. A puzzle's time in a log is never more than that log's effort.
 13. Adding or removing a puzzle never changes another's figures.
+14. An ignored move is never a failed try, and every other move is judged as it is without `--ignore`.
+15. `--ignore` never changes a puzzle's status or time.
+16. Without `--ignore`, no move is ignored.
 
 ## Other rules
 - Rooms, items, flags and slots are compared exactly. The order and repeats of items and flags are
   ignored, so two coins need two names.
 - The first lap of a circle is progress where it enters new rooms.
 - Losing an item, giving one away or clearing a flag is never progress by itself.
-- LOOK, INVENTORY and a tester's comments change nothing, so they count as failed tries.
+- LOOK, INVENTORY and a tester's comments change nothing, so they count as failed tries, unless
+  `--ignore` names them.
 - Any progress ends a spell, even if it has nothing to do with the puzzle that the tester was on.
 - A win ends a spell even if it's then undone.
 - Tries are listed together if they were typed in one room, and differ only in case or spacing.
@@ -57,3 +61,11 @@ None.
 - A puzzle stays solved or skipped, even if the tester then restarts and is stuck on it again.
 - A save that's made at a puzzle's failed try, outside its rooms, isn't that puzzle's time.
 - A puzzle's try is spelled as it was first typed while that puzzle was open.
+- For `--ignore`, a space is any Unicode white space, and case is compared as it is for tries. Only a
+  space ends a first word, so `look` doesn't cover `look.`. If it's given twice, the last one counts.
+- A blank line in a log is no event, so it doesn't part a row of ignored moves.
+- Ignored moves share a row only if they're all in the playthrough, or all in one branch. So if the
+  last of three is undone, two are shown in the playthrough and one in a branch.
+- A branch that grows from an ignored move is marked under the shared row, and its heading has that
+  move's own line.
+- A branch that has only ignored moves is still a back-out, and its time is still lost.
