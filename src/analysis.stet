@@ -1,6 +1,7 @@
 // All that's worked out from one session.
 import ./branches { Branch }
 import ./history { PointId, has_win }
+import ./ignoring { IgnoreList }
 import ./outcomes { Verdict }
 import ./progress { Progress }
 import ./session { Session }
@@ -30,7 +31,11 @@ pub type Analysis {
   claim spells.stop_at_wins(@session, @spells)
   claim @spells.sum(spell => spell.effort) <= @session.steps.sum(step => step.effort)
 
-pub fn analyze(take session: Session, min_tries: MinTries) -> Analysis {
+pub fn analyze(
+  take session: Session,
+  min_tries: MinTries,
+  ignored: IgnoreList = IgnoreList.empty(),
+) -> Analysis {
   claim identical(result.session, old session)
 
   // No spell counts a move that won the game among its tries, or a later one on that path.
@@ -50,7 +55,7 @@ pub fn analyze(take session: Session, min_tries: MinTries) -> Analysis {
   var forks = List.filled(session.history.points.size, List<Size>())
   for index, branch in abandoned { forks[branch.fork].push(index) }
   found = progress.find(session)
-  verdicts = outcomes.judge(session, found)
+  verdicts = outcomes.ignore(session.history.points, outcomes.judge(session, found), ignored)
   stuck = spells.find(session, found, verdicts, min_tries)
   Analysis { session, branches: abandoned, forks, progress: found, verdicts, spells: stuck }
 }

@@ -109,6 +109,7 @@ fn remark(row: Row) -> Text {
     :after_win => "after the win"
     :lost => "lost the game"
     :no_change => "no change"
+    :ignored => "ignored"
     :circle => "in a circle, as on line {row.same_as_line else panic("a circle repeats a point")}"
     :backed_out => "backed out"
     :opening | :old_ground => ""

@@ -4,6 +4,7 @@ import io
 import json
 import system
 import ./analysis { Analysis }
+import ./ignoring { IgnoreList }
 import ./layout
 import ./puzzle_report { Finding }
 import ./puzzles
@@ -22,9 +23,10 @@ data Options {
   json: Bool,                      // print JSON, for other programs
   min_tries: spells.MinTries = 3,  // how many failed tries make a spell
   max_gap: Gap?,                   // count a longer pause as only this long, such as 10m
+  ignore: ignoring.Words?,         // commands that aren't tries, such as 'look,x,i,*'
 } where not scenes or puzzles is none, "--scenes can't be used with --puzzles"
 
-Options is cli.Cli { logs as "LOG" }
+Options is cli.Cli { logs as "LOG", ignore as "--ignore WORDS" }
 
 const bad_input: u8 = 1
 const unreadable: u8 = 2
@@ -41,7 +43,8 @@ fn refuse(file: cli.FileOrDash, line_number: Int, message: Str) -> u8 {
 fn read_log(file: cli.FileOrDash, options: Options) -> Analysis {
   source = io.reader_or_stdin(file.path()).read_all()
   played = session.read(source, options.max_gap.map(gap => Size(gap.ms())))
-  analysis.analyze(played, options.min_tries)
+  ignored = options.ignore.map(words => IgnoreList.of(words)) else IgnoreList.empty()
+  analysis.analyze(played, options.min_tries, ignored)
 }
 
 // Passes on each good log with its name, complains of the others, and returns an exit code. Unless

@@ -1097,3 +1097,129 @@ test "neither a puzzle nor its tries can send control characters to the terminal
     expect outcome.stdout.count("\u{fffd}") == 6
   })
 }
+
+test "ignored moves don't choose a spell's scene" with scenarios {
+  script = [
+    "start: Yard",
+    "dig: Yard",
+    "climb tree: Yard",
+    "north: Porch",
+    "knock: Porch",
+    "look: Porch",
+    "x door: Porch",
+    "600 x mat: Porch",
+    "south: Yard",
+    "dig: Yard",
+    "climb tree: Yard",
+    "shout: Yard",
+  ]
+  expected = """
+    == Most troublesome scenes
+
+        Scene  Time lost  Spells  Unsolved  Failed tries  Back-outs  Logs
+        Yard      2m 10s       1         1             5          0     1
+
+    """
+  with_tool(() => {
+    write_file("log", log_of(script))
+    expect run_command("--scenes --max-gap 1m --ignore look,x log")
+      == CommandResult { stdout: expected }
+  })
+}
+
+fn admirer_log() -> Text {
+  log_of([
+    "start: Jetty",
+    "look: Jetty",
+    "x me: Jetty",
+    "i: Jetty",
+    "take oar: Jetty +oar",
+    "north: Porch +oar",
+    "x door: Porch +oar",
+    "open door: Porch +oar",
+    "pry door: Porch +oar !open",
+    "north: Hall +oar !open",
+    "look: Hall +oar !open",
+    "x portrait: Hall +oar !open",
+    "90 * lovely portrait: Hall +oar !open",
+    "x clock: Hall +oar !open",
+    "up: Lantern +oar !open =won",
+  ])
+}
+
+test "ignored moves aren't a puzzle's failed tries, but are still its time" with scenarios {
+  di = [
+    "start: Jetty",
+    "x me: Jetty",
+    "north: Porch",
+    "x door: Porch",
+    "open door: Porch",
+    "look: Porch",
+    "kick door: Porch",
+    "i: Porch",
+    "look: Porch",
+    "unlock door: Porch",
+  ]
+  expected = """
+    == Puzzles
+
+        Puzzle    Time  Failed tries  Unsolved  Solved  Bypassed  Skipped  Unreached
+        Door    1m 40s             4         1       1         0        0          0
+
+    == Door
+
+        cy     30s  1 failed try    solved on line 9 by > pry door
+        di  1m 10s  3 failed tries  unsolved
+
+        2×  > open door    Porch  in 2 logs
+        1×  > kick door    Porch  in 1 log
+        1×  > unlock door  Porch  in 1 log
+
+    """
+  with_tool(() => {
+    write_file("puzzles", `{"name":"Door","rooms":["Porch"],"goal":{"flag":"open"}}`)
+    write_file("cy", admirer_log())
+    write_file("di", log_of(di))
+    expect run_command("--puzzles puzzles --ignore 'look,x,i,*' cy di")
+      == CommandResult { stdout: expected }
+  })
+}
+
+test "--json gives each ignored move its own row" with scenarios {
+  expected = """
+    \{"logs":[\{"name":"log","moves":4,"effort_ms":40000,"playthrough":[
+    \{"line":1,"kind":"start","text":"","room":"Porch","outcome":"opening",
+    "discoveries":[\{"room":"Porch"}],"branches":[]},
+    \{"line":2,"kind":"move","text":"look","room":"Porch","outcome":"ignored",
+    "discoveries":[],"same_as_line":1,"branches":[]},
+    \{"line":3,"kind":"move","text":"i","room":"Porch","outcome":"ignored",
+    "discoveries":[],"same_as_line":1,"branches":[]},
+    \{"line":4,"kind":"move","text":"knock","room":"Porch","outcome":"no_change",
+    "discoveries":[],"same_as_line":1,"branches":[]},
+    \{"line":5,"kind":"move","text":"north","room":"Hall","outcome":"progress",
+    "discoveries":[\{"room":"Hall"}],"branches":[]}],
+    "branches":[],"spells":[],"scenes":[]}],"scenes":[]}
+    """
+  with_tool(() => {
+    write_file("log", log_of([
+      "start: Porch", "look: Porch", "i: Porch", "knock: Porch", "north: Hall",
+    ]))
+    expect run_command("--json --ignore 'look,x,i,*' log")
+      == CommandResult { stdout: expected.replace("\n", "") + "\n" }
+  })
+}
+
+test "--ignore refuses an empty word, or one with a space in it" with scenarios {
+  with_tool(() => {
+    outcome = run_command("--ignore '{each("look,,i", "look under", "")}' gate")
+    expect outcome.exit_code == 2 and outcome.stdout == "" and outcome.stderr.contains("--ignore")
+  })
+}
+
+test "--ignore can name a dash" with scenarios {
+  with_tool(() => {
+    write_file("log", log_of(["start: A", "-- a typo: A"]))
+    option = each("--ignore -", "--ignore look,-", "--ignore=-,look")
+    expect run_command("{option} --json log").stdout.contains(`"outcome":"ignored"`)
+  })
+}

@@ -3,6 +3,7 @@
 import ./analysis { Analysis, analyze }
 import ./attempts { Status, follow }
 import ./history { Ending }
+import ./ignoring { IgnoreList }
 import ./log { Problem }
 import ./puzzle_report { LogRow, PuzzleReport, PuzzleTry }
 import ./puzzles { Puzzle }
@@ -43,7 +44,15 @@ data Line {
   is_take_back: Bool = false,
 }
 
-data Model { lines: List<Line>, max_gap: MaxGap? }
+table Word | typed: Str {
+  act      | "ACT"
+  acton    | "acton"
+  star     | "*"
+}
+
+type Ignored = List<Word> where it.size <= 2
+
+data Model { lines: List<Line>, max_gap: MaxGap?, ignored: Ignored }
 
 fn Input.is_move(self) -> Bool {
   self is :look | :go(_) | :toggle_item(_) | :set_flag(_) | :win | :lose | :end_in(_, _)
@@ -55,7 +64,17 @@ fn Input.is_jump(self) -> Bool { self is :restore(_) | :restart | :restart_in(_)
 fn Line.undoes_moves(self) -> Bool { @input.is_undo() and not @is_take_back }
 
 // A move's seconds choose its words too, so that some tries differ only in case or spacing.
-fn Line.command(self) -> Text { ["act", "act on", "Act", "act  ON", "acton"][@seconds % 5] }
+fn Line.command(self) -> Text {
+  ["act", "act on", "Act", "act  ON", "acton", "*act"][@seconds % 6]
+}
+
+fn Word.covers(self, command: Str) -> Bool {
+  match self {
+    :act => command is "act" | "act on" | "Act" | "act  ON"
+    :acton => command == "acton"
+    :star => command == "*act"
+  }
+}
 
 fn Line.ending(self) -> Ending? {
   if not @input.is_move() { return none }
@@ -133,7 +152,7 @@ fn may_take_back(lines: [Line], state: [Text]) -> Bool {
     and not lines[jump..].any(line => line.is_take_back)
 }
 
-fn play(inputs: [(Input, Seconds)], max_gap: MaxGap? = none) -> Model {
+fn play(inputs: [(Input, Seconds)], max_gap: MaxGap? = none, ignored: Ignored = []) -> Model {
   var lines: List<Line> = [
     Line { input: :restart, seconds: 0, before: [1], after: [1], state: ["a"] },
   ]
@@ -174,7 +193,7 @@ fn play(inputs: [(Input, Seconds)], max_gap: MaxGap? = none) -> Model {
     lines.push(Line { input, seconds, before, after, state, is_take_back })
   }
 
-  Model { lines, max_gap }
+  Model { lines, max_gap, ignored }
 }
 
 fn last(numbers: [Int]) -> Int { numbers[numbers.size - 1] }
@@ -220,7 +239,8 @@ fn Model.script(self, records_every_state: Bool) -> List<Text> {
 fn Model.analysis(self, records_every_state: Bool, min_tries: Int) -> Analysis {
   script = @script(records_every_state)
   played = session_of(script.map(line => line[..]), @max_gap.map(seconds => seconds * 1000))
-  analyze(played, min_tries)
+  if @ignored.is_empty() { return analyze(played, min_tries) }
+  analyze(played, min_tries, IgnoreList.of(@ignored.map(word => word.typed).join(",")))
 }
 
 fn Model.report(self, records_every_state: Bool, min_tries: Int) -> LogReport {
@@ -280,8 +300,18 @@ fn Model.same_as(self, row: Int) -> Int? {
   )
 }
 
+fn Model.is_ignored(self, number: Int) -> Bool {
+  line = @at(number)
+  line.input.is_move()
+    and line.state == @at(last(line.before)).state
+    and line.ending() is none
+    and not @is_after_win(number)
+    and @ignored.any(word => word.covers(line.command()))
+}
+
 fn Model.is_failed_try(self, number: Int) -> Bool {
   @at(number).input.is_move()
+    and not @is_ignored(number)
     and not @wins().has(number)
     and not @is_after_win(number)
     and (not @is_kept(number) or @same_as(number) is not none)
@@ -393,8 +423,9 @@ test "the playthrough and the branches match the model" (
   inputs: List<(Input, Seconds)>,
   records_every_state: Bool,
   max_gap: MaxGap?,
+  ignored: Ignored,
 ) {
-  model = play(inputs, max_gap)
+  model = play(inputs, max_gap, ignored)
   actual = model.report(records_every_state, 1)
   expect actual.playthrough.map(row => row.line) == model.surviving()
   expect actual.effort_ms == model.ms(model.numbers()) and actual.moves == model.moves().size
@@ -414,6 +445,7 @@ test "the playthrough and the branches match the model" (
     is_star_or_win = model.is_progress(row.line) or model.wins().has(row.line)
     expect (row.outcome is :after_win)
       == (row.kind is :move and model.is_after_win(row.line) and not is_star_or_win)
+    expect (row.outcome is :ignored) == model.is_ignored(row.line)
     expect row.outcome.is_failed_try == model.is_failed_try(row.line)
     expect row.same_as_line == model.same_as(row.line)
   }
@@ -425,8 +457,9 @@ test "the spells and the scenes match the model" (
   inputs: List<(Input, Seconds)>,
   min_tries: FewTries,
   max_gap: MaxGap?,
+  ignored: Ignored,
 ) {
-  model = play(inputs, max_gap)
+  model = play(inputs, max_gap, ignored)
   actual = model.report(false, min_tries)
   spells = model.spells(min_tries)
   expect actual.spells.size == spells.size
@@ -452,8 +485,9 @@ test "the ranking over several logs matches the model" (
   logs: FewLogs,
   min_tries: FewTries,
   max_gap: MaxGap?,
+  ignored: Ignored,
 ) {
-  models = logs.map(inputs => play(inputs, max_gap))
+  models = logs.map(inputs => play(inputs, max_gap, ignored))
   whole = combine(models.map(model => model.report(false, min_tries)))
   expect whole.scenes == ranking(models, min_tries)
 }
@@ -642,8 +676,9 @@ test "a puzzle's status, failed tries and time match the model" (
   goal: Goal,
   min_tries: FewTries,
   max_gap: MaxGap?,
+  ignored: Ignored,
 ) {
-  model = play(inputs, max_gap)
+  model = play(inputs, max_gap, ignored)
   puzzle = puzzle_of("Door", rooms, goal)
   found = model.analysis(false, min_tries)
   actual = follow(found, puzzle)
@@ -740,8 +775,9 @@ test "the puzzle report over several logs matches the model" (
   logs: FewLogs,
   drawn: FewPuzzles,
   max_gap: MaxGap?,
+  ignored: Ignored,
 ) {
-  models = logs.map(inputs => play(inputs, max_gap))
+  models = logs.map(inputs => play(inputs, max_gap, ignored))
   puzzles = puzzles_of(drawn)
   expect report_on(models, puzzles) == puzzle_ranking(models, puzzles)
 }
@@ -767,4 +803,27 @@ test "a puzzle that's everywhere and never solved has each failed try, and no mo
   expect actual.tries.sum(tried => tried.times) == actual.failed_tries
   expect actual.effort_ms <= log.effort_ms
   if model.wins().is_empty() { expect actual.effort_ms == log.effort_ms }
+}
+
+// This too takes only the log from the model.
+test "ignoring commands changes no other move, no spell's lines and no puzzle's status or time" (
+  inputs: List<(Input, Seconds)>,
+  ignored: Ignored,
+  min_tries: FewTries,
+  rooms: Rooms,
+  goal: Goal,
+) {
+  (plain, quiet) = (play(inputs), play(inputs, ignored: ignored))
+  (before, after) = (plain.report(false, min_tries), quiet.report(false, min_tries))
+  expect all_rows(after)
+      .map(row => if row.outcome is :ignored { Row { ..row, outcome: :no_change } } else { row })
+    == all_rows(before)
+  expect before.spells
+      .map(spell => (spell.first_line, spell.last_line, spell.effort_ms))
+      .filter(kept => after.spells.any(spell => spell.first_line == kept.0))
+    == after.spells.map(spell => (spell.first_line, spell.last_line, spell.effort_ms))
+
+  puzzle = puzzle_of("Door", rooms, goal)
+  (was, now) = (follow(plain.analysis(false, 1), puzzle), follow(quiet.analysis(false, 1), puzzle))
+  expect (now.status, now.star, now.effort) == (was.status, was.star, was.effort)
 }

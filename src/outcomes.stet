@@ -1,5 +1,6 @@
 // Says what each move came to.
 import ./history { Point, PointId, has_win }
+import ./ignoring { IgnoreList }
 import ./progress { Progress, has_won }
 import ./session { Session }
 
@@ -10,7 +11,8 @@ pub table Outcome | is_failed_try: Bool {
   after_win       | false  // any other move that has a win earlier on its path
   lost            | true
   no_change       | true
-  circle          | true  // back in a situation from earlier on the same path
+  ignored         | false  // no change, by a command that the writer doesn't count as a try
+  circle          | true   // back in a situation from earlier on the same path
   backed_out      | true
   old_ground      | false  // nothing new, but not in vain either, as in carrying a key back to its door
 }
@@ -64,6 +66,16 @@ fn outcome_of(
   if point.situation == points[point.parent].situation { return :no_change }
   if is_repeat { return :circle }
   if progress.is_kept[id] { :old_ground } else { :backed_out }
+}
+
+// Ignores the moves that made no change, if the list covers their commands.
+pub fn ignore(points: [Point], verdicts: [Verdict], list: IgnoreList) -> List<Verdict> {
+  List.filled_by(verdicts.size, id => {
+    is_ignored = verdicts[id].outcome is :no_change
+      and points[id].cause is :move(move)
+      and list.covers(move.command)
+    if is_ignored { Verdict { ..verdicts[id], outcome: :ignored } } else { verdicts[id] }
+  })
 }
 
 type Visit = enter(PointId) | leave(PointId)

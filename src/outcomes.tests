@@ -12,6 +12,27 @@ test "each outcome" {
     == [:opening, :progress, :no_change, :circle, :progress, :old_ground, :backed_out]
 }
 
+test "of the outcomes, only no change is ever ignored" {
+  script = [
+    "start: A", "x: B", "x: B", "x: A", "x: A +key", "x: B +key", "x: Pit", "undo", "y: B +key",
+    "x: B +key =lost", "x: B +key =won", "x: B +key",
+  ]
+  ignored = ignore(session_of(script).history.points, verdicts(script), IgnoreList.of("x"))
+  expect ignored.map(verdict => verdict.outcome) == [
+    :opening,
+    :progress,
+    :ignored,
+    :circle,
+    :progress,
+    :old_ground,
+    :backed_out,
+    :no_change,
+    :lost,
+    :won,
+    :after_win,
+  ]
+}
+
 test "a circle points to the first time in that situation" {
   expect verdicts(["start: A", "e: B", "w: A", "e: B", "w: A"]).map(verdict => verdict.repeats)
     == [none, none, 0, 1, 0]
