@@ -85,12 +85,29 @@ fn move_count(rows: [Row]) -> Text {
 
 fn rows_table(rows: [Row]) -> Text {
   var cells = List<List<Text>>()
-  for row in rows {
-    cells.push(["{row.line}", label(row), row.room, remark(row)])
-    for number in row.branches { cells.push(["", "└─ branch {number}"]) }
+  for run in runs(rows) {
+    first = run[0]
+    text = if first.outcome is :ignored { "({move_count(run)} ignored)" } else { label(first) }
+    cells.push(["{first.line}", text, first.room, remark(first)])
+    for row in run {
+      for number in row.branches { cells.push(["", "└─ branch {number}"]) }
+    }
   }
 
   indented_table(cells, [:right])
+}
+
+// Gathers the ignored moves that came one after another in the log. Any other row is alone.
+fn runs(rows: [Row]) -> List<[Row]> {
+  var found = List<[Row]>(), first = 0
+  for end in 1..=rows.size {
+    if rows.get(end) is some(next) and next.continues_run { continue }
+
+    found.push(rows[first..end])
+    first = end
+  }
+
+  found
 }
 
 fn label(row: Row) -> Text {
@@ -109,10 +126,9 @@ fn remark(row: Row) -> Text {
     :after_win => "after the win"
     :lost => "lost the game"
     :no_change => "no change"
-    :ignored => "ignored"
     :circle => "in a circle, as on line {row.same_as_line else panic("a circle repeats a point")}"
     :backed_out => "backed out"
-    :opening | :old_ground => ""
+    :opening | :ignored | :old_ground => ""
   }
 }
 

@@ -1223,3 +1223,176 @@ test "--ignore can name a dash" with scenarios {
     expect run_command("{option} --json log").stdout.contains(`"outcome":"ignored"`)
   })
 }
+
+test "a tester who only looked around was never stuck" with scenarios {
+  expected = """
+    == log: 14 moves in 3m 40s
+
+    Surviving playthrough: 14 moves
+         1  (start)            Jetty
+         2  (3 moves ignored)  Jetty
+         5  > take oar         Jetty    ★ got oar
+         6  > north            Porch    ★ new room
+         7  (1 move ignored)   Porch
+         8  > open door        Porch    no change
+         9  > pry door         Porch    ★ set open
+        10  > north            Hall     ★ new room
+        11  (4 moves ignored)  Hall
+        15  > up               Lantern  ★ new room
+
+    Abandoned branches: none
+
+    Spells without progress: none
+
+    == Most troublesome scenes: none
+
+    """
+  with_tool(() => {
+    write_file("log", admirer_log())
+    expect run_command("--ignore 'look,x,i,*' log") == CommandResult { stdout: expected }
+  })
+}
+
+test "--ignore reads the first word in any case, and leaves a star alone" with scenarios {
+  script = [
+    "start: Porch",
+    "X door: Porch",
+    "  look: Porch",
+    "*typo: Porch",
+    "xyzzy: Porch",
+    "open door: Porch",
+    "i: Porch",
+    "in: Porch",
+    "x rug: Porch +key",
+  ]
+  expected = """
+    == log: 8 moves in 1m 20s
+
+    Surviving playthrough: 8 moves
+        1  (start)            Porch
+        2  (3 moves ignored)  Porch
+        5  > xyzzy            Porch  no change
+        6  > open door        Porch  no change
+        7  (1 move ignored)   Porch
+        8  > in               Porch  no change
+        9  > x rug            Porch  ★ got key
+
+    Abandoned branches: none
+
+    Spells without progress: 1, taking 1m 20s
+
+      Porch, lines 2 to 9: 3 failed tries in 1m 20s
+        1×  > xyzzy      Porch
+        1×  > open door  Porch
+        1×  > in         Porch
+        Ended on line 9 by > x rug  ★ got key
+
+    == Most troublesome scenes
+
+        Scene  Time lost  Spells  Unsolved  Failed tries  Back-outs  Logs
+        Porch     1m 20s       1         0             3          0     1
+
+    """
+  with_tool(() => {
+    write_file("log", log_of(script))
+    expect run_command("--ignore 'LOOK,x,i,*' log") == CommandResult { stdout: expected }
+  })
+}
+
+test "a save parts a row of ignored moves, and a fatal look isn't ignored" with scenarios {
+  script = [
+    "start: Porch",
+    "look: Porch",
+    "save a",
+    "i: Porch",
+    "x sky: Porch",
+    "north: Hall",
+    "x gorgon: Hall =lost",
+    "undo",
+    "south: Porch",
+    "look under rug: Porch",
+    "east: Shed",
+  ]
+  expected = """
+    == log: 8 moves in 1m 40s
+
+    Surviving playthrough: 7 moves
+         1  (start)            Porch
+         2  (1 move ignored)   Porch
+         4  (2 moves ignored)  Porch
+         6  > north            Hall   ★ new room
+            └─ branch 1
+         9  > south            Porch  in a circle, as on line 1
+        10  (1 move ignored)   Porch
+        11  > east             Shed   ★ new room
+
+    Abandoned branches: 1, taking 20s
+
+      Branch 1, from line 6: 1 move in 20s, undone on line 8
+        7  > x gorgon  Hall  lost the game
+
+    Spells without progress: 1, taking 50s
+
+      Hall, lines 7 to 11: 2 failed tries in 50s
+        1×  > x gorgon  Hall
+        1×  > south     Hall
+        Ended on line 11 by > east  ★ new room
+
+    == Most troublesome scenes
+
+        Scene  Time lost  Spells  Unsolved  Failed tries  Back-outs  Logs
+        Hall         50s       1         0             2          1     1
+
+    """
+  with_tool(() => {
+    write_file("log", log_of(script))
+    expect run_command("--min-tries 2 --ignore 'look,x,i,*' log")
+      == CommandResult { stdout: expected }
+  })
+}
+
+test "a blank line doesn't part a row of ignored moves" with scenarios {
+  with_tool(() => {
+    log = log_of(["start: A", "look: A", "look: A", "save s", "look: A"]).replace("\n", "\n\n")
+    expect run_command("--ignore look -", input: log).stdout
+      .contains("\n    3  (2 moves ignored)  A\n    9  (1 move ignored)   A\n")
+  })
+}
+
+test "ignored moves keep their branches, and one that's undone leaves the playthrough's row"
+    with scenarios {
+  script = [
+    "start: A", "look: A", "look: A", "look: A", "save s", "undo", "jump: Pit", "restore s",
+    "look: A", "look: A", "undo",
+  ]
+  expected = """
+    == log: 6 moves in 1m 40s
+
+    Surviving playthrough: 4 moves
+        1  (start)            A
+        2  (3 moves ignored)  A
+           └─ branch 1
+        9  (1 move ignored)   A
+           └─ branch 2
+
+    Abandoned branches: 2, taking 40s
+
+      Branch 1, from line 3: 1 move in 20s, left by restoring "s" on line 8
+        7  > jump  Pit  backed out
+
+      Branch 2, from line 9: 1 move in 20s, undone on line 11
+        10  (1 move ignored)  A
+
+    Spells without progress: none
+
+    == Most troublesome scenes
+
+        Scene  Time lost  Spells  Unsolved  Failed tries  Back-outs  Logs
+        A            40s       0         0             0          2     1
+
+    """
+  with_tool(() => {
+    write_file("log", log_of(script))
+    expect run_command("--ignore look log") == CommandResult { stdout: expected }
+  })
+}

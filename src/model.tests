@@ -4,6 +4,7 @@ import ./analysis { Analysis, analyze }
 import ./attempts { Status, follow }
 import ./history { Ending }
 import ./ignoring { IgnoreList }
+import ./layout
 import ./log { Problem }
 import ./puzzle_report { LogRow, PuzzleReport, PuzzleTry }
 import ./puzzles { Puzzle }
@@ -451,6 +452,28 @@ test "the playthrough and the branches match the model" (
   }
 }
 
+// The line, label and room of each row that the text has for these moves' ignored ones.
+fn Model.shared_rows(self, moves: [Int]) -> List<Text> {
+  ignored = moves.filter(move => @is_ignored(move))
+  ignored.filter(move => not ignored.has(move - 1)).map(first => {
+    var count = 1
+    while ignored.has(first + count) { count += 1 }
+    "{first} ({count} {if count == 1 { "move" } else { "moves" }} ignored) {@typed_in(first)}"
+  })
+}
+
+// Each input is followed by some looks, since ignored moves would seldom be drawn side by side.
+test "the rows that ignored moves share match the model" (drawn: List<(Input, Seconds, FewMoves)>) {
+  inputs: List<(Input, Seconds)> = drawn.flat_map(
+    ((input, seconds, looks)) => [(input, seconds)] + List.filled(looks, (Input.look, 0))
+  )
+  model = play(inputs, ignored: [:act])
+  lines = layout.whole_report(combine([model.report(false, 3)])).lines()
+  expect lines.filter(line => line.contains("ignored")).map(line => line.words().list().join(" "))
+    == ([model.surviving()] + model.branches()).flat_map(moves => model.shared_rows(moves))
+  expect lines.count(line => line.contains("└─ branch")) == model.branches().size
+}
+
 type FewTries = Int where 1 <= it <= 3
 
 test "the spells and the scenes match the model" (
@@ -815,9 +838,12 @@ test "ignoring commands changes no other move, no spell's lines and no puzzle's 
 ) {
   (plain, quiet) = (play(inputs), play(inputs, ignored: ignored))
   (before, after) = (plain.report(false, min_tries), quiet.report(false, min_tries))
-  expect all_rows(after)
-      .map(row => if row.outcome is :ignored { Row { ..row, outcome: :no_change } } else { row })
-    == all_rows(before)
+  expect all_rows(after).map(row => if row.outcome is :ignored {
+    Row { ..row, outcome: :no_change, continues_run: false }
+  } else {
+    row
+  }) == all_rows(before)
+
   expect before.spells
       .map(spell => (spell.first_line, spell.last_line, spell.effort_ms))
       .filter(kept => after.spells.any(spell => spell.first_line == kept.0))

@@ -24,8 +24,11 @@ pub data Row {
   outcome: Outcome,
   discoveries: List<Fact>,
   same_as_line: Int?,
-  branches: List<Int>,  // the numbers of those that grow from here
+  branches: List<Int>,          // the numbers of those that grow from here
+  continues_run: Bool = false,  // it's ignored, and so was the event just before it in the log
 }
+
+Row is Json { skip continues_run }
 
 pub data BranchReport {
   number: Int,
@@ -234,5 +237,17 @@ fn row(analysis: Analysis, id: PointId) -> Row {
     ),
     same_as_line: analysis.verdicts[id].repeats.map(earlier => analysis.line_of(earlier)),
     branches: analysis.forks[id].map(index => index + 1),
+    continues_run: continues_run(analysis, id),
   }
+}
+
+// This goes by steps and not by line numbers, since a blank line is no event.
+fn continues_run(analysis: Analysis, id: PointId) -> Bool {
+  point = analysis.session.history.points[id]
+  if analysis.verdicts[id].outcome is not :ignored { return false }
+  if analysis.verdicts[point.parent].outcome is not :ignored { return false }
+
+  steps = analysis.session.steps
+  earlier = steps.partition_point(step => step.line_number < point.line_number)
+  steps[earlier - 1].action is :move(_)
 }
