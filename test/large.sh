@@ -77,3 +77,11 @@ awk 'BEGIN {
 "$PROGRAM" --puzzles puzzles log > out
 test "$(grep -cxF '    log  111h 06m 40s  400,000 failed tries  unsolved' out)" = 100
 test "$(grep -c '^    400×  > Say word [0-9]* *Porch  in 1 log$' out)" = 100000
+
+# Ignoring all of those leaves one row, and the puzzles keep their time.
+"$PROGRAM" --ignore say log > out
+grep -qxF '    2  (400,000 moves ignored)  Porch' out
+grep -qxF '== Most troublesome scenes: none' out
+
+"$PROGRAM" --ignore say --puzzles puzzles log > out
+test "$(grep -cxF '    log  111h 06m 40s  0 failed tries  unsolved' out)" = 100
