@@ -2,7 +2,7 @@
 import ./branches { Branch }
 import ./history { PointId, has_win }
 import ./ignoring { IgnoreList }
-import ./outcomes { Verdict }
+import ./outcomes { Verdict, stays_put }
 import ./progress { Progress }
 import ./session { Session }
 import ./spells { MinTries, Spell }
@@ -38,6 +38,14 @@ pub fn analyze(
 ) -> Analysis {
   claim identical(result.session, old session)
 
+  // The list has no say in what's progress, or in how a move is first judged.
+  claim identical(result.progress, progress.find(result.session))
+  claim result.verdicts == outcomes.ignore(
+    result.session.history.points,
+    outcomes.judge(result.session, result.progress),
+    ignored,
+  )
+
   // No spell counts a move that won the game among its tries, or a later one on that path.
   claim every spell in result.spells {
     every id in spell.tries { not has_win(result.session.history.points, id) }
@@ -51,6 +59,13 @@ pub fn analyze(
   // No move in the surviving playthrough is called backed out.
   claim every id in result.session.history.played() { result.verdicts[id].outcome != :backed_out }
 
+  // An ignored move changed nothing, and is never a failed try.
+  claim every id, verdict in result.verdicts {
+    if verdict.outcome == :ignored {
+      stays_put(result.session.history.points, id) and not verdict.outcome.is_failed_try
+    }
+  }
+
   abandoned = branches.abandoned(session)
   var forks = List.filled(session.history.points.size, List<Size>())
   for index, branch in abandoned { forks[branch.fork].push(index) }
@@ -58,6 +73,26 @@ pub fn analyze(
   verdicts = outcomes.ignore(session.history.points, outcomes.judge(session, found), ignored)
   stuck = spells.find(session, found, verdicts, min_tries)
   Analysis { session, branches: abandoned, forks, progress: found, verdicts, spells: stuck }
+}
+
+// A move is ignored just if it's otherwise `no change` and the list covers its command. Every other
+// move is judged as it is with no list, and then none is ignored.
+pub proof fn only_covered_moves_are_ignored(
+  session: Session,
+  min_tries: MinTries,
+  list: IgnoreList,
+) {
+  claim if analyze(session, min_tries) returns plain
+      and analyze(session, min_tries, list) returns quiet {
+    identical(quiet.progress, plain.progress) and every id, point in session.history.points {
+      was = plain.verdicts[id]
+      is_ignored =
+        was.outcome == :no_change and point.cause is :move(move) and list.covers(move.command)
+      was.outcome != :ignored
+        and quiet.verdicts[id]
+          == if is_ignored { Verdict { ..was, outcome: :ignored } } else { was }
+    }
+  }
 }
 
 pub fn Analysis.line_of(self, id: PointId) -> Int { @session.history.points[id].line_number }

@@ -1,11 +1,13 @@
 // Follows one puzzle through one log. Unlike a spell, it stays open whatever else the tester finds,
 // until something takes the star for its goal.
-import ./analysis { Analysis }
+import ./analysis { Analysis, analyze }
 import ./history { PointId, has_win }
+import ./ignoring { IgnoreList }
 import ./progress
 import ./puzzles { Puzzle }
 import ./session { Milliseconds, Session, Step }
 import ./situations { Fact }
+import ./spells { MinTries }
 
 pub type Status = solved | skipped | unreached | bypassed | unsolved
 
@@ -72,6 +74,26 @@ pub spec fn status_of(analysis: Analysis, puzzle: Puzzle) -> Status {
     :bypassed
   } else {
     :unsolved
+  }
+}
+
+// An ignored move stays in its room, so going back from it is a puzzle's time either way.
+pub proof fn ignoring_keeps_status_and_time(
+  session: Session,
+  min_tries: MinTries,
+  list: IgnoreList,
+  puzzle: Puzzle,
+) {
+  claim if analyze(session, min_tries) returns plain
+      and analyze(session, min_tries, list) returns quiet {
+    status_of(quiet, puzzle) == status_of(plain, puzzle)
+      and time_on(quiet, puzzle) == time_on(plain, puzzle)
+  }
+
+  if analyze(session, min_tries) returns plain and analyze(session, min_tries, list) returns quiet {
+    prove every step in session.steps {
+      is_spent_on(quiet, puzzle, step) == is_spent_on(plain, puzzle, step)
+    }
   }
 }
 

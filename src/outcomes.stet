@@ -21,6 +21,13 @@ pub table Outcome | is_failed_try: Bool {
 // situation, if there's an earlier one.
 pub data Verdict { outcome: Outcome, repeats: PointId? }
 
+// Whether the point is a move that left the situation as it was.
+pub spec fn stays_put(points: [Point], id: Int) -> Bool {
+  points.get(id) is some(point)
+    and point.is_move()
+    and points.get(point.parent)?.situation == point.situation
+}
+
 pub fn judge(session: Session, progress: Progress) -> List<Verdict> {
   claim result.size == session.history.points.size
 
@@ -37,6 +44,11 @@ pub fn judge(session: Session, progress: Progress) -> List<Verdict> {
     if verdict.outcome == :backed_out {
       not progress.is_kept[id] and session.history.points[id].ending() != :lost
     }
+  }
+
+  claim every verdict in result { verdict.outcome != :ignored }
+  claim every id, verdict in result {
+    if verdict.outcome == :no_change { stays_put(session.history.points, id) }
   }
 
   points = session.history.points
