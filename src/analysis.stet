@@ -66,6 +66,10 @@ pub fn analyze(
     }
   }
 
+  claim every spell in result.spells {
+    every id in spell.tries { result.verdicts[id].outcome != :ignored }
+  }
+
   abandoned = branches.abandoned(session)
   var forks = List.filled(session.history.points.size, List<Size>())
   for index, branch in abandoned { forks[branch.fork].push(index) }
