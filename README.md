@@ -10,6 +10,7 @@ instead follows each to its solution, across all the testers.
     tmp/main examples/ada.jsonl                 # the whole report
     tmp/main --scenes examples/*.jsonl          # only the ranking
     tmp/main --json --max-gap 10m examples/ben.jsonl
+    tmp/main --ignore 'look,x,i,*' examples/ada.jsonl   # see "Ignoring commands" below
     tmp/main --puzzles puzzles.jsonl examples/*.jsonl   # see "Puzzles" below
 
 The first report includes this spell, and the second has the table below it.
@@ -77,8 +78,8 @@ never takes back a restore or restart.** It's read as undoing a move, with no wa
   that's taken back backs out of nothing.
 - **A failed try** is a move that changed nothing, came round in a circle to a situation from earlier
   on its own path, lost the game or was backed out of. A win never is one, and nor is a move with
-  a win earlier on its path. Carrying a key back to its door, or replaying after a restart, is
-  neither progress nor a failed try.
+  a win earlier on its path, or an ignored move. Carrying a key back to its door, or replaying after
+  a restart, is neither progress nor a failed try.
 - **A spell** runs from one piece of progress or win to the next, through any undos and restores, and
   has enough failed tries. It takes in the line and the time of the move that ended it. Its scene is
   the room that had the most of them.
@@ -89,6 +90,29 @@ never takes back a restore or restart.** It's read as undoing a move, with no wa
   (its back-outs), with nothing counted twice. A branch isn't a back-out if there's a win on it or
   earlier on its path, or if its last move led to one. In any other, the moves that led to a win
   aren't lost time.
+
+## Ignoring commands
+
+`--ignore WORDS` names commands that aren't tries, such as looking around and comments, with commas
+between them: `--ignore 'look,x,i,*'`. It works with every other option. An empty word, or one with a
+space in it, is a wrong option. Join a list that begins with a dash to the option: `--ignore=-,look`.
+
+A move is ignored if it would otherwise be marked `no change`, and the first word of its command is
+one of WORDS. Case doesn't matter, and nor do spaces before the command. So `x` covers `X door`, but
+not `xyzzy`, and an `x rug` that finds a key keeps its star. A word that's a single ASCII punctuation
+mark covers every command that begins with it, so `*` covers `*typo`. The limit is that **only the
+first word is read, so ignoring `look` also hides a fruitless `look under rug`.**
+
+An ignored move isn't a failed try, in a spell, a scene or a puzzle, so it doesn't count toward
+`--min-tries` or toward choosing a spell's scene. Its time still counts: a spell that still has enough
+tries keeps its lines and its time, a back-out is still one, and a puzzle keeps its status and time.
+
+In JSON, each has its own row, whose `outcome` is `"ignored"`. In the text, ignored moves with no other
+event between them share a row, which has the first one's line. Those that were undone or left are
+shown in their branch.
+
+    2  (3 moves ignored)  Jetty
+    5  > take oar         Jetty  ★ got oar
 
 ## Puzzles
 
@@ -168,7 +192,7 @@ Proved of moves:
 - No move is lost. Each has exactly one row in the report, either in the surviving playthrough or in
   one abandoned branch, and a branch is an unbroken run from the point that it grew from. It never
   names a line on which the tester stayed put. Which moves share a branch, just which line left it and
-  how, and what a row says besides its line are only tested.
+  how, what a row says besides its line, and how the text joins ignored rows are only tested.
 - A move is never progress if the log gave the same state earlier on its path, and it never discovers
   anything that the tester had earlier on that path, even by dying.
 - No move in the surviving playthrough is called backed out. Unless it lost the game, it earns a star
@@ -205,12 +229,19 @@ Proved of puzzles, given which moves are failed tries and which took stars:
   then by time. The count for each status, the order of ties, the line and command that a row names,
   `Not in any log` and reading FILE are only tested.
 
+Proved of `--ignore`, given which commands WORDS covers:
+- A move is ignored just if it's otherwise `no change` and its command is covered. It's then no failed
+  try, and no spell or puzzle counts it as one.
+- Every other move has the same outcome and stars as without `--ignore`, and then no move is ignored.
+- Each puzzle has the same status and time in each log as without `--ignore`.
+- Which commands are covered, and that a spell with enough tries keeps its lines, are only tested.
+
 The options and the printed report are only tested too, including that a tester whose last move won is
 never shown as still stuck. The tests have worked examples, damaged logs, and a log of 400,001 lines,
 which takes about a second and 250 MB. They also compare the playthrough, branches, spells, scenes,
 ranking and puzzle report with a plain model, on generated sessions that have saves from before the
 log, restarts that open differently, undos of several moves, refused undos, restores and restarts that
-are taken back, play after a death or a win, and a limit on gaps.
+are taken back, play after a death or a win, ignored commands, and a limit on gaps.
 
 Taking back a restore searches the restored playthrough, so 100,000 of those, in a game that grows to
 100,000 moves deep, take about half a minute.
