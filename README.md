@@ -167,37 +167,40 @@ gives the same as a list.
 
 ## What's proved, and what's tested
 
-The proofs begin once a line's JSON has been read, and end at the report's data, before it's printed.
-They cover runs that finish. That no log makes the program crash or hang is only tested, and so is
-that lines are numbered as they are in the file.
+The proofs are about what the program works out from a log. These are only tested, for every rule
+below:
+- Reading the options and each line's JSON, and numbering lines as they are in the file.
+- That the report shows the right remark and stars for a move, the right tries for a spell, and the
+  right line for where a branch was left. That it has a row for each move is proved.
+- Printing the report, as text or JSON, and that no log makes the program crash or hang.
 
 Proved of replaying a log:
 - Every line that isn't blank is replayed, in order, and the tester ends up in the situation that it
   recorded. Two states are the same situation just if they have the same room, items and flags.
 - An undo takes back a restore or restart just when "The log" above says so, and then returns to
-  exactly the moves from before it. That leaving them didn't back out of any is only tested.
+  exactly the moves from before it. That none of them then counts as backed out is only tested.
 - Any other undo takes the last move out of the playthrough, unless its `state` shows that the game
   refused it, and then it changes nothing. It takes back only moves, and goes further than one only to
   reach the nearest point that has its `state`. A restart leaves no move in the playthrough. Nothing
   brings a move back but a restore, or taking back a restore or restart.
 - A restore returns to exactly what had been played when that slot was last saved, and nothing but a
   save to a slot changes what it holds. A slot from before the log holds what it was first restored to.
-- An event after the start is replayed just if it could have happened: a move has a state, a save's or
-  a restore's state is the one that the log implies, a slot from before the log comes with a state,
-  and undoing moves, or taking back a restore or restart, can lead to an undo's. The checks on a
-  log's JSON, its first line and its times, that they let a good log through, and that an error names
-  the right line, are only tested.
+- An event after the start is replayed just if it could have happened. A move needs a state, and so
+  does the first restore of a slot from before the log. A save's or a restore's state has to be the one
+  that the log implies, and an undo's has to be one that it can lead to. The checks on a log's first
+  line and its times, and that an error names the right line, are only tested.
 
 Proved of moves:
 - No move is lost. Each has exactly one row in the report, either in the surviving playthrough or in
-  one abandoned branch, and a branch is an unbroken run from the point that it grew from. It never
-  names a line on which the tester stayed put. Which moves share a branch, just which line left it and
-  how, what a row says besides its line, and how the text joins ignored rows are only tested.
+  one abandoned branch, and a branch is an unbroken run from the point that it grew from. Which moves
+  share a branch, and how it was left, are only tested.
+- A branch is never left on a line where the tester stayed put, such as a refused undo.
 - A move is never progress if the log gave the same state earlier on its path, and it never discovers
   anything that the tester had earlier on that path, even by dying.
-- No move in the surviving playthrough is called backed out. Unless it lost the game, it earns a star
-  for each thing that it brought to its path, if nothing that counts did so first. Which abandoned
-  moves and openings count, and which moves are called circles or other failed tries, is only tested.
+- No move in the surviving playthrough is called backed out.
+- A surviving move that didn't lose the game earns a star for each room, item or flag that's new to
+  its path, unless that star was already taken. Which abandoned moves and openings take stars, and
+  which moves are circles or other failed tries, is only tested.
 - A move that won the game, or has a win earlier on its path, is never a failed try, and no spell
   counts it as one.
 - No spell runs on past a win: a spell that takes in a winning move stops there, and is ended by it.
@@ -209,10 +212,11 @@ Proved of time:
 - All of that time belongs to the playthrough or to exactly one branch, and a branch has just the time
   that goes to its own rows. Which row a line's time goes to is only tested.
 - Spells never overlap, and each has just the time of its own lines.
-- A log's time lost, over all its scenes, counts each line once if it's in a spell or on a back-out,
-  even if it's both, and counts no other. It's never more than the log's effort. A branch with a win
-  on it, or earlier on its path, loses no time as a back-out. Which room gets the time, the number
-  of back-outs, and which moves are left out of one for having led to a win, are only tested.
+- A log's time lost is the time of its spells and back-outs, with no line counted twice. It's never
+  more than the log's effort. Which room gets the time, the number of back-outs, and which branches
+  and moves are left out for having led to a win, are only tested.
+- A branch with a win on it, or earlier on its path, loses no time as a back-out. Its time can still
+  be lost in a spell, which may begin right after the win.
 - In the ranking, a room's time lost is the sum of what it lost in each log, and more comes before
   less. The other columns, and the order of ties, are only tested.
 
@@ -232,16 +236,18 @@ Proved of puzzles, given which moves are failed tries and which took stars:
 Proved of `--ignore`, given which commands WORDS covers:
 - A move is ignored just if it's otherwise `no change` and its command is covered. It's then no failed
   try, and no spell or puzzle counts it as one.
-- Every other move has the same outcome and stars as without `--ignore`, and then no move is ignored.
+- Every other move has the same outcome and stars as without `--ignore`.
 - Each puzzle has the same status and time in each log as without `--ignore`.
-- Which commands are covered, and that a spell with enough tries keeps its lines, are only tested.
+- Without `--ignore`, no move is ignored.
 
-The options and the printed report are only tested too, including that a tester whose last move won is
-never shown as still stuck. The tests have worked examples, damaged logs, and a log of 400,001 lines,
-which takes about a second and 250 MB. They also compare the playthrough, branches, spells, scenes,
-ranking and puzzle report with a plain model, on generated sessions that have saves from before the
-log, restarts that open differently, undos of several moves, refused undos, restores and restarts that
-are taken back, play after a death or a win, ignored commands, and a limit on gaps.
+It's only tested which commands WORDS covers, which ignored moves share a row, that a spell with
+enough tries keeps its lines, and that a tester whose last move won is never shown as still stuck.
+
+The tests have worked examples, damaged logs, and a log of 400,001 lines, which takes about a second
+and 250 MB. They also compare the playthrough, branches, spells, scenes, ranking and puzzle report
+with a plain model, on generated sessions that have saves from before the log, restarts that open
+differently, undos of several moves, refused undos, restores and restarts that are taken back, play
+after a death or a win, ignored commands, and a limit on gaps.
 
 Taking back a restore searches the restored playthrough, so 100,000 of those, in a game that grows to
 100,000 moves deep, take about half a minute.
