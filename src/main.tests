@@ -1396,3 +1396,35 @@ test "ignored moves keep their branches, and one that's undone leaves the playth
     expect run_command("--ignore look log") == CommandResult { stdout: expected }
   })
 }
+
+test "a log reaches a puzzle only by a move in or into its rooms, or by ending there"
+    with scenarios {
+  expected = """
+    == Puzzles
+
+        Puzzle  Time  Failed tries  Unsolved  Solved  Bypassed  Skipped  Unreached
+        Door     40s             2         2       1         0        0          2
+
+    == Door
+
+        monday  20s  1 failed try    solved on line 3 by > pry door
+        peek    20s  1 failed try    unsolved
+        quit     0s  0 failed tries  unsolved
+
+        1×  > knock  Porch  in 1 log
+        1×  > look   Porch  in 1 log
+
+    """
+  with_tool(() => {
+    write_file("puzzles", `{"name":"Door","rooms":["Porch"],"goal":{"room":"Hall"}}`)
+    write_file("monday", log_of([
+      "start: Porch", "knock: Porch", "pry door: Hall", "up: Attic", "save y",
+    ]))
+    write_file("tuesday", log_of(["start: Porch", "restore y: Attic", "pray: Attic !blessed =won"]))
+    write_file("slip", log_of(["start: Jetty", "restore old: Porch", "undo: Jetty", "east: Beach"]))
+    write_file("peek", log_of(["start: Porch", "look: Porch", "restore y: Attic", "east: Loft"]))
+    write_file("quit", log_of(["start: Jetty", "restore old: Porch"]))
+    expect run_command("--puzzles puzzles monday tuesday slip peek quit")
+      == CommandResult { stdout: expected }
+  })
+}
