@@ -36,6 +36,14 @@ spec fn is_in_rooms(session: Session, puzzle: Puzzle, id: Int) -> Bool {
     and puzzle.rooms.has(situation.room)
 }
 
+// Whether a move was typed in the puzzle's rooms or led into them, or the log ends in them.
+spec fn is_reached(session: Session, puzzle: Puzzle) -> Bool {
+  is_in_rooms(session, puzzle, session.history.here) or any id, point in session.history.points {
+    point.is_move()
+      and (is_in_rooms(session, puzzle, point.parent) or is_in_rooms(session, puzzle, id))
+  }
+}
+
 // Whether the point is a failed try that was typed in the puzzle's rooms while it was open.
 pub spec fn is_try_at(analysis: Analysis, puzzle: Puzzle, id: Int) -> Bool {
   analysis.session.history.points.get(id) is some(point)
@@ -54,6 +62,7 @@ spec fn is_spent_on(analysis: Analysis, puzzle: Puzzle, step: Step) -> Bool {
 }
 
 pub spec fn time_on(analysis: Analysis, puzzle: Puzzle) -> Int {
+  if status_of(analysis, puzzle) is :unreached { return 0 }
   analysis.session.steps.sum(step => if is_spent_on(analysis, puzzle, step) {
     step.effort
   } else {
@@ -68,7 +77,7 @@ pub spec fn status_of(analysis: Analysis, puzzle: Puzzle) -> Status {
     :solved
   } else if any id in 0..points.size { took_star(analysis, puzzle.goal, id) } {
     :skipped
-  } else if every id in 0..points.size { not is_in_rooms(analysis.session, puzzle, id) } {
+  } else if not is_reached(analysis.session, puzzle) {
     :unreached
   } else if any point in points { point.ending() == :won } {
     :bypassed

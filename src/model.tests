@@ -669,7 +669,9 @@ fn Model.status(self, puzzle: Puzzle) -> Status {
     return if @moves().has(line) { :solved } else { :skipped }
   }
 
-  if not @lines.any(line => puzzle.rooms.has(line.state[0])) { return :unreached }
+  played_in = @moves().flat_map(move => [@typed_in(move), @at(move).state[0]])
+  ended_in = @at(@lines.size).state[0]
+  if not puzzle.rooms.any(room => played_in.has(room) or room == ended_in) { return :unreached }
   if @wins().is_empty() { :unsolved } else { :bypassed }
 }
 
@@ -682,6 +684,8 @@ fn Model.tries_at(self, puzzle: Puzzle) -> List<Int> {
 }
 
 fn Model.ms_at(self, puzzle: Puzzle) -> Int {
+  if @status(puzzle) is :unreached { return 0 }
+
   tries = @tries_at(puzzle)
   open = @open_lines(puzzle).filter(number => not @is_after_win(number))
   inside = open.filter(number => puzzle.rooms.has(@at(number - 1).state[0]))
