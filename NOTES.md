@@ -58,6 +58,7 @@ None.
   empty, and a room that's listed twice counts once.
 - A bad file of puzzles is named first, and the logs are still checked.
 - A puzzle that a save from before the log skipped is skipped on the line that first restored it.
+- A puzzle that's solved or skipped keeps its time, even if no move reached its rooms.
 - A puzzle stays solved or skipped, even if the tester then restarts and is stuck on it again.
 - A save that's made at a puzzle's failed try, outside its rooms, isn't that puzzle's time.
 - A puzzle's try is spelled as it was first typed while that puzzle was open.

@@ -131,7 +131,7 @@ In each log, a puzzle is the first of these that fits:
 |-|-|
 | `solved` | A move earned the star for its goal, on any branch and in any room. |
 | `skipped` | The start or another opening took that star. |
-| `unreached` | No state in the log is in its rooms. |
+| `unreached` | No move, on any branch, was typed in its rooms or led into them, and the log doesn't end in them. |
 | `bypassed` | The log has a win. |
 | `unsolved` | None of those. |
 
@@ -141,11 +141,12 @@ it's open, on every branch:
 - **Its time** is that of each line just before which the tester stood in one of its rooms, and of
   each undo, restore or restart made while standing at one of its failed tries, such as a death. A
   line counts once, and not at all if the path where the tester stood already had a win. `--max-gap`
-  applies.
+  applies. A log in which it's `unreached` gives it no time.
 
-There are two limits. **Puzzles that share a room each count what happens there,** whichever one the
-tester had in mind. And **a goal that only a death brings is never solved,** since a move that lost
-the game earns no star.
+There are three limits. **Puzzles that share a room each count what happens there,** whichever one the
+tester had in mind. **One move typed in its rooms reaches a puzzle, even an ignored one,** so a LOOK
+before restoring yesterday's save can leave it `unsolved`. And **a goal that only a death brings is
+never solved,** since a move that lost the game earns no star.
 
 The report's table sums each puzzle over the logs, and ranks by most unsolved logs, then most time,
 then order in FILE. Then each puzzle has a section:

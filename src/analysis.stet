@@ -18,6 +18,11 @@ pub type Analysis {
   claim @verdicts.size == @session.history.points.size
   claim @progress.discoveries.size == @session.history.points.size
 
+  // Only a move is a failed try.
+  claim every id, verdict in @verdicts {
+    if verdict.outcome.is_failed_try { @session.history.points[id].is_move() }
+  }
+
   // Each star is taken only once.
   claim every later, facts in @progress.discoveries {
     every earlier in 0..later {

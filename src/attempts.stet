@@ -151,11 +151,19 @@ pub fn follow(analysis: Analysis, puzzle: Puzzle) -> Attempt {
   })
 
   prove every id, is_marked in is_try { is_marked == is_try_at(analysis, puzzle, id) }
+  was_reached = reaches(session, is_inside)
+  prove was_reached == is_reached(session, puzzle)
+  prove was_reached or not is_try.has(true)
+  status = find_status(session, star, was_reached)
   Attempt {
-    status: status(session, star, is_inside),
+    status,
     star,
     tries: marked(is_try),
-    effort: time_spent(session, is_inside, is_try, last_line),
+    effort: if status is :unreached {
+      0
+    } else {
+      time_spent(session, is_inside, is_try, last_line)
+    },
   }
 }
 
@@ -197,14 +205,23 @@ fn time_spent(
   })
 }
 
-fn status(session: Session, star: PointId?, is_inside: [Bool]) -> Status {
+fn find_status(session: Session, star: PointId?, was_reached: Bool) -> Status {
   points = session.history.points
   if star is some(id) {
     return if points[id].is_move() { :solved } else { :skipped }
   }
 
-  if not is_inside.has(true) { return :unreached }
+  if not was_reached { return :unreached }
   if points.any(point => point.ending() == :won) { :bypassed } else { :unsolved }
+}
+
+// Standing in a room isn't enough, since a tester who resumes a game has to begin somewhere.
+fn reaches(session: Session, is_inside: [Bool]) -> Bool {
+  for id, point in session.history.points {
+    if point.is_move() and (is_inside[point.parent] or is_inside[id]) { return true }
+  }
+
+  is_inside[session.history.here]
 }
 
 fn is_open(line_number: Int, last_line: Int?) -> Bool {

@@ -65,3 +65,14 @@ test "a puzzle can be solved from afar, and is otherwise unreached, even by a wi
   expect at_door(["start: Jetty", "pull rope: Jetty !open"]) == (:solved, 2, [], 0)
   expect at_door(["start: Jetty", "sail: porch +open =won"]) == (:unreached, none, [], 0)
 }
+
+test "one move reaches a puzzle, even if it's undone or only leads there" {
+  expect at_door(["start: Porch", "1 restore old: Attic"]) == (:unreached, none, [], 0)
+  expect at_door(["start: Porch", "1 e: Shed", "2 undo", "4 restore old: Attic"])
+    == (:unsolved, none, [2], 7)
+  expect at_door(["start: Shed", "1 w: Porch", "2 undo"]) == (:unsolved, none, [], 2)
+}
+
+test "a puzzle that's skipped keeps its time, even if no move reached it" {
+  expect at_door(["start: Porch", "1 restore old: Attic !open"]) == (:skipped, 2, [], 1)
+}

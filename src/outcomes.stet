@@ -46,6 +46,10 @@ pub fn judge(session: Session, progress: Progress) -> List<Verdict> {
     }
   }
 
+  claim every id, verdict in result {
+    (verdict.outcome == :opening) == not session.history.points[id].is_move()
+  }
+
   claim every verdict in result { verdict.outcome != :ignored }
   claim every id, verdict in result {
     if verdict.outcome == :no_change { stays_put(session.history.points, id) }
