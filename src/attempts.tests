@@ -28,8 +28,8 @@ test "a puzzle that's solved on an abandoned branch stays solved" {
   expect at_door(script) == (:solved, 2, [], 1)
 }
 
-test "a solution that's backed out of, or fatal, is a failed try" {
-  expect at_door(["start: Porch", "1 pry: Porch !open", "2 undo"]) == (:unsolved, none, [2], 3)
+test "a solution counts even if it's backed out of, but one that's fatal is a failed try" {
+  expect at_door(["start: Porch", "1 pry: Porch !open", "2 undo"]) == (:solved, 2, [], 1)
   expect at_door(["start: Porch", "1 bomb: Pit !open =lost", "2 n: Hall !open"])
     == (:unsolved, none, [2], 1)
 }

@@ -857,15 +857,13 @@ test "a puzzle has the time of getting back from a death, up to --max-gap" with 
     == Puzzles
 
         Puzzle    Time  Failed tries  Unsolved  Solved  Bypassed  Skipped  Unreached
-        Idol    2m 35s             3         0       1         0        0          0
+        Idol    1m 23s             1         0       1         0        0          0
 
     == Idol
 
-        log  2m 35s  3 failed tries  solved on line 9 by > swap bag
+        log  1m 23s  1 failed try  solved on line 5 by > swap bag
 
         1×  > take idol  Temple  in 1 log
-        1×  > swap bag   Temple  in 1 log
-        1×  > jump       Temple  in 1 log
 
     """
   with_tool(() => {
@@ -1426,5 +1424,67 @@ test "a log reaches a puzzle only by a move in or into its rooms, or by ending t
     write_file("quit", log_of(["start: Jetty", "restore old: Porch"]))
     expect run_command("--puzzles puzzles monday tuesday slip peek quit")
       == CommandResult { stdout: expected }
+  })
+}
+
+test "a solution that's backed out of solves its puzzle, and is another's failed try"
+    with scenarios {
+  listed = [
+    `{"name":"Door","rooms":["Porch"],"goal":{"flag":"open"}}`,
+    `{"name":"Bell","rooms":["Porch"],"goal":{"flag":"rung"}}`,
+  ]
+  log = ["start: Porch", "save a", "knock: Porch", "pry: Porch !open", "restore a", "kick: Porch"]
+  expected = """
+    == Puzzles
+
+        Puzzle  Time  Failed tries  Unsolved  Solved  Bypassed  Skipped  Unreached
+        Bell     50s             3         1       0         0        0          0
+        Door     30s             1         0       1         0        0          0
+
+    == Bell
+
+        Not in any log: flag rung
+
+        log  50s  3 failed tries  unsolved
+
+        1×  > knock  Porch  in 1 log
+        1×  > pry    Porch  in 1 log
+        1×  > kick   Porch  in 1 log
+
+    == Door
+
+        log  30s  1 failed try  solved on line 4 by > pry
+
+        1×  > knock  Porch  in 1 log
+
+    """
+  with_tool(() => {
+    write_file("puzzles", listed.join("\n"))
+    write_file("log", log_of(log))
+    expect run_command("--puzzles puzzles log") == CommandResult { stdout: expected }
+    expect run_command("log").stdout.contains("> pry    Porch  backed out\n")
+  })
+}
+
+test "walking in alive solves a puzzle, after a death in the goal's room" with scenarios {
+  log = [
+    "start: Ledge",
+    "north: Cave =lost",
+    "look: Cave",
+    "pray: Ledge",
+    "light lamp: Ledge !lit",
+    "north: Cave !lit",
+  ]
+  expected = """
+    [\{"name":"Dark","effort_ms":30000,"failed_tries":1,
+    "unsolved":0,"solved":1,"bypassed":0,"skipped":0,"unreached":0,"unseen":[],"logs":[
+    \{"name":"log","status":"solved","effort_ms":30000,"failed_tries":1,"line":6,"command":"north"}],
+    "tries":[\{"command":"north","room":"Ledge","times":1,"logs":1}]}]
+    """
+  with_tool(() => {
+    write_file("puzzles", `{"name":"Dark","rooms":["Ledge"],"goal":{"room":"Cave"}}`)
+    write_file("log", log_of(log))
+    expect run_command("--json --puzzles puzzles log")
+      == CommandResult { stdout: expected.replace("\n", "") + "\n" }
   })
 }
