@@ -23,6 +23,21 @@ spec fn took_star(analysis: Analysis, goal: Fact, id: Int) -> Bool {
     and any fact in facts { analysis.session.situations.facts.get(fact) == goal }
 }
 
+spec fn has_goal(session: Session, puzzle: Puzzle, id: Int) -> Bool {
+  session.history.points.get(id) is some(point)
+    and session.situations.all.get(point.situation) is some(situation)
+    and any fact in situation.facts { session.situations.facts.get(fact) == puzzle.goal }
+}
+
+// Whether the point is a move that brought the goal without losing the game.
+spec fn brings_goal(session: Session, puzzle: Puzzle, id: Int) -> Bool {
+  session.history.points.get(id) is some(point)
+    and point.is_move()
+    and point.ending() != :lost
+    and has_goal(session, puzzle, id)
+    and not has_goal(session, puzzle, point.parent)
+}
+
 // Whether no earlier line took the star for the goal.
 spec fn is_open_on(analysis: Analysis, puzzle: Puzzle, line_number: Int) -> Bool {
   every id, point in analysis.session.history.points {
@@ -120,6 +135,14 @@ pub fn follow(analysis: Analysis, puzzle: Puzzle) -> Attempt {
   claim result.tries.size == range_list(0, analysis.session.history.points.size)
     .count(id => is_try_at(analysis, puzzle, id))
   claim result.effort == time_on(analysis, puzzle)
+
+  // A move that brings the goal without losing the game is never a failed try, and a tester who
+  // made one is never shown as not having got past the puzzle.
+  claim every id in 0..analysis.session.history.points.size {
+    if brings_goal(analysis.session, puzzle, id) {
+      not result.tries.has(id) and result.status is :solved | :skipped
+    }
+  }
 
   // A puzzle never takes more time than the tester spent.
   claim result.effort <= steps.sum(step => step.effort)

@@ -658,14 +658,27 @@ fn puzzle_of(name: Str, rooms: [Name], goal: Goal) -> Puzzle {
   Puzzle { name, rooms: rooms.map(room => "{room}"), goal: fact }
 }
 
-// The line that solved or skipped the puzzle.
-fn Model.star_line(self, puzzle: Puzzle) -> Int? {
+// The moves that bring the goal without losing the game.
+fn Model.solutions(self, puzzle: Puzzle) -> List<Int> {
   goal = word_for(puzzle.goal)
-  if @at(1).state.has(goal) { 1 } else { @rows().first_where(row => @news(row).has(goal)) }
+  @moves().filter(
+    move => @at(move).state.has(goal)
+      and not @at(move - 1).state.has(goal)
+      and @at(move).ending() != :lost
+  )
+}
+
+// The line that solved or skipped the puzzle.
+fn Model.closing_line(self, puzzle: Puzzle) -> Int? {
+  goal = word_for(puzzle.goal)
+  if @at(1).state.has(goal) { return 1 }
+
+  skips = @rows().filter(row => not @moves().has(row) and @news(row).has(goal))
+  (@solutions(puzzle) + skips).min()
 }
 
 fn Model.status(self, puzzle: Puzzle) -> Status {
-  if @star_line(puzzle) is some(line) {
+  if @closing_line(puzzle) is some(line) {
     return if @moves().has(line) { :solved } else { :skipped }
   }
 
@@ -676,11 +689,12 @@ fn Model.status(self, puzzle: Puzzle) -> Status {
 }
 
 fn Model.open_lines(self, puzzle: Puzzle) -> List<Int> {
-  @numbers()[..(@star_line(puzzle) else @lines.size) - 1]
+  @numbers()[..(@closing_line(puzzle) else @lines.size) - 1]
 }
 
 fn Model.tries_at(self, puzzle: Puzzle) -> List<Int> {
-  @tries(@open_lines(puzzle)).filter(move => puzzle.rooms.has(@typed_in(move)))
+  @tries(@open_lines(puzzle))
+    .filter(move => puzzle.rooms.has(@typed_in(move)) and not @solutions(puzzle).has(move))
 }
 
 fn Model.ms_at(self, puzzle: Puzzle) -> Int {
@@ -710,13 +724,13 @@ test "a puzzle's status, failed tries and time match the model" (
   found = model.analysis(false, min_tries)
   actual = follow(found, puzzle)
   expect actual.status == model.status(puzzle)
-  expect actual.star.map(id => found.line_of(id)) == model.star_line(puzzle)
+  expect actual.star.map(id => found.line_of(id)) == model.closing_line(puzzle)
   expect actual.tries.map(id => found.line_of(id)) == model.tries_at(puzzle)
   expect actual.effort == model.ms_at(puzzle)
 }
 
 fn Model.row_for(self, name: Str, puzzle: Puzzle) -> LogRow {
-  line = @star_line(puzzle)
+  line = @closing_line(puzzle)
   LogRow {
     name,
     status: @status(puzzle),
