@@ -15,12 +15,13 @@ None.
 9. No move in my surviving playthrough is called backed out.
 10. Taking back a restore or restart returns me to exactly the moves that I had just before it.
 11. Every failed try that I type in a puzzle's rooms while it's open is counted for it exactly once,
-    and nothing after its solution is counted.
+    except its solution, and nothing after that is counted.
 12. A puzzle's time in a log is never more than that log's effort.
 13. Adding or removing a puzzle never changes another's figures.
 14. An ignored move is never a failed try, and every other move is judged as it is without `--ignore`.
 15. `--ignore` never changes a puzzle's status or time.
 16. Without `--ignore`, no move is ignored.
+17. A move that brings a puzzle's goal without losing the game is never among its failed tries.
 
 ## Other rules
 - Rooms, items, flags and slots are compared exactly. The order and repeats of items and flags are

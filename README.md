@@ -129,15 +129,20 @@ In each log, a puzzle is the first of these that fits:
 
 | | |
 |-|-|
-| `solved` | A move earned the star for its goal, on any branch and in any room. |
-| `skipped` | The start or another opening took that star. |
+| `solved` | A move brought its goal without losing the game, on any branch and in any room, and no earlier line skipped it. |
+| `skipped` | The start or another opening took the star for its goal. |
 | `unreached` | No move, on any branch, was typed in its rooms or led into them, and the log doesn't end in them. |
 | `bypassed` | The log has a win. |
 | `unsolved` | None of those. |
 
-It's open from the log's start through the line that solved or skipped it, or else to the end. While
-it's open, on every branch:
+A move brings the goal if the state after it has the goal, and the state just before it didn't. The
+first to do so without losing the game is the solution. It needs no star, so the tester may back out
+of it, or may once have died entering the goal's room.
+
+A puzzle is open from the log's start through the line that solved or skipped it, or else to the end.
+While it's open, on every branch:
 - **Its failed tries** are those that were typed in its rooms, whatever else is found between them.
+  Its solution is never one, though the usual report or another puzzle may count it as a failed try.
 - **Its time** is that of each line just before which the tester stood in one of its rooms, and of
   each undo, restore or restart made while standing at one of its failed tries, such as a death. A
   line counts once, and not at all if the path where the tester stood already had a win. `--max-gap`
@@ -146,7 +151,7 @@ it's open, on every branch:
 There are three limits. **Puzzles that share a room each count what happens there,** whichever one the
 tester had in mind. **One move typed in its rooms reaches a puzzle, even an ignored one,** so a LOOK
 before restoring yesterday's save can leave it `unsolved`. And **a goal that only a death brings is
-never solved,** since a move that lost the game earns no star.
+never solved.**
 
 The report's table sums each puzzle over the logs, and ranks by most unsolved logs, then most time,
 then order in FILE. Then each puzzle has a section:
@@ -223,7 +228,9 @@ Proved of time:
 
 Proved of puzzles, given which moves are failed tries and which took stars:
 - Each star is taken only once, and in each log a puzzle has the first status that fits.
-- Each failed try that's typed in a puzzle's rooms while it's open counts for it exactly once, and no
+- A move that brings a puzzle's goal without losing the game is never among its failed tries, and the
+  puzzle is then solved or skipped.
+- Every other failed try that's typed in its rooms while it's open counts for it exactly once, and no
   other move does. The counts of its joined tries add up to that number. Which tries are joined, their
   spelling, their order and how many logs they're in are only tested.
 - Its time in a log is just what "Puzzles" above says, and is never more than that log's effort.

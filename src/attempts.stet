@@ -1,26 +1,28 @@
 // Follows one puzzle through one log. Unlike a spell, it stays open whatever else the tester finds,
-// until something takes the star for its goal.
+// until a move brings its goal or an opening takes the star for that.
 import ./analysis { Analysis, analyze }
 import ./history { PointId, has_win }
 import ./ignoring { IgnoreList }
 import ./progress
 import ./puzzles { Puzzle }
 import ./session { Milliseconds, Session, Step }
-import ./situations { Fact }
 import ./spells { MinTries }
 
 pub type Status = solved | skipped | unreached | bypassed | unsolved
 
 pub data Attempt {
   status: Status,
-  star: PointId?,  // the move that solved it, or the opening that skipped it
+  closed_by: PointId?,  // the move that solved it, or the opening that skipped it
   tries: List<PointId>,
   effort: Milliseconds,
 }
 
-spec fn took_star(analysis: Analysis, goal: Fact, id: Int) -> Bool {
-  analysis.progress.discoveries.get(id) is some(facts)
-    and any fact in facts { analysis.session.situations.facts.get(fact) == goal }
+// Whether the point is an opening that took the star for the goal.
+spec fn skips(analysis: Analysis, puzzle: Puzzle, id: Int) -> Bool {
+  analysis.session.history.points.get(id) is some(point)
+    and not point.is_move()
+    and analysis.progress.discoveries.get(id) is some(facts)
+    and any fact in facts { analysis.session.situations.facts.get(fact) == puzzle.goal }
 }
 
 spec fn has_goal(session: Session, puzzle: Puzzle, id: Int) -> Bool {
@@ -38,10 +40,22 @@ spec fn brings_goal(session: Session, puzzle: Puzzle, id: Int) -> Bool {
     and not has_goal(session, puzzle, point.parent)
 }
 
-// Whether no earlier line took the star for the goal.
+spec fn closes(analysis: Analysis, puzzle: Puzzle, id: Int) -> Bool {
+  brings_goal(analysis.session, puzzle, id) or skips(analysis, puzzle, id)
+}
+
+// Whether `found` is the first point that solves or skips the puzzle, or is none if no point does.
+spec fn is_first_to_close(analysis: Analysis, puzzle: Puzzle, found: PointId?) -> Bool {
+  (if found is some(id) { closes(analysis, puzzle, id) })
+    and every earlier in 0..(found else analysis.session.history.points.size) {
+      not closes(analysis, puzzle, earlier)
+    }
+}
+
+// Whether no earlier line solved or skipped the puzzle.
 spec fn is_open_on(analysis: Analysis, puzzle: Puzzle, line_number: Int) -> Bool {
   every id, point in analysis.session.history.points {
-    not took_star(analysis, puzzle.goal, id) or line_number <= point.line_number
+    not closes(analysis, puzzle, id) or line_number <= point.line_number
   }
 }
 
@@ -59,13 +73,15 @@ spec fn is_reached(session: Session, puzzle: Puzzle) -> Bool {
   }
 }
 
-// Whether the point is a failed try that was typed in the puzzle's rooms while it was open.
+// Whether the point is a failed try that was typed in the puzzle's rooms while it was open, and
+// didn't solve it.
 pub spec fn is_try_at(analysis: Analysis, puzzle: Puzzle, id: Int) -> Bool {
   analysis.session.history.points.get(id) is some(point)
     and analysis.verdicts.get(id) is some(verdict)
     and verdict.outcome.is_failed_try
     and is_in_rooms(analysis.session, puzzle, point.parent)
     and is_open_on(analysis, puzzle, point.line_number)
+    and not brings_goal(analysis.session, puzzle, id)
 }
 
 spec fn is_spent_on(analysis: Analysis, puzzle: Puzzle, step: Step) -> Bool {
@@ -88,9 +104,14 @@ pub spec fn time_on(analysis: Analysis, puzzle: Puzzle) -> Int {
 // The first that fits.
 pub spec fn status_of(analysis: Analysis, puzzle: Puzzle) -> Status {
   points = analysis.session.history.points
-  if any id, point in points { point.is_move() and took_star(analysis, puzzle.goal, id) } {
+  is_solved = any id in 0..points.size {
+    brings_goal(analysis.session, puzzle, id)
+      and every earlier in 0..id { not skips(analysis, puzzle, earlier) }
+  }
+
+  if is_solved {
     :solved
-  } else if any id in 0..points.size { took_star(analysis, puzzle.goal, id) } {
+  } else if any id in 0..points.size { skips(analysis, puzzle, id) } {
     :skipped
   } else if not is_reached(analysis.session, puzzle) {
     :unreached
@@ -125,9 +146,9 @@ pub fn follow(analysis: Analysis, puzzle: Puzzle) -> Attempt {
   spec steps = analysis.session.steps
 
   claim result.status == status_of(analysis, puzzle)
-  claim every id: PointId { (result.star == id) == took_star(analysis, puzzle.goal, id) }
+  claim is_first_to_close(analysis, puzzle, result.closed_by)
 
-  // Each failed try that was typed in its rooms while it was open counts once, and no other move.
+  // Each of its failed tries counts once, and no other move.
   claim every id: PointId {
     result.tries.count_of(id) == Int(is_try_at(analysis, puzzle, id))
   }
@@ -148,8 +169,8 @@ pub fn follow(analysis: Analysis, puzzle: Puzzle) -> Attempt {
   claim result.effort <= steps.sum(step => step.effort)
 
   // Nothing after its solution is counted.
-  claim if result.star is some(star) {
-    solved_on = analysis.line_of(star)
+  claim if result.closed_by is some(closing) {
+    solved_on = analysis.line_of(closing)
     (every id in result.tries { analysis.line_of(id) <= solved_on })
       and result.effort
         <= steps.sum(step => if step.line_number <= solved_on { step.effort } else { 0 })
@@ -159,8 +180,8 @@ pub fn follow(analysis: Analysis, puzzle: Puzzle) -> Attempt {
   claim if result.status is :unreached { result.tries.is_empty() and result.effort == 0 }
 
   session = analysis.session
-  star = find_star(analysis, puzzle.goal)
-  last_line = star.map(id => analysis.line_of(id))
+  closed_by = find_closing(analysis, puzzle)
+  last_line = closed_by.map(id => analysis.line_of(id))
   is_inside = points_in_rooms(session, puzzle)
   prove every line: Int {
     is_open(line, last_line) == is_open_on(analysis, puzzle, line)
@@ -171,16 +192,17 @@ pub fn follow(analysis: Analysis, puzzle: Puzzle) -> Attempt {
     analysis.verdicts[id].outcome.is_failed_try
       and is_inside[point.parent]
       and is_open(point.line_number, last_line)
+      and closed_by != id
   })
 
   prove every id, is_marked in is_try { is_marked == is_try_at(analysis, puzzle, id) }
   was_reached = reaches(session, is_inside)
   prove was_reached == is_reached(session, puzzle)
   prove was_reached or not is_try.has(true)
-  status = find_status(session, star, was_reached)
+  status = find_status(session, closed_by, was_reached)
   Attempt {
     status,
-    star,
+    closed_by,
     tries: marked(is_try),
     effort: if status is :unreached {
       0
@@ -228,9 +250,9 @@ fn time_spent(
   })
 }
 
-fn find_status(session: Session, star: PointId?, was_reached: Bool) -> Status {
+fn find_status(session: Session, closed_by: PointId?, was_reached: Bool) -> Status {
   points = session.history.points
-  if star is some(id) {
+  if closed_by is some(id) {
     return if points[id].is_move() { :solved } else { :skipped }
   }
 
@@ -251,9 +273,24 @@ fn is_open(line_number: Int, last_line: Int?) -> Bool {
   line_number <= (last_line else line_number)
 }
 
-fn find_star(analysis: Analysis, goal: Fact) -> PointId? {
-  claim every id: PointId { (result == id) == took_star(analysis, goal, id) }
+fn find_closing(analysis: Analysis, puzzle: Puzzle) -> PointId? {
+  claim is_first_to_close(analysis, puzzle, result)
 
-  fact = try analysis.session.situations.id_of(goal)
-  analysis.progress.discoveries.find_where(facts => facts.has(fact))
+  session = analysis.session
+  goal = try session.situations.id_of(puzzle.goal)
+  for id, point in session.history.points {
+    invariant every earlier in 0..id { not closes(analysis, puzzle, earlier) }
+
+    is_closing = if point.is_move() {
+      point.ending() != :lost
+        and session.situation_at(id).facts.has(goal)
+        and not session.situation_at(point.parent).facts.has(goal)
+    } else {
+      analysis.progress.discoveries[id].has(goal)
+    }
+
+    if is_closing { return id }
+  }
+
+  none
 }

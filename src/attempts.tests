@@ -1,12 +1,12 @@
 import ./analysis { analyze }
 import ./scripts { session_of }
 
-// The status, the line of the star, the lines of the failed tries, and the seconds.
+// The status, the line that solved or skipped it, the lines of the failed tries, and the seconds.
 fn at_door(script: [Str]) -> (Status, Int?, List<Int>, Int) {
   found = analyze(session_of(script), 3)
   attempt = follow(found, Puzzle { name: "Door", rooms: ["Porch", "Porch"], goal: :flag("open") })
   lines = attempt.tries.map(id => found.line_of(id))
-  (attempt.status, attempt.star.map(id => found.line_of(id)), lines, attempt.effort / 1000)
+  (attempt.status, attempt.closed_by.map(id => found.line_of(id)), lines, attempt.effort / 1000)
 }
 
 test "a puzzle stays open through other discoveries, and counts only what's done in its rooms" {
@@ -75,4 +75,10 @@ test "one move reaches a puzzle, even if it's undone or only leads there" {
 
 test "a puzzle that's skipped keeps its time, even if no move reached it" {
   expect at_door(["start: Porch", "1 restore old: Attic !open"]) == (:skipped, 2, [], 1)
+}
+
+test "a solution counts unless the puzzle was skipped on an earlier line" {
+  (solving, skipping) = (["pry: Porch !open", "undo"], ["restore old: Hall !open", "save s"])
+  expect at_door(["start: Porch"] + solving + skipping) == (:solved, 2, [], 10)
+  expect at_door(["start: Porch"] + skipping + ["restart"] + solving) == (:skipped, 2, [], 10)
 }

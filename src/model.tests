@@ -724,7 +724,7 @@ test "a puzzle's status, failed tries and time match the model" (
   found = model.analysis(false, min_tries)
   actual = follow(found, puzzle)
   expect actual.status == model.status(puzzle)
-  expect actual.star.map(id => found.line_of(id)) == model.closing_line(puzzle)
+  expect actual.closed_by.map(id => found.line_of(id)) == model.closing_line(puzzle)
   expect actual.tries.map(id => found.line_of(id)) == model.tries_at(puzzle)
   expect actual.effort == model.ms_at(puzzle)
 }
@@ -869,5 +869,5 @@ test "ignoring commands changes no other move, no spell's lines and no puzzle's 
 
   puzzle = puzzle_of("Door", rooms, goal)
   (was, now) = (follow(plain.analysis(false, 1), puzzle), follow(quiet.analysis(false, 1), puzzle))
-  expect (now.status, now.star, now.effort) == (was.status, was.star, was.effort)
+  expect (now.status, now.closed_by, now.effort) == (was.status, was.closed_by, was.effort)
 }

@@ -93,8 +93,8 @@ fn finding(name: Str, analysis: Analysis, groups: [PointId], puzzle: Puzzle) -> 
     status: attempt.status,
     effort_ms: attempt.effort,
     failed_tries: attempt.tries.size,
-    line: attempt.star.map(id => analysis.line_of(id)),
-    command: if attempt.star is some(id) and session.history.points[id].cause is :move(move) {
+    line: attempt.closed_by.map(id => analysis.line_of(id)),
+    command: if attempt.closed_by is some(id) and session.history.points[id].cause is :move(move) {
       move.command
     } else {
       none
