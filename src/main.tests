@@ -1488,3 +1488,86 @@ test "walking in alive solves a puzzle, after a death in the goal's room" with s
       == CommandResult { stdout: expected.replace("\n", "") + "\n" }
   })
 }
+
+test "an autosave that's left at once takes no stars from a fresh game" with scenarios {
+  log = [
+    "start: Attic +key !open",
+    "restart: Porch",
+    "take key: Porch +key",
+    "knock: Porch +key",
+    "push: Porch +key",
+    "kick: Porch +key",
+    "unlock door: Porch +key !open",
+    "up: Attic +key !open",
+  ]
+  expected = """
+    == log: 6 moves in 1m 10s
+
+    Surviving playthrough: 6 moves
+        1  (start)                          Attic
+        2  (restart, with another opening)  Porch
+        3  > take key                       Porch  ★ got key
+        4  > knock                          Porch  no change
+        5  > push                           Porch  no change
+        6  > kick                           Porch  no change
+        7  > unlock door                    Porch  ★ set open
+        8  > up                             Attic  ★ new room
+
+    Abandoned branches: none
+
+    Spells without progress: 1, taking 40s
+
+      Porch, lines 4 to 7: 3 failed tries in 40s
+        1×  > knock  Porch
+        1×  > push   Porch
+        1×  > kick   Porch
+        Ended on line 7 by > unlock door  ★ set open
+
+    == Most troublesome scenes
+
+        Scene  Time lost  Spells  Unsolved  Failed tries  Back-outs  Logs
+        Porch        40s       1         0             3          0     1
+
+    """
+  with_tool(() => {
+    write_file("log", log_of(log))
+    expect run_command("log") == CommandResult { stdout: expected }
+  })
+}
+
+test "an autosave skips a puzzle only if the tester plays from that state" with scenarios {
+  (start, look) = ("start: Attic +key !open", "look: Attic +key !open")
+  (east, unlock) = ("east: Loft +key !open", "unlock door: Porch +key !open")
+  expected = """
+    == Puzzles
+
+        Puzzle  Time  Failed tries  Unsolved  Solved  Bypassed  Skipped  Unreached
+        Door     40s             1         0       2         0        2          0
+
+    == Door
+
+        restarted  30s  1 failed try    solved on line 6 by > unlock door
+        restored   10s  0 failed tries  solved on line 3 by > unlock door
+        played      0s  0 failed tries  skipped on line 1
+        resumed     0s  0 failed tries  skipped on line 1
+
+        1×  > knock  Porch  in 1 log
+
+    """
+  with_tool(() => {
+    write_file("puzzles", `{"name":"Door","rooms":["Porch"],"goal":{"flag":"open"}}`)
+    write_file("restarted", log_of([
+      start,
+      look,
+      "restart: Porch",
+      "take key: Porch +key",
+      "knock: Porch +key",
+      unlock,
+    ]))
+    write_file("restored", log_of([start, "restore early: Porch +key", unlock]))
+    write_file("played", log_of([start, east, "restart: Porch", "take key: Porch +key", unlock]))
+    write_file("resumed", log_of([start, look, "restore y: Attic +key !open", east]))
+    expect run_command("--puzzles puzzles restarted restored played resumed")
+      == CommandResult { stdout: expected }
+  })
+}
