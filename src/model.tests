@@ -256,13 +256,24 @@ fn Model.is_after_win(self, move: Int) -> Bool {
   @at(move).before.any(played => @at(played).ending() == :won)
 }
 
+// The last opening in what has been played, and the moves since.
+fn Model.own_game(self, played: [Int]) -> List<Int> {
+  played.last_items(played.count(number => @at(number).input.is_move()) + 1)
+}
+
 // Of an opening: there or further on, the tester saved, won, changed the situation or ended the
 // log.
-fn Model.is_taken_up(self, opening: Int) -> Bool {
-  @surviving().has(opening) or @lines.any(line => {
+fn Model.is_played_from(self, opening: Int) -> Bool {
+  @own_game(@surviving()).has(opening) or @lines.any(line => {
     is_change = line.input.is_move() and line.state != @at(last(line.before)).state
-    line.before.has(opening) and (line.input is :save(_) or line.ending() == :won or is_change)
+    (line.input is :save(_) or line.ending() == :won or is_change)
+      and @own_game(line.before).has(opening)
   })
+}
+
+fn Model.is_taken_up(self, opening: Int) -> Bool {
+  twins = @rows().filter(row => not @at(row).input.is_move() and @at(row).state == @at(1).state)
+  @is_played_from(opening) or (opening == 1 and twins.any(twin => @is_played_from(twin)))
 }
 
 fn Model.is_kept(self, move: Int) -> Bool {
@@ -280,11 +291,12 @@ fn Model.is_backed_out(self, move: Int) -> Bool {
 
 // Whether the row could earn a star for the fact, unless an earlier one has.
 fn Model.could_earn(self, row: Int, fact: Text) -> Bool {
-  @at(row).after.filter(played => @at(played).state.has(fact)) == [row] and @is_kept(row)
+  @own_game(@at(row).after).filter(played => @at(played).state.has(fact)) == [row] and @is_kept(row)
 }
 
 fn Model.news(self, row: Int) -> List<Text> {
-  @at(row).state.filter(fact => @rows().first_where(other => @could_earn(other, fact)) == row)
+  rows = [1] + @rows()
+  @at(row).state.filter(fact => rows.first_where(other => @could_earn(other, fact)) == row)
 }
 
 fn Model.brings_news(self, row: Int) -> Bool { not @news(row).is_empty() }
@@ -439,7 +451,7 @@ test "the playthrough and the branches match the model" (
     expect branch.effort_ms == model.ms(model.lines_on(moves))
   }
 
-  for row in actual.playthrough[1..] + actual.branches.flat_map(branch => branch.rows) {
+  for row in actual.playthrough + actual.branches.flat_map(branch => branch.rows) {
     expect row.discoveries.map(fact => word_for(fact)).sorted() == model.news(row.line).sorted()
     expect (row.outcome is :progress) == model.is_progress(row.line)
     expect (row.outcome is :won) == (model.wins().has(row.line) and not model.is_progress(row.line))
@@ -572,6 +584,22 @@ test "looking around in the wrong game changes no star" (
   expect stars_of(script[..at] + visit + script[at..]) == stars_of(script)
 }
 
+// Nor does this. No opening has the autosave's state, but moves can lead to all that it holds.
+test "what an autosave held makes no difference if the tester only looks at it" (
+  inputs: ShortLog,
+  looks: FewMoves,
+) {
+  game = ["restart: a"] + play(inputs).script(true)[1..]
+  reports = ["b +a +b +c !a !b !c", "elsewhere"].map(state => {
+    script = ["start: {state}"] + List.filled(looks, "look: {state}") + game
+    log = describe("log", analyze(session_of(script.map(line => line[..])), 1))
+    rows = all_rows(log).filter(row => row.line > looks + 1)
+    (rows, log.spells.map(spell => (spell.first_line, spell.ending)))
+  })
+
+  expect reports[0] == reports[1]
+}
+
 // What each of the model's own moves discovered, in the order that they were made.
 fn stars_of(script: [Text]) -> List<List<Text>> {
   log = describe("log", analyze(session_of(script.map(line => line[..])), 1))
@@ -671,9 +699,7 @@ fn Model.solutions(self, puzzle: Puzzle) -> List<Int> {
 // The line that solved or skipped the puzzle.
 fn Model.closing_line(self, puzzle: Puzzle) -> Int? {
   goal = word_for(puzzle.goal)
-  if @at(1).state.has(goal) { return 1 }
-
-  skips = @rows().filter(row => not @moves().has(row) and @news(row).has(goal))
+  skips = ([1] + @rows()).filter(row => not @moves().has(row) and @news(row).has(goal))
   (@solutions(puzzle) + skips).min()
 }
 
