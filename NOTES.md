@@ -6,7 +6,7 @@ None.
 ## Rules that must always hold
 1. The surviving playthrough has no move that I undid, unless I restored a save that held it.
 2. Restoring a save takes me to what the slot held at that time, even if I overwrite it later.
-3. Walking in circles never counts as progress, even after a death.
+3. Walking in circles never counts as progress, even after a death, whichever opening I play from.
 4. All my time counts as effort, once, including the time on branches that I abandoned.
 5. No move is lost: each is in the surviving playthrough or in exactly one abandoned branch.
 6. A log that's damaged or contradicts itself is refused with its line number, and never guessed at.
@@ -46,6 +46,8 @@ None.
 - A save from before the log, or a restart with a different `state` from the start's, hangs from the
   start. A circle after it goes back no further than that line, so a first walk to where the log
   began isn't one.
+- A restart with no `state` returns to the start's state, even if that was an autosave. Playing or
+  ending the log there gives the start its stars, and takes them from any moves made in between.
 - An event's time is the gap since the line before. A move's goes to that move, and any other event's
   to the move that the tester stood at. Time that runs backward, by a microsecond or more, is an error.
 - A branch is given up in the room where the tester stood. But if its last move lost the game, or

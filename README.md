@@ -70,6 +70,11 @@ never takes back a restore or restart.** It's read as undoing a move, with no wa
   further on. So LOOK in the wrong slot takes no stars. The limit is that one step into another room
   does, even if both it and the restore are undone, and a tester who then gets through can be shown
   as still stuck.
+- **The start** takes its stars only on those same terms. Play from another opening doesn't count
+  toward that, unless that opening has exactly the start's state. A move's own path goes back only to
+  its opening, so if the start takes no stars, what it held can be new to another opening and to the
+  moves after that. So a log that opens on an autosave and restarts at once is judged as a fresh game.
+  The limit is that **after one step in the autosave, the start takes its stars.**
 - **A win** is a move marked `"ending":"won"`. It has a star if it's progress. Otherwise its remark is
   `won the game`, and its `outcome` in JSON is `"won"`. A later move on its path that's neither
   progress nor a win is `after the win`, or `"after_win"`.
@@ -201,12 +206,15 @@ Proved of moves:
   one abandoned branch, and a branch is an unbroken run from the point that it grew from. Which moves
   share a branch, and how it was left, are only tested.
 - A branch is never left on a line where the tester stayed put, such as a refused undo.
-- A move is never progress if the log gave the same state earlier on its path, and it never discovers
-  anything that the tester had earlier on that path, even by dying.
+- A move is never progress if the log gave the same state earlier on its own path, from whichever
+  opening that began at. It never discovers anything that the tester had earlier on that path, even by
+  dying.
+- The start and each other opening take stars just on the terms in "How to read the report". If the
+  start takes its stars, nothing that it held is new to any move or opening.
 - No move in the surviving playthrough is called backed out.
 - A surviving move that didn't lose the game earns a star for each room, item or flag that's new to
-  its path, unless that star was already taken. Which abandoned moves and openings take stars, and
-  which moves are circles or other failed tries, is only tested.
+  its own path, unless that star was already taken. Which abandoned moves take stars, and which moves
+  are circles or other failed tries, is only tested.
 - A move that won the game, or has a win earlier on its path, is never a failed try, and no spell
   counts it as one.
 - No spell runs on past a win: a spell that takes in a winning move stops there, and is ended by it.
@@ -254,8 +262,8 @@ enough tries keeps its lines, and that a tester whose last move won is never sho
 The tests have worked examples, damaged logs, and a log of 400,001 lines, which takes about a second
 and 250 MB. They also compare the playthrough, branches, spells, scenes, ranking and puzzle report
 with a plain model, on generated sessions that have saves from before the log, restarts that open
-differently, undos of several moves, refused undos, restores and restarts that are taken back, play
-after a death or a win, ignored commands, and a limit on gaps.
+differently, starts that are left at once, undos of several moves, refused undos, restores and restarts
+that are taken back, play after a death or a win, ignored commands, and a limit on gaps.
 
 Taking back a restore searches the restored playthrough, so 100,000 of those, in a game that grows to
 100,000 moves deep, take about half a minute.

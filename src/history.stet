@@ -45,6 +45,18 @@ pub spec fn path(points: [Point], tip: Int) -> [Int] {
   path(points, points[tip].parent) + [tip]
 }
 
+// The end of that path, from its last opening on. Another opening hangs from the start, but the
+// tester didn't get there from the start.
+pub spec fn own_path(points: [Point], tip: Int) -> [Int] {
+  claim result.size > 0 and result[result.size - 1] == tip
+  claim every id in result { id == tip or 0 <= id < tip }
+  decreases max(tip, 0)
+
+  point = points.get(tip) else return [tip]
+  if not point.is_move() or point.parent >= tip { return [tip] }
+  own_path(points, point.parent) + [tip]
+}
+
 // Whether a move won the game at `tip`, or earlier on its path.
 pub spec fn has_win(points: [Point], tip: Int) -> Bool {
   any id in path(points, tip) { points.get(id)?.ending() == :won }

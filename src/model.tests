@@ -593,8 +593,11 @@ test "what an autosave held makes no difference if the tester only looks at it" 
   reports = ["b +a +b +c !a !b !c", "elsewhere"].map(state => {
     script = ["start: {state}"] + List.filled(looks, "look: {state}") + game
     log = describe("log", analyze(session_of(script.map(line => line[..])), 1))
-    rows = all_rows(log).filter(row => row.line > looks + 1)
-    (rows, log.spells.map(spell => (spell.first_line, spell.ending)))
+
+    // A row lists its discoveries in the order that the log first named them.
+    rows = all_rows(log)[looks + 1..]
+      .map(row => Row { ..row, discoveries: row.discoveries.sorted_by(fact => word_for(fact)) })
+    (rows, log.spells.map(spell => (spell.first_line, spell.ending?.line)))
   })
 
   expect reports[0] == reports[1]

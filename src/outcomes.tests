@@ -44,7 +44,8 @@ test "a situation from another branch isn't a circle" {
 }
 
 test "after another opening, a first walk to where the log began isn't a circle" {
-  script = ["start: Gate", each("restart: Yard", "restore old: Yard"), "s: Gate", "n: Yard"]
+  (first, outcome) = each(("save s", Outcome.old_ground), ("undo", Outcome.progress))
+  script = ["start: Gate", first, each("restart: Yard", "restore old: Yard"), "s: Gate", "n: Yard"]
   expect verdicts(script)[2..]
-    == [Verdict { outcome: :old_ground, repeats: none }, Verdict { outcome: :circle, repeats: 1 }]
+    == [Verdict { outcome, repeats: none }, Verdict { outcome: :circle, repeats: 1 }]
 }

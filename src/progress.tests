@@ -68,3 +68,29 @@ test "a step in a wrong slot takes stars, even if both it and the restore are un
   script = ["start: A", "e: B", "restore old: Z", typed, "undo", "undo: B", "e: Z"]
   expect progress_lines(script) == stars
 }
+
+test "the start takes stars only if the tester saves, wins or changes something there" {
+  (there, is_taken) = each(
+    ("wait: Z", false),
+    ("jump: Z =lost", false),
+    ("save s", true),
+    ("pray: Z =won", true),
+    ("n: Y", true),
+  )
+  script = ["start: Z", "look: Z", there, "undo", each("restore old: A", "restart: A"), "e: Z"]
+  expect progress_lines(script).has(6) == not is_taken
+}
+
+test "coming back to the start later, or to exactly its state, gives it its stars" {
+  (ending, stars) =
+    each(("restart", List<Int>()), ("restore old: Z +key", []), ("restore old: Z", [3]))
+  expect progress_lines(["start: Z +key", "restart: A", "get: A +key", "save s", ending]) == stars
+}
+
+test "walking in circles isn't progress, even over what an autosave held" {
+  script = [
+    "start: Z +lamp", "restart: A +lamp", "drop: A", "get: A +lamp", "e: Z +lamp", "w: A +lamp",
+    "e: Z +lamp",
+  ]
+  expect progress_lines(script) == [5]
+}

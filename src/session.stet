@@ -1,5 +1,5 @@
 // A whole log, replayed: its tree, and what the tester did in the order that they did it.
-import ./history { History, Jump, PointId, path, start }
+import ./history { History, Jump, PointId, own_path, start }
 import ./log { Action, Problem, Record, byte_order_mark }
 import ./replay { replay }
 import ./situations { Situation, Situations, same_id_if_same }
@@ -124,13 +124,13 @@ pub spec fn Session.has_same_state(self, a: Int, b: Int) -> Bool {
     and first.is_same(second)
 }
 
-// Whether the log gives the same state for this point as for an earlier one on its path.
+// Whether the log gives the same state for this point as for an earlier one on its own path.
 pub spec fn Session.is_circle(self, id: Int) -> Bool {
   any a in 0..@records.size {
     any b in 0..@records.size {
       position(@steps, b) == id
         and position(@steps, a) != id
-        and path(@history.points, id).has(position(@steps, a))
+        and own_path(@history.points, id).has(position(@steps, a))
         and @has_same_state(a, b)
     }
   }
@@ -140,7 +140,7 @@ pub proof fn circles_are_recognized(session: Session) {
   spec points = session.history.points
   claim every id in 0..points.size {
     if session.is_circle(id) {
-      any earlier in path(points, id) {
+      any earlier in own_path(points, id) {
         earlier != id and points[earlier].situation == points[id].situation
       }
     }
