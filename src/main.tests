@@ -1386,7 +1386,7 @@ test "ignored moves keep their branches, and one that's undone leaves the playth
     == Most troublesome scenes
 
         Scene  Time lost  Spells  Unsolved  Failed tries  Back-outs  Logs
-        A            40s       0         0             0          2     1
+        A            20s       0         0             0          1     1
 
     """
   with_tool(() => {
@@ -1569,5 +1569,84 @@ test "an autosave skips a puzzle only if the tester plays from that state" with 
     write_file("resumed", log_of([start, look, "restore y: Attic +key !open", east]))
     expect run_command("--puzzles puzzles restarted restored played resumed")
       == CommandResult { stdout: expected }
+  })
+}
+
+test "a branch of only ignored moves is shown, but isn't a back-out" with scenarios {
+  log = [
+    "start: Porch",
+    "north: Hall",
+    "save a",
+    "200 look: Hall",
+    "200 x portrait: Hall",
+    "200 x lady: Hall",
+    "restore a",
+    "east: Study",
+    "look: Study",
+    "undo",
+    "north: Tower",
+    "look: Tower",
+    "jump: Tower =lost",
+    "undo",
+    "undo",
+  ]
+  expected = """
+    == log: 9 moves in 11m 50s
+
+    Surviving playthrough: 3 moves
+         1  (start)      Porch
+         2  > north      Hall   ★ new room
+            └─ branch 1
+         8  > east       Study  ★ new room
+            └─ branch 2
+        11  > north      Tower  ★ new room
+            └─ branch 3
+
+    Abandoned branches: 3, taking 11m 10s
+
+      Branch 1, from line 2: 3 moves in 10m 10s, left by restoring "a" on line 7
+        4  (3 moves ignored)  Hall
+
+      Branch 2, from line 8: 1 move in 20s, undone on line 10
+        9  (1 move ignored)  Study
+
+      Branch 3, from line 11: 2 moves in 40s, undone on line 14
+        12  (1 move ignored)  Tower
+        13  > jump            Tower  lost the game
+
+    Spells without progress: none
+
+    == Most troublesome scenes
+
+        Scene  Time lost  Spells  Unsolved  Failed tries  Back-outs  Logs
+        Tower        40s       0         0             0          1     1
+
+    """
+  with_tool(() => {
+    write_file("log", log_of(log))
+    expect run_command("--ignore look,x log") == CommandResult { stdout: expected }
+  })
+}
+
+test "a branch of only ignored moves keeps its time in a spell" with scenarios {
+  log = [
+    "start: Porch",
+    "knock: Porch",
+    "push: Porch",
+    "kick: Porch",
+    "60 look: Porch",
+    "undo",
+    "pry: Porch !open",
+  ]
+  expected = """
+    == Most troublesome scenes
+
+        Scene  Time lost  Spells  Unsolved  Failed tries  Back-outs  Logs
+        Porch     1m 50s       1         0             3          0     1
+
+    """
+  with_tool(() => {
+    write_file("log", log_of(log))
+    expect run_command("--scenes --ignore look log") == CommandResult { stdout: expected }
   })
 }
