@@ -375,12 +375,13 @@ fn Model.scene_of(self, spell: [Int]) -> Text {
   rooms.last_where(room => rooms.count(other => other == room) == most) else panic("it has a try")
 }
 
-// The branches that were given up in a room, other than those with a win or with no move.
+// The branches that were given up in a room, other than those with a win or only ignored moves.
 fn Model.back_outs(self, room: Str) -> List<List<Int>> {
   @branches().filter(rows => {
     tip = last(rows)
     has_won = @leads_to_win(tip) or @is_after_win(tip)
-    @at(tip).input.is_move() and not has_won and @gave_up_in(tip) == room
+    has_tried = rows.any(row => @at(row).input.is_move() and not @is_ignored(row))
+    has_tried and not has_won and @gave_up_in(tip) == room
   })
 }
 

@@ -54,6 +54,15 @@ pub spec fn lost_by_step(analysis: Analysis, leads_to_win: [Bool], index: Int) -
   if is_lost { step.effort } else { 0 }
 }
 
+// Whether the branch has a move that isn't ignored.
+spec fn has_real_move(analysis: Analysis, branch: Branch) -> Bool {
+  any id in branch.points {
+    analysis.session.history.points.get(id) is some(point)
+      and point.is_move()
+      and analysis.verdicts.get(id)?.outcome != :ignored
+  }
+}
+
 pub fn of_log(analysis: Analysis) -> List<Scene> {
   spec steps = analysis.session.steps
   spec wins = progress.leads_to_win(analysis.session)
@@ -64,6 +73,10 @@ pub fn of_log(analysis: Analysis) -> List<Scene> {
 
   // A tester never loses more time than they spent.
   claim time_lost(result) <= steps.sum(step => step.effort)
+
+  // Only a branch with a move that isn't ignored can add a back-out.
+  claim result.sum(scene => scene.back_outs)
+    <= analysis.branches.count(branch => has_real_move(analysis, branch))
 
   var scenes = scenes_of_spells(analysis.spells)
   effort = effort_outside_spells(analysis)
