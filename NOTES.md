@@ -22,6 +22,7 @@ None.
 15. `--ignore` never changes a puzzle's status or time.
 16. Without `--ignore`, no move is ignored.
 17. A move that brings a puzzle's goal without losing the game is never among its failed tries.
+18. A branch of only ignored moves is never a back-out.
 
 ## Other rules
 - Rooms, items, flags and slots are compared exactly. The order and repeats of items and flags are
@@ -72,4 +73,4 @@ None.
   last of three is undone, two are shown in the playthrough and one in a branch.
 - A branch that grows from an ignored move is marked under the shared row, and its heading has that
   move's own line.
-- A branch that has only ignored moves is still a back-out, and its time is still lost.
+- A branch with any move that isn't ignored loses the time of its ignored moves too, as a back-out.

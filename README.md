@@ -93,8 +93,8 @@ never takes back a restore or restart.** It's read as undoing a move, with no wa
   is in no row, so what it leaves is a branch of its own.
 - **Time lost** in a scene is the time of its spells, and of the branches that were given up there
   (its back-outs), with nothing counted twice. A branch isn't a back-out if there's a win on it or
-  earlier on its path, or if its last move led to one. In any other, the moves that led to a win
-  aren't lost time.
+  earlier on its path, if its last move led to one, or if all its moves are ignored. In any other, the
+  moves that led to a win aren't lost time.
 
 ## Ignoring commands
 
@@ -110,7 +110,9 @@ first word is read, so ignoring `look` also hides a fruitless `look under rug`.*
 
 An ignored move isn't a failed try, in a spell, a scene or a puzzle, so it doesn't count toward
 `--min-tries` or toward choosing a spell's scene. Its time still counts: a spell that still has enough
-tries keeps its lines and its time, a back-out is still one, and a puzzle keeps its status and time.
+tries keeps its lines and its time, and a puzzle keeps its status and time. A branch whose moves are
+all ignored isn't a back-out, and loses no time as one. It's still shown as a branch, and its time still
+counts as effort, and in any spell that takes it in.
 
 In JSON, each has its own row, whose `outcome` is `"ignored"`. In the text, ignored moves with no other
 event between them share a row, which has the first one's line. Those that were undone or left are
@@ -252,6 +254,8 @@ Proved of puzzles, given which moves are failed tries and which took stars:
 Proved of `--ignore`, given which commands WORDS covers:
 - A move is ignored just if it's otherwise `no change` and its command is covered. It's then no failed
   try, and no spell or puzzle counts it as one.
+- A branch of only ignored moves loses no time as a back-out, and a log has no more back-outs than it
+  has other branches with a move.
 - Every other move has the same outcome and stars as without `--ignore`.
 - Each puzzle has the same status and time in each log as without `--ignore`.
 - Without `--ignore`, no move is ignored.

@@ -5,7 +5,7 @@ import json { Json }
 import ./analysis { Analysis }
 import ./branches { Branch, appearances }
 import ./efforts { are_efforts, effort_on, efforts_sum }
-import ./history { Point, PointId, has_win }
+import ./history { PointId, has_win }
 import ./progress
 import ./session { Milliseconds, Step }
 import ./spells { Spell, share_no_time }
@@ -22,36 +22,10 @@ pub data Scene is Json {
 
 pub spec fn time_lost(scenes: [Scene]) -> Int { scenes.sum(scene => scene.lost_ms) }
 
+spec fn back_outs_in(scenes: [Scene]) -> Int { scenes.sum(scene => scene.back_outs) }
+
 spec fn is_in_spell(spells: [Spell], index: Int) -> Bool {
   any spell in spells { spell.first_step <= index < spell.end_step }
-}
-
-spec fn ends_in_vain(points: [Point], branch: Branch, leads_to_win: [Bool]) -> Bool {
-  branch.points.last() is some(tip)
-    and points.get(tip) is some(point)
-    and point.is_move()
-    and leads_to_win.get(tip) == false
-    and not has_win(points, tip)
-}
-
-// Whether the point led to no win, and is on a branch that the tester backed out of.
-spec fn is_wasted(points: [Point], branches: [Branch], leads_to_win: [Bool], id: PointId) -> Bool {
-  leads_to_win.get(id) == false and any branch in branches {
-    branch.points.has(id) and ends_in_vain(points, branch, leads_to_win)
-  }
-}
-
-// A step's time is lost if it's in a spell, or else on a branch that the tester backed out of.
-pub spec fn lost_by_step(analysis: Analysis, leads_to_win: [Bool], index: Int) -> Int {
-  step = analysis.session.steps.get(index) else return 0
-  is_lost = is_in_spell(analysis.spells, index)
-    or is_wasted(
-      analysis.session.history.points,
-      analysis.branches,
-      leads_to_win,
-      step.charged_point(),
-    )
-  if is_lost { step.effort } else { 0 }
 }
 
 // Whether the branch has a move that isn't ignored.
@@ -61,6 +35,33 @@ spec fn has_real_move(analysis: Analysis, branch: Branch) -> Bool {
       and point.is_move()
       and analysis.verdicts.get(id)?.outcome != :ignored
   }
+}
+
+spec fn ends_in_vain(analysis: Analysis, branch: Branch, leads_to_win: [Bool]) -> Bool {
+  branch.points.last() is some(tip)
+    and has_real_move(analysis, branch)
+    and leads_to_win.get(tip) == false
+    and not has_win(analysis.session.history.points, tip)
+}
+
+// Whether the point led to no win, and is on a branch that the tester backed out of.
+spec fn is_wasted(
+  analysis: Analysis,
+  branches: [Branch],
+  leads_to_win: [Bool],
+  id: PointId,
+) -> Bool {
+  leads_to_win.get(id) == false and any branch in branches {
+    branch.points.has(id) and ends_in_vain(analysis, branch, leads_to_win)
+  }
+}
+
+// A step's time is lost if it's in a spell, or else on a branch that the tester backed out of.
+pub spec fn lost_by_step(analysis: Analysis, leads_to_win: [Bool], index: Int) -> Int {
+  step = analysis.session.steps.get(index) else return 0
+  is_lost = is_in_spell(analysis.spells, index)
+    or is_wasted(analysis, analysis.branches, leads_to_win, step.charged_point())
+  if is_lost { step.effort } else { 0 }
 }
 
 pub fn of_log(analysis: Analysis) -> List<Scene> {
@@ -75,8 +76,7 @@ pub fn of_log(analysis: Analysis) -> List<Scene> {
   claim time_lost(result) <= steps.sum(step => step.effort)
 
   // Only a branch with a move that isn't ignored can add a back-out.
-  claim result.sum(scene => scene.back_outs)
-    <= analysis.branches.count(branch => has_real_move(analysis, branch))
+  claim back_outs_in(result) <= analysis.branches.count(branch => has_real_move(analysis, branch))
 
   var scenes = scenes_of_spells(analysis.spells)
   effort = effort_outside_spells(analysis)
@@ -88,10 +88,12 @@ pub fn of_log(analysis: Analysis) -> List<Scene> {
 
 fn scenes_of_spells(spells: [Spell]) -> Map<Text, Scene> {
   claim time_lost(result.values()) == spells.sum(spell => spell.effort)
+  claim back_outs_in(result.values()) == 0
 
   var scenes = Map<Text, Scene>()
   for index, spell in spells {
     invariant time_lost(scenes.values()) == spells[..index].sum(each => each.effort)
+    invariant back_outs_in(scenes.values()) == 0
 
     edit scene = scenes.get_or_insert(spell.scene, Scene { room: spell.scene })
     scene.lost_ms += spell.effort
@@ -145,13 +147,21 @@ fn add_back_outs(
   proved require effort.size == points.size, leads_to_win.size == points.size
   claim time_lost(scenes.values())
     == time_lost((old scenes).values())
-      + wasted(points, analysis.branches, leads_to_win).sum(id => effort.get(id) else 0)
+      + wasted(analysis, analysis.branches, leads_to_win).sum(id => effort.get(id) else 0)
+
+  claim back_outs_in(scenes.values())
+    <= back_outs_in((old scenes).values())
+      + analysis.branches.count(branch => has_real_move(analysis, branch))
 
   has_won = progress.has_won(analysis.session)
   for index, branch in analysis.branches {
+    invariant back_outs_in(scenes.values())
+      <= back_outs_in((old scenes).values())
+        + analysis.branches[..index].count(each => has_real_move(analysis, each))
     invariant time_lost(scenes.values())
       == time_lost((old scenes).values())
-        + wasted(points, analysis.branches[..index], leads_to_win).sum(id => effort.get(id) else 0)
+        + wasted(analysis, analysis.branches[..index], leads_to_win)
+          .sum(id => effort.get(id) else 0)
 
     if not is_back_out(analysis, branch, leads_to_win, has_won) { continue }
 
@@ -162,10 +172,14 @@ fn add_back_outs(
   }
 }
 
-// Starting over after a win isn't trouble, and nor is leaving a game before making any move.
+// Starting over after a win isn't trouble, and nor is leaving a game after only looking around, or
+// before making any move.
 fn is_back_out(analysis: Analysis, branch: Branch, leads_to_win: [Bool], has_won: [Bool]) -> Bool {
-  tip = branch.tip()
-  analysis.session.history.points[tip].is_move() and not leads_to_win[tip] and not has_won[tip]
+  has_tried = branch.points.any(
+    id => analysis.session.history.points[id].is_move()
+      and analysis.verdicts[id].outcome != :ignored
+  )
+  has_tried and not leads_to_win[branch.tip()] and not has_won[branch.tip()]
 }
 
 // A move that was backed out of, such as a fatal one, may have ended anywhere, so the trouble is

@@ -1,4 +1,5 @@
 import ./analysis { analyze }
+import ./ignoring { IgnoreList }
 import ./scripts { session_of }
 
 fn scenes_of(script: [Str]) -> List<Scene> { of_log(analyze(session_of(script), 2)) }
@@ -43,4 +44,11 @@ test "logs are combined, and ranked by time lost, failed tries, back-outs and na
   ])
   expect scenes.map(scene => scene.room).join("") == "ZGFDE"
   expect scenes[0] == Scene { room: "Z", lost_ms: 6, spells: 3, unsolved_spells: 1, logs: 2 }
+}
+
+test "a branch from another opening is a back-out only if one of its moves isn't ignored" {
+  typed = each("look", "knock")
+  played = session_of(["start: A", "restore old: B", "{typed}: B", "look: B", "restart"])
+  expect of_log(analyze(played, 2, IgnoreList.of("look")))
+    == if typed == "look" { [] } else { [Scene { room: "B", lost_ms: 30_000, back_outs: 1 }] }
 }

@@ -11,25 +11,25 @@ spec fn steps_outside(steps: [Step], spells: [Spell], count: Int) -> [Step] {
 }
 
 // The wasted points, branch by branch.
-spec fn wasted(points: [Point], branches: [Branch], leads_to_win: [Bool]) -> [PointId] {
+spec fn wasted(analysis: Analysis, branches: [Branch], leads_to_win: [Bool]) -> [PointId] {
   branch = branches.last() else return []
-  earlier = wasted(points, branches[..branches.size - 1], leads_to_win)
-  if ends_in_vain(points, branch, leads_to_win) {
+  earlier = wasted(analysis, branches[..branches.size - 1], leads_to_win)
+  if ends_in_vain(analysis, branch, leads_to_win) {
     earlier + branch.points.filter(id => leads_to_win.get(id) == false)
   } else {
     earlier
   }
 }
 
-proof fn wasted_once(points: [Point], branches: [Branch], leads_to_win: [Bool], id: PointId) {
-  claim wasted(points, branches, leads_to_win).count_of(id) <= appearances(branches, id)
-  claim wasted(points, branches, leads_to_win).has(id)
-    == is_wasted(points, branches, leads_to_win, id)
+proof fn wasted_once(analysis: Analysis, branches: [Branch], leads_to_win: [Bool], id: PointId) {
+  claim wasted(analysis, branches, leads_to_win).count_of(id) <= appearances(branches, id)
+  claim wasted(analysis, branches, leads_to_win).has(id)
+    == is_wasted(analysis, branches, leads_to_win, id)
   decreases branches.size
 
   if branches.last() is some(last) {
     rest = branches[..branches.size - 1]
-    wasted_once(points, rest, leads_to_win, id)
+    wasted_once(analysis, rest, leads_to_win, id)
   }
 }
 
@@ -67,7 +67,7 @@ proof fn spell_time(steps: [Step], spells: [Spell]) {
 
 proof fn lost_before(analysis: Analysis, leads_to_win: [Bool], count: Int) {
   spec steps = analysis.session.steps
-  spec ids = wasted(analysis.session.history.points, analysis.branches, leads_to_win)
+  spec ids = wasted(analysis, analysis.branches, leads_to_win)
   spec lost = range_list(0, count).sum(index => lost_by_step(analysis, leads_to_win, index))
 
   require 0 <= count <= steps.size
@@ -81,19 +81,14 @@ proof fn lost_before(analysis: Analysis, leads_to_win: [Bool], count: Int) {
 
   if count > 0 {
     lost_before(analysis, leads_to_win, count - 1)
-    wasted_once(
-      analysis.session.history.points,
-      analysis.branches,
-      leads_to_win,
-      steps[count - 1].charged_point(),
-    )
+    wasted_once(analysis, analysis.branches, leads_to_win, steps[count - 1].charged_point())
   }
 }
 
 proof fn lost_once(analysis: Analysis, effort: [Milliseconds], leads_to_win: [Bool]) {
   spec steps = analysis.session.steps
   spec points = analysis.session.history.points
-  spec ids = wasted(points, analysis.branches, leads_to_win)
+  spec ids = wasted(analysis, analysis.branches, leads_to_win)
   spec lost = range_list(0, steps.size).sum(index => lost_by_step(analysis, leads_to_win, index))
 
   require effort.size == points.size, leads_to_win.size == points.size
@@ -103,11 +98,11 @@ proof fn lost_once(analysis: Analysis, effort: [Milliseconds], leads_to_win: [Bo
   claim lost <= steps.sum(step => step.effort)
 
   prove every id in ids { id < effort.size } by {
-    wasted_once(points, analysis.branches, leads_to_win, id)
+    wasted_once(analysis, analysis.branches, leads_to_win, id)
   }
 
   prove every id in 0..effort.size { ids.count_of(id) <= 1 } by {
-    wasted_once(points, analysis.branches, leads_to_win, id)
+    wasted_once(analysis, analysis.branches, leads_to_win, id)
   }
 
   efforts_sum(steps_outside(steps, analysis.spells, steps.size), effort, ids)
