@@ -1650,3 +1650,18 @@ test "a branch of only ignored moves keeps its time in a spell" with scenarios {
     expect run_command("--scenes --ignore look log") == CommandResult { stdout: expected }
   })
 }
+
+const too_much_time = CommandResult {
+  exit_code: 1,
+  stderr: "playthroughs: too much time: the logs add up to more than 1,000,000,000 hours\n",
+}
+
+test "logs whose clocks are thousands of years out are refused" with scenarios {
+  // This runs from the year 1 to the year 9999.
+  log = log_of(["-62135596800 start: A", "315506361600 a: A", "0 a: A", "0 a: A"])
+  with_tool(() => {
+    write_file("puzzles", `{"name":"Door","rooms":["A"],"goal":{"flag":"open"}}`)
+    write_file("log", log)
+    expect run_command(each("--scenes", "--puzzles puzzles") + " log".repeat(229)) == too_much_time
+  })
+}
