@@ -1665,3 +1665,64 @@ test "logs whose clocks are thousands of years out are refused" with scenarios {
     expect run_command(each("--scenes", "--puzzles puzzles") + " log".repeat(229)) == too_much_time
   })
 }
+
+test "the limit on time is exact, and comes after --max-gap and any other fault" with scenarios {
+  at_limit = " long".repeat(20)
+  with_tool(() => {
+    write_file("long", log_of(["start: A", "{50_000_000 * 3600} wait: A"]))
+    write_file("short", log_of(["start: A", "1 wait: A"]))
+    write_file("bad", "")
+    expect run_command("--min-tries 1" + at_limit).stdout.contains("A      1000000000h 00m 00s")
+    expect run_command("short" + at_limit) == too_much_time
+    expect run_command("--max-gap 1m short" + at_limit).exit_code == 0
+    expect run_command("short" + at_limit + " bad") == CommandResult {
+      exit_code: 1,
+      stderr: "playthroughs: bad:1: a log has to begin with a \"start\" event\n",
+    }
+
+    expect run_command("--puzzles bad short" + at_limit) == CommandResult {
+      exit_code: 1,
+      stderr: "playthroughs: bad:1: there are no puzzles\n" + too_much_time.stderr,
+    }
+  })
+}
+
+type Millennia = Int where 0 <= it <= 8
+type Dozens = Int where 1 <= it <= 30
+type Clocks = List<(Millennia, Dozens)> where 1 <= it.size <= 2
+
+table Mode     | options: Str {
+  whole        | ""
+  json         | "--json"
+  scenes       | "--scenes"
+  puzzles      | "--puzzles puzzles"
+  json_puzzles | "--json --puzzles puzzles"
+}
+
+// Each log has one long pause, and is named dozens of times.
+test "any report is printed just if the logs come to a billion hours or less" (
+  clocks: Clocks,
+  gap: Millennia?,
+  mode: Mode,
+) with scenarios {
+  millennium_hours = 8_760_000
+  with_tool(() => {
+    write_file("puzzles", `{"name":"Door","rooms":["A"],"goal":{"flag":"open"}}`)
+    longest = gap.map(millennia => max(millennia * millennium_hours, 1))
+    var command = "--min-tries 1 {mode.options}", total = 0
+    if longest is some(hours) { command.add(" --max-gap {hours}h") }
+    for index, (millennia, dozens) in clocks {
+      pause = millennia * millennium_hours
+      write_file("log{index}", log_of(["start: A", "{pause * 3600} wait: A"]))
+      command.add(" log{index}".repeat(12 * dozens))
+      total += 12 * dozens * min(pause, longest else pause)
+    }
+
+    outcome = run_command(command)
+    if total > 1_000_000_000 {
+      expect outcome == too_much_time
+    } else {
+      expect outcome.exit_code == 0 and outcome.stdout != "" and outcome.stderr == ""
+    }
+  })
+}
