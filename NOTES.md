@@ -60,7 +60,7 @@ None.
 - The text report rounds times down to seconds. JSON has milliseconds.
 - A puzzle's goal can have no other field, not even a null one. Only a name with no characters is
   empty, and a room that's listed twice counts once.
-- A bad file of puzzles is named first, and the logs are still checked.
+- A bad file of puzzles is named first, and the logs are still checked, also for too much time.
 - A puzzle that a save from before the log skipped is skipped on the line that first restored it.
 - A puzzle that's solved or skipped keeps its time, even if no move reached its rooms.
 - A puzzle stays solved or skipped, even if the tester then restarts and is stuck on it again.

@@ -30,7 +30,8 @@ The first report includes this spell, and the second has the table below it.
 `--min-tries N` sets how many failed tries make a spell, which is 3 by default. `--max-gap TIME`
 counts a longer pause, such as a night's sleep, as only that long. `-` names standard input. The exit
 code is 1 for a bad log or file of puzzles, 2 for a wrong option or an unreadable file, and 3 if
-output was lost.
+output was lost. If the logs are otherwise good, but their effort after `--max-gap` adds up to more
+than 1,000,000,000 hours, it prints no report, says `too much time` and exits with 1.
 
 ## The log
 
@@ -185,7 +186,8 @@ below:
 - Reading the options and each line's JSON, and numbering lines as they are in the file.
 - That the report shows the right remark and stars for a move, the right tries for a spell, and the
   right line for where a branch was left. That it has a row for each move is proved.
-- Printing the report, as text or JSON, and that no log makes the program crash or hang.
+- Printing the report, as text or JSON, the limit on total time, and that no log makes the program
+  crash or hang.
 
 Proved of replaying a log:
 - Every line that isn't blank is replayed, in order, and the tester ends up in the situation that it

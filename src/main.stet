@@ -32,6 +32,10 @@ const bad_input: u8 = 1
 const unreadable: u8 = 2
 const output_lost: u8 = 3
 
+// The most effort that the logs may add up to. Every sum of time in a report is a part of that.
+const max_hours = 1_000_000_000
+const ms_per_hour = 3_600_000
+
 fn complain(exit_code: u8, message: Str) -> u8 {
   io.report(exit_code, "playthroughs: {system.unquoted_line(message)}")
 }
@@ -48,19 +52,26 @@ fn read_log(file: cli.FileOrDash, options: Options) -> Analysis {
 }
 
 // Passes on each good log with its name, complains of the others, and returns an exit code. Unless
-// that's 0, a report would mislead, since it would leave out a log.
+// that's 0, there can be no report, since it would leave out a log or have too much time.
 fn read_logs(options: Options, handle: fn(Str, Analysis)) -> u8 {
   var exit_code: u8 = 0
+  var total_ms: i128 = 0  // Some 30,000 logs with bad clocks would overflow an Int.
   for file in options.logs {
-    handle(file.text(), read_log(file, options)) catch e {
+    found = read_log(file, options) catch e {
       exit_code = max(exit_code, match e {
         session.BadLine(bad) => refuse(file, bad.line_number, bad.problem.message())
         io.Error(reason) => complain(unreadable, "{reason}")
       })
+
+      continue
     }
+
+    total_ms += found.session.steps.sum(step => step.effort)
+    handle(file.text(), found)
   }
 
-  exit_code
+  if exit_code != 0 or total_ms <= max_hours * ms_per_hour { return exit_code }
+  complain(bad_input, "too much time: the logs add up to more than {max_hours.with_commas()} hours")
 }
 
 fn render(whole: report.Report, options: Options) -> Text {

@@ -85,3 +85,14 @@ grep -qxF '== Most troublesome scenes: none' out
 
 "$PROGRAM" --ignore say --puzzles puzzles log > out
 test "$(grep -cxF '    log  111h 06m 40s  0 failed tries  unsolved' out)" = 100
+
+# So many logs with bad clocks that their milliseconds wouldn't fit in 64 bits.
+cat > log <<'END'
+{"at":"0001-01-01T00:00:00Z","event":"start","state":{"room":"A","items":[],"flags":[]}}
+{"at":"9999-01-01T00:00:00Z","event":"undo"}
+END
+code=0
+"$PROGRAM" $(awk 'BEGIN { for (i = 0; i < 30000; i++) print "log" }') > out 2> err || code=$?
+test "$code" = 1
+test ! -s out
+grep -qF 'too much time' err
