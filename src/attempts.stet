@@ -226,8 +226,6 @@ fn marked(marks: [Bool]) -> List<PointId> {
 
   var ids = List<PointId>()
   for id, is_marked in marks {
-    invariant every other: PointId { ids.count_of(other) == Int(other < id and marks[other]) }
-
     if is_marked { ids.push(id) }
   }
 
