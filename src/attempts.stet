@@ -200,16 +200,8 @@ pub fn follow(analysis: Analysis, puzzle: Puzzle) -> Attempt {
   prove was_reached == is_reached(session, puzzle)
   prove was_reached or not is_try.has(true)
   status = find_status(session, closed_by, was_reached)
-  Attempt {
-    status,
-    closed_by,
-    tries: marked(is_try),
-    effort: if status is :unreached {
-      0
-    } else {
-      time_spent(session, is_inside, is_try, last_line)
-    },
-  }
+  effort = if status is :unreached { 0 } else { time_spent(session, is_inside, is_try, last_line) }
+  Attempt { status, closed_by, tries: marked(is_try), effort }
 }
 
 fn points_in_rooms(session: Session, puzzle: Puzzle) -> List<Bool> {
@@ -281,8 +273,8 @@ fn find_closing(analysis: Analysis, puzzle: Puzzle) -> PointId? {
 
     is_closing = if point.is_move() {
       point.ending() != :lost
-        and session.situation_at(id).facts.has(goal)
-        and not session.situation_at(point.parent).facts.has(goal)
+        and session.situations.holds(point.situation, goal)
+        and not session.situations.holds(session.history.points[point.parent].situation, goal)
     } else {
       analysis.progress.discoveries[id].has(goal)
     }

@@ -101,6 +101,15 @@ pub fn Situations.id_of(self, fact: Fact) -> FactId? {
   @fact_ids.get(fact)
 }
 
+// Each puzzle asks this of each move until its goal turns up, and a game can have many flags. Facts
+// are numbered as they turn up, so until then a look at the last one is enough.
+pub fn Situations.holds(self, id: SituationId, fact: FactId) -> Bool {
+  claim result == @all[id].facts.has(fact)
+
+  facts = @all[id].facts
+  facts.last() is some(newest) and fact <= newest and facts.has(fact)
+}
+
 pub fn Situations.recognize(edit self, state: State) -> SituationId {
   claim result < @all.size and @all.size >= old @all.size
   claim @stands_for(result, state)
