@@ -31,7 +31,7 @@ The first report includes this spell, and the second has the table below it.
 counts a longer pause, such as a night's sleep, as only that long. `-` names standard input. The exit
 code is 1 for a bad log or file of puzzles, 2 for a wrong option or an unreadable file, and 3 if
 output was lost. If the logs are otherwise good, but their effort after `--max-gap` adds up to more
-than 1,000,000,000 hours, it prints no report, says `too much time` and exits with 1.
+than 1,000,000,000 hours, the program prints no report, says `too much time` and exits with 1.
 
 ## The log
 
@@ -231,7 +231,7 @@ Proved of time:
   that goes to its own rows. Which row a line's time goes to is only tested.
 - Spells never overlap, and each has just the time of its own lines.
 - A log's time lost is the time of its spells and back-outs, with no line counted twice. It's never
-  more than the log's effort. Which room gets the time, the number of back-outs, and which branches
+  more than the log's effort. Which room gets the time, how many back-outs it has, and which branches
   and moves are left out for having led to a win, are only tested.
 - A branch with a win on it, or earlier on its path, loses no time as a back-out. Its time can still
   be lost in a spell, which may begin right after the win.
@@ -256,8 +256,8 @@ Proved of puzzles, given which moves are failed tries and which took stars:
 Proved of `--ignore`, given which commands WORDS covers:
 - A move is ignored just if it's otherwise `no change` and its command is covered. It's then no failed
   try, and no spell or puzzle counts it as one.
-- A branch of only ignored moves loses no time as a back-out, and a log has no more back-outs than it
-  has other branches with a move.
+- A branch of only ignored moves loses no time as a back-out. A log has no more back-outs than
+  branches with a move that isn't ignored. Adding those up for the ranking is only tested.
 - Every other move has the same outcome and stars as without `--ignore`.
 - Each puzzle has the same status and time in each log as without `--ignore`.
 - Without `--ignore`, no move is ignored.
