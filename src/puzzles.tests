@@ -1,4 +1,4 @@
-const door = `{"name":"Door","rooms":["Porch"],"goal":{"flag":"open"}}`
+import ./scripts { door }
 
 fn with_goal(goal: Str) -> Text { `{"name":"Chest","rooms":["Hall"],"goal":` + goal + "}" }
 

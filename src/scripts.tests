@@ -1,6 +1,8 @@
-// A short way to write logs in tests.
+// A short way to write logs in tests, and the puzzle that most of them use.
 import json
 import ./session { Milliseconds, Session }
+
+pub const door = `{"name":"Door","rooms":["Porch"],"goal":{"flag":"open"}}`
 
 // Each line is `start: STATE`, `COMMAND: STATE`, `save SLOT`, `restore SLOT`, `undo` or `restart`,
 // and the last three may have a state too. A state is a room and then any +items and !flags, where

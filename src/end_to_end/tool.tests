@@ -20,6 +20,12 @@ pub fn run_on(script: [Str], options: Str = "") -> CommandResult {
   run("{options} log", [("log", log_of(script))])
 }
 
+// Runs the tool with a file of puzzles, on each of these logs in order.
+pub fn run_puzzles(listed: Str, logs: [(Str, Text)], options: Str = "") -> CommandResult {
+  names = logs.map(((name, _)) => name).join(" ")
+  run("--puzzles puzzles {options} {names}", [("puzzles", copy listed)] + logs)
+}
+
 // A run that succeeded, printed just this, and had no complaint.
 pub fn printed(report: Str) -> CommandResult { CommandResult { stdout: report } }
 
