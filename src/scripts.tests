@@ -1,6 +1,20 @@
-// A short way to write logs in tests, and the puzzle that most of them use.
+// A short way to write logs in tests, and the log and the puzzle that many of them use.
 import json
 import ./session { Milliseconds, Session }
+
+pub const gate: List<Str> = [
+  "start: Gate",
+  "push gate: Gate",
+  "save a",
+  "jump: Moat !dead",
+  "undo",
+  "Push Gate: Gate",
+  "west: Shed",
+  "east: Gate",
+  "restore a",
+  "90 ring bell: Gate !open",
+  "north: Hall !open",
+]
 
 pub const door = `{"name":"Door","rooms":["Porch"],"goal":{"flag":"open"}}`
 
