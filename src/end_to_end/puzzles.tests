@@ -1,7 +1,7 @@
 // The report that --puzzles prints.
 import server/scenarios
 import /src/scripts { door, log_of }
-import ./tool { printed, printed_json, run, run_puzzles }
+import ./tool { File, printed, printed_json, run, run_puzzles }
 
 test "--puzzles follows each puzzle across all the logs" with scenarios {
   beacon = `{"name":"Beacon","rooms":["Stairs","Lantern"],"goal":{"flag":"lit"}}`
@@ -74,7 +74,7 @@ test "--puzzles follows each puzzle across all the logs" with scenarios {
 }
 
 // Each of these ends the door another way.
-fn five_logs() -> List<(Str, Text)> {
+fn five_logs() -> List<File> {
   [
     ("stuck", log_of(["start: Jetty", "north: Porch", "20 knock: Porch"])),
     (

@@ -4,14 +4,19 @@ import server/scenarios { CommandResult, run_command, write_file }
 import /src/main
 import /src/scripts { log_of }
 
-// Each file is a name and its contents.
-pub fn run(arguments: Str, files: [(Str, Text)] = [], input: Str = "") -> CommandResult {
-  var result = CommandResult {}
+// A name, and what the file holds.
+pub type File = (Str, Text)
+
+pub fn with_files(files: [File], scene: fn()) {
   scenarios.run(main.main, autostart: false, () => {
     for (name, contents) in files { write_file(name, contents) }
-    result = run_command(arguments, input: input)
+    scene()
   })
+}
 
+pub fn run(arguments: Str, files: [File] = [], input: Str = "") -> CommandResult {
+  var result = CommandResult {}
+  with_files(files, () => { result = run_command(arguments, input: input) })
   result
 }
 
@@ -21,7 +26,7 @@ pub fn run_on(script: [Str], options: Str = "") -> CommandResult {
 }
 
 // Runs the tool with a file of puzzles, on each of these logs in order.
-pub fn run_puzzles(listed: Str, logs: [(Str, Text)], options: Str = "") -> CommandResult {
+pub fn run_puzzles(listed: Str, logs: [File], options: Str = "") -> CommandResult {
   names = logs.map(((name, _)) => name).join(" ")
   run("--puzzles puzzles {options} {names}", [("puzzles", copy listed)] + logs)
 }
