@@ -1,73 +1,22 @@
-// Compares the report with a slow model of the rules in README.md. The model has no tree: it keeps
-// what has been played as a list of log lines, and a save is a copy of that list.
-import ./analysis { Analysis, analyze }
+// Compares the reports on drawn games with a slow model of the rules in README.md and NOTES.md.
 import ./attempts { Status, follow }
-import ./history { Ending }
-import ./ignoring { IgnoreList }
+import ./games {
+  FewLogs, FewMoves, FewPuzzles, FewTries, Game, Goal, Ignored, Input, Line, MaxGap, Name, Rooms,
+  Seconds, ShortLog, Word, last, may_take_back, moves_since, play, puzzle_of, puzzles_of, report_on,
+  word_for,
+}
 import ./layout
 import ./log { Problem }
 import ./puzzle_report { LogRow, PuzzleReport, PuzzleTry }
 import ./puzzles { Puzzle }
+import ./analysis { analyze }
 import ./report { LogReport, Row, combine, describe }
 import ./scenes { Scene }
 import ./scripts { session_of }
 import ./session { BadLine }
 import ./situations { Fact }
 
-type Name = a | b | c
-type Seconds = Int where 0 <= it <= 100
-type MaxGap = Seconds where it > 0
-type FewMoves = Int where 0 <= it <= 3
-
-type Input =
-  | look
-  | go(Name)
-  | toggle_item(Name)
-  | set_flag(Name)
-  | win
-  | lose
-  | end_in(Name, Ending)  // ends the game in any room, and sets no flag
-  | undo
-  | undo_by(FewMoves)  // records the state from that many moves ago, so with 0 the game refused
-  | undo_jump  // records the state from before the latest restore or restart, if the rules allow it
-  | save(Name)
-  | restore(Name)  // of a save from before the log, if this one hasn't saved the slot
-  | restart
-  | restart_in(Name)  // the log starts in a, so b and c are other openings
-
-// Line n of the log is at index n - 1.
-data Line {
-  input: Input,
-  seconds: Int,
-  before: List<Int>,
-  after: List<Int>,
-  state: List<Text>,
-  is_take_back: Bool = false,
-}
-
-table Word | typed: Str {
-  act      | "ACT"
-  acton    | "acton"
-  star     | "*"
-}
-
-type Ignored = List<Word> where it.size <= 2
-
-data Model { lines: List<Line>, max_gap: MaxGap?, ignored: Ignored }
-
-fn Input.is_move(self) -> Bool {
-  self is :look | :go(_) | :toggle_item(_) | :set_flag(_) | :win | :lose | :end_in(_, _)
-}
-
-fn Input.is_undo(self) -> Bool { self is :undo | :undo_by(_) | :undo_jump }
-fn Input.is_jump(self) -> Bool { self is :restore(_) | :restart | :restart_in(_) }
-
 fn Line.undoes_moves(self) -> Bool { @input.is_undo() and not @is_take_back }
-
-// A move's seconds choose its words too, so that some tries differ only in case or spacing.
-fn Line.command(self) -> Text {
-  ["act", "act on", "Act", "act  ON", "acton", "*act"][@seconds % 6]
-}
 
 fn Word.covers(self, command: Str) -> Bool {
   match self {
@@ -77,193 +26,29 @@ fn Word.covers(self, command: Str) -> Bool {
   }
 }
 
-fn Line.ending(self) -> Ending? {
-  if not @input.is_move() { return none }
-  if @input is :end_in(_, ending) { return ending }
-  if @state.has("!won") { :won } else if @state.has("!lost") { :lost } else { none }
-}
+fn Game.surviving(self) -> List<Int> { @at(@lines.size).after }
+fn Game.typed_in(self, move: Int) -> Text { @at(last(@at(move).before)).state[0] }
 
-// A state is a room, and then the sorted items and flags.
-fn changed(state: [Text], input: Input) -> List<Text> {
-  var room = copy state[0], things = copy state[1..]
-  match input {
-    :go(name) | :end_in(name, _) => room = "{name}"
-    :toggle_item(name) if things.has("+{name}") => things.retain(thing => thing != "+{name}")
-    :toggle_item(name) => things.push("+{name}")
-    :set_flag(name) => things.push_unique("!{name}")
-    :win | :lose => if not things.has("!won") and not things.has("!lost") {
-      things.push(if input is :win { "!won" } else { "!lost" })
-    }
-    else => {}
-  }
-
-  [room] + things.sorted()
-}
-
-fn word_for(fact: Fact) -> Text {
-  match fact {
-    :room(name) => name
-    :item(name) => "+{name}"
-    :flag(name) => "!{name}"
-  }
-}
-
-// What a slot held before the log. One holds just what the log starts with.
-table old_save(slot: Name) -> List<Text> {
-  :a => ["a"]
-  :b => ["b", "+a"]
-  :c => ["a", "!a"]
-}
-
-// What's left after an undo whose state is the one from `count` moves ago. The log doesn't have the
-// count, so where several points have that state, it's the rule in NOTES.md that picks one.
-fn undone_by(lines: [Line], played: [Int], count: Int) -> List<Int> {
-  states = played.map(number => lines[number - 1].state)
-  moves = played.count(number => lines[number - 1].input.is_move())
-  recorded = states[played.size - 1 - min(count, moves)]
-  if moves == 0 or (recorded == states[played.size - 1] and recorded != states[played.size - 2]) {
-    return played
-  }
-
-  nearest = states[..played.size - 1].find_last_where(state => state == recorded)
-  played[..(nearest else panic("an earlier point has it")) + 1]
-}
-
-// How many moves ago the tester last had the state, unless an opening has come since.
-fn moves_since(lines: [Line], state: [Text]) -> Int? {
-  played = lines[lines.size - 1].after
-  moves = played.count(number => lines[number - 1].input.is_move())
-  played.last_items(moves + 1).reversed().find_where(number => lines[number - 1].state == state)
-}
-
-// The index of the latest restore or restart, or else of the start.
-fn latest_jump(lines: [Line]) -> Int {
-  lines.find_last_where(line => line.input.is_jump()) else panic("the start is one")
-}
-
-fn state_before(lines: [Line], index: Int) -> List<Text> {
-  lines[last(lines[index].before) - 1].state
-}
-
-// Whether an undo with this state, if it can't be one of moves, takes that line back.
-fn may_take_back(lines: [Line], state: [Text]) -> Bool {
-  jump = latest_jump(lines)
-  lines[lines.size - 1].after == lines[jump].after
-    and state == state_before(lines, jump)
-    and not lines[jump..].any(line => line.is_take_back)
-}
-
-fn play(inputs: [(Input, Seconds)], max_gap: MaxGap? = none, ignored: Ignored = []) -> Model {
-  var lines: List<Line> = [
-    Line { input: :restart, seconds: 0, before: [1], after: [1], state: ["a"] },
-  ]
-  var slots = Map<Name, List<Int>>()
-  for (input, seconds) in inputs {
-    before = copy lines[lines.size - 1].after
-    number = lines.size + 1
-    var after = copy before, opening: List<Text>? = none, is_take_back = false
-    match input {
-      :undo => if lines[last(after) - 1].input.is_move() { _ = after.pop() }
-      :undo_by(count) => after = undone_by(lines, before, count)
-      :undo_jump => {
-        recorded = state_before(lines, latest_jump(lines))
-        if moves_since(lines, recorded) is some(count) {
-          after = undone_by(lines, before, count)
-        } else if may_take_back(lines, recorded) {
-          after = lines[latest_jump(lines)].before
-          is_take_back = true
-        } else {
-          after = undone_by(lines, before, 0)
-        }
-      }
-      :save(slot) => slots[slot] = after
-      :restore(slot) => {
-        if not slots.has(slot) { opening = old_save(slot) }
-        after = copy slots.get_or_insert(slot, [1, number])
-      }
-      :restart | :restart_in(:a) => after = [1]
-      :restart_in(room) => {
-        opening = ["{room}"]
-        after = [1, number]
-      }
-      else => {}
-    }
-
-    state = opening else changed(lines[last(after) - 1].state, input)
-    if input.is_move() { after.push(number) }
-    lines.push(Line { input, seconds, before, after, state, is_take_back })
-  }
-
-  Model { lines, max_gap, ignored }
-}
-
-fn last(numbers: [Int]) -> Int { numbers[numbers.size - 1] }
-fn Model.at(self, number: Int) -> read Line { @lines[number - 1] }
-fn Model.numbers(self) -> List<Int> { List.filled_by(@lines.size - 1, index => index + 2) }
-fn Model.moves(self) -> List<Int> { @numbers().filter(number => @at(number).input.is_move()) }
-
-// The lines that have a row in the report: the moves, and the openings other than the start.
-fn Model.rows(self) -> List<Int> {
-  @numbers().filter(number => last(@at(number).after) == number)
-}
-
-fn Model.wins(self) -> List<Int> { @moves().filter(move => @at(move).ending() == :won) }
-fn Model.surviving(self) -> List<Int> { @at(@lines.size).after }
-fn Model.typed_in(self, move: Int) -> Text { @at(last(@at(move).before)).state[0] }
-
-fn Model.try_key(self, move: Int) -> Text {
+fn Game.try_key(self, move: Int) -> Text {
   "{@typed_in(move)}: {@at(move).command().lower_ascii().replace("  ", " ")}"
 }
 
-fn Model.script(self, records_every_state: Bool) -> List<Text> {
-  var script: List<Text> = ["start: a"]
-  for number in @numbers() {
-    line = @at(number)
-    typed = match line.input {
-      :undo | :undo_by(_) | :undo_jump => "undo"
-      :restart | :restart_in(_) => "restart"
-      :save(slot) => "save {slot}"
-      :restore(slot) => "restore {slot}"
-      else => line.command()
-    }
-
-    needs_state =
-      last(line.after) == number or line.input is :restart_in(_) | :undo_by(_) | :undo_jump
-    state = if needs_state or records_every_state { ": {line.state.join(" ")}" } else { "" }
-    mark = if line.input is :end_in(_, ending) { " ={ending.name}" } else { "" }
-    script.push("{line.seconds} {typed}{state}{mark}")
-  }
-
-  script
-}
-
-fn Model.analysis(self, records_every_state: Bool, min_tries: Int) -> Analysis {
-  script = @script(records_every_state)
-  played = session_of(script.map(line => line[..]), @max_gap.map(seconds => seconds * 1000))
-  if @ignored.is_empty() { return analyze(played, min_tries) }
-  analyze(played, min_tries, IgnoreList.of(@ignored.map(word => word.typed).join(",")))
-}
-
-fn Model.report(self, records_every_state: Bool, min_tries: Int) -> LogReport {
-  describe("log", @analysis(records_every_state, min_tries))
-}
-
-fn Model.leads_to_win(self, move: Int) -> Bool {
+fn Game.leads_to_win(self, move: Int) -> Bool {
   @lines.any(line => line.ending() == :won and line.after.has(move))
 }
 
-fn Model.is_after_win(self, move: Int) -> Bool {
+fn Game.is_after_win(self, move: Int) -> Bool {
   @at(move).before.any(played => @at(played).ending() == :won)
 }
 
 // The last opening in what has been played, and the moves since.
-fn Model.own_game(self, played: [Int]) -> List<Int> {
+fn Game.own_game(self, played: [Int]) -> List<Int> {
   played.last_items(played.count(number => @at(number).input.is_move()) + 1)
 }
 
 // Of an opening: there or further on, the tester saved, won, changed the situation or ended the
 // log.
-fn Model.is_played_from(self, opening: Int) -> Bool {
+fn Game.is_played_from(self, opening: Int) -> Bool {
   @own_game(@surviving()).has(opening) or @lines.any(line => {
     is_change = line.input.is_move() and line.state != @at(last(line.before)).state
     (line.input is :save(_) or line.ending() == :won or is_change)
@@ -271,12 +56,12 @@ fn Model.is_played_from(self, opening: Int) -> Bool {
   })
 }
 
-fn Model.is_taken_up(self, opening: Int) -> Bool {
+fn Game.is_taken_up(self, opening: Int) -> Bool {
   twins = @rows().filter(row => not @at(row).input.is_move() and @at(row).state == @at(1).state)
   @is_played_from(opening) or (opening == 1 and twins.any(twin => @is_played_from(twin)))
 }
 
-fn Model.is_kept(self, move: Int) -> Bool {
+fn Game.is_kept(self, move: Int) -> Bool {
   if not @at(move).input.is_move() { return @is_taken_up(move) }
   if @at(move).ending() == :lost { return false }
   is_saved = @lines.any(line => line.input is :save(_) and line.before.has(move))
@@ -284,27 +69,27 @@ fn Model.is_kept(self, move: Int) -> Bool {
 }
 
 // Of a move that didn't survive: it was undone, or left before another was played from it.
-fn Model.is_backed_out(self, move: Int) -> Bool {
+fn Game.is_backed_out(self, move: Int) -> Bool {
   @lines.any(line => line.input.is_undo() and line.before.has(move) and not line.after.has(move))
     or not @moves().any(later => last(@at(later).before) == move)
 }
 
 // Whether the row could earn a star for the fact, unless an earlier one has.
-fn Model.could_earn(self, row: Int, fact: Text) -> Bool {
+fn Game.could_earn(self, row: Int, fact: Text) -> Bool {
   @own_game(@at(row).after).filter(played => @at(played).state.has(fact)) == [row] and @is_kept(row)
 }
 
-fn Model.news(self, row: Int) -> List<Text> {
+fn Game.news(self, row: Int) -> List<Text> {
   rows = [1] + @rows()
   @at(row).state.filter(fact => rows.first_where(other => @could_earn(other, fact)) == row)
 }
 
-fn Model.brings_news(self, row: Int) -> Bool { not @news(row).is_empty() }
+fn Game.brings_news(self, row: Int) -> Bool { not @news(row).is_empty() }
 
-fn Model.is_progress(self, row: Int) -> Bool { @at(row).input.is_move() and @brings_news(row) }
+fn Game.is_progress(self, row: Int) -> Bool { @at(row).input.is_move() and @brings_news(row) }
 
 // The first line with the same state, of those from which moves alone led to this one.
-fn Model.same_as(self, row: Int) -> Int? {
+fn Game.same_as(self, row: Int) -> Int? {
   played = @at(row).after
   played.first_where(
     other => other != row
@@ -313,7 +98,7 @@ fn Model.same_as(self, row: Int) -> Int? {
   )
 }
 
-fn Model.is_ignored(self, number: Int) -> Bool {
+fn Game.is_ignored(self, number: Int) -> Bool {
   line = @at(number)
   line.input.is_move()
     and line.state == @at(last(line.before)).state
@@ -322,7 +107,7 @@ fn Model.is_ignored(self, number: Int) -> Bool {
     and @ignored.any(word => word.covers(line.command()))
 }
 
-fn Model.is_failed_try(self, number: Int) -> Bool {
+fn Game.is_failed_try(self, number: Int) -> Bool {
   @at(number).input.is_move()
     and not @is_ignored(number)
     and not @wins().has(number)
@@ -330,53 +115,53 @@ fn Model.is_failed_try(self, number: Int) -> Bool {
     and (not @is_kept(number) or @same_as(number) is not none)
 }
 
-fn Model.ends_spell(self, row: Int) -> Bool { @wins().has(row) or @brings_news(row) }
+fn Game.ends_spell(self, row: Int) -> Bool { @wins().has(row) or @brings_news(row) }
 
 // The line on which a move was left for the last time, or the first of that row of undos that took
 // something back.
-fn Model.exit_line(self, move: Int) -> Int {
+fn Game.exit_line(self, move: Int) -> Int {
   var number = last(@numbers().filter(later => @at(later).before.has(move)))
   while @at(number).undoes_moves() and @at(number - 1).undoes_moves() { number -= 1 }
   while @at(number).after == @at(number).before { number += 1 }
   number
 }
 
-fn Model.branches(self) -> List<List<Int>> {
+fn Game.branches(self) -> List<List<Int>> {
   @rows().filter(row => not @surviving().has(row)).group_by(row => @exit_line(row)).values()
 }
 
-fn Model.gave_up_in(self, move: Int) -> Text {
+fn Game.gave_up_in(self, move: Int) -> Text {
   if @at(move).ending() == :lost { return @typed_in(move) }
   if @is_kept(move) or @same_as(move) is not none { @at(move).state[0] } else { @typed_in(move) }
 }
 
 // The lines whose time belongs to these moves.
-fn Model.lines_on(self, moves: [Int]) -> List<Int> {
+fn Game.lines_on(self, moves: [Int]) -> List<Int> {
   @numbers().filter(n => moves.has(if @at(n).input.is_move() { n } else { last(@at(n).before) }))
 }
 
-fn Model.ms(self, numbers: [Int]) -> Int {
+fn Game.ms(self, numbers: [Int]) -> Int {
   numbers.sum(number => 1000 * min(@at(number).seconds, @max_gap else @at(number).seconds))
 }
 
-fn Model.tries(self, numbers: [Int]) -> List<Int> {
+fn Game.tries(self, numbers: [Int]) -> List<Int> {
   numbers.filter(number => @is_failed_try(number))
 }
 
-fn Model.spells(self, min_tries: Int) -> List<List<Int>> {
+fn Game.spells(self, min_tries: Int) -> List<List<Int>> {
   ends = @rows().filter(row => @ends_spell(row))
   stretches = @numbers().group_by(number => ends.count(row => row < number)).values()
   stretches.filter(numbers => @tries(numbers).size >= min_tries)
 }
 
-fn Model.scene_of(self, spell: [Int]) -> Text {
+fn Game.scene_of(self, spell: [Int]) -> Text {
   rooms = @tries(spell).map(move => @typed_in(move))
   most = rooms.map(room => rooms.count(other => other == room)).max()
   rooms.last_where(room => rooms.count(other => other == room) == most) else panic("it has a try")
 }
 
 // The branches that were given up in a room, other than those with a win or only ignored moves.
-fn Model.back_outs(self, room: Str) -> List<List<Int>> {
+fn Game.back_outs(self, room: Str) -> List<List<Int>> {
   @branches().filter(rows => {
     tip = last(rows)
     has_won = @leads_to_win(tip) or @is_after_win(tip)
@@ -386,7 +171,7 @@ fn Model.back_outs(self, room: Str) -> List<List<Int>> {
 }
 
 // Returns none if the room gave no trouble.
-fn Model.scene(self, room: Str, min_tries: Int) -> Scene? {
+fn Game.scene(self, room: Str, min_tries: Int) -> Scene? {
   spells = @spells(min_tries)
   here = spells.filter(numbers => @scene_of(numbers) == room)
   back_outs = @back_outs(room)
@@ -411,10 +196,10 @@ fn is_worse(a: Scene, b: Scene) -> Bool {
 }
 
 // Takes the rooms in order of name, and puts each before the first that gave less trouble.
-fn ranking(models: [Model], min_tries: Int) -> List<Scene> {
+fn ranking(games: [Game], min_tries: Int) -> List<Scene> {
   var ranked = List<Scene>()
   for room in Name.all {
-    found = models.filter_map(model => model.scene(room.name, min_tries))
+    found = games.filter_map(game => game.scene(room.name, min_tries))
     if found.is_empty() { continue }
 
     total = Scene {
@@ -439,34 +224,34 @@ test "the playthrough and the branches match the model" (
   max_gap: MaxGap?,
   ignored: Ignored,
 ) {
-  model = play(inputs, max_gap, ignored)
-  actual = model.report(records_every_state, 1)
-  expect actual.playthrough.map(row => row.line) == model.surviving()
-  expect actual.effort_ms == model.ms(model.numbers()) and actual.moves == model.moves().size
-  expect actual.branches.map(branch => branch.rows.map(row => row.line)) == model.branches()
-  for index, moves in model.branches() {
+  game = play(inputs, max_gap, ignored)
+  actual = game.report(records_every_state, 1)
+  expect actual.playthrough.map(row => row.line) == game.surviving()
+  expect actual.effort_ms == game.ms(game.numbers()) and actual.moves == game.moves().size
+  expect actual.branches.map(branch => branch.rows.map(row => row.line)) == game.branches()
+  for index, moves in game.branches() {
     branch = actual.branches[index]
-    path = model.at(moves[0]).after
+    path = game.at(moves[0]).after
     expect branch.fork_line == path[path.size - 2]
-    expect branch.exit_line == model.exit_line(moves[0])
-    expect branch.effort_ms == model.ms(model.lines_on(moves))
+    expect branch.exit_line == game.exit_line(moves[0])
+    expect branch.effort_ms == game.ms(game.lines_on(moves))
   }
 
   for row in actual.playthrough + actual.branches.flat_map(branch => branch.rows) {
-    expect row.discoveries.map(fact => word_for(fact)).sorted() == model.news(row.line).sorted()
-    expect (row.outcome is :progress) == model.is_progress(row.line)
-    expect (row.outcome is :won) == (model.wins().has(row.line) and not model.is_progress(row.line))
-    is_star_or_win = model.is_progress(row.line) or model.wins().has(row.line)
+    expect row.discoveries.map(fact => word_for(fact)).sorted() == game.news(row.line).sorted()
+    expect (row.outcome is :progress) == game.is_progress(row.line)
+    expect (row.outcome is :won) == (game.wins().has(row.line) and not game.is_progress(row.line))
+    is_star_or_win = game.is_progress(row.line) or game.wins().has(row.line)
     expect (row.outcome is :after_win)
-      == (row.kind is :move and model.is_after_win(row.line) and not is_star_or_win)
-    expect (row.outcome is :ignored) == model.is_ignored(row.line)
-    expect row.outcome.is_failed_try == model.is_failed_try(row.line)
-    expect row.same_as_line == model.same_as(row.line)
+      == (row.kind is :move and game.is_after_win(row.line) and not is_star_or_win)
+    expect (row.outcome is :ignored) == game.is_ignored(row.line)
+    expect row.outcome.is_failed_try == game.is_failed_try(row.line)
+    expect row.same_as_line == game.same_as(row.line)
   }
 }
 
 // The line, label and room of each row that the text has for these moves' ignored ones.
-fn Model.shared_rows(self, moves: [Int]) -> List<Text> {
+fn Game.shared_rows(self, moves: [Int]) -> List<Text> {
   ignored = moves.filter(move => @is_ignored(move))
   ignored.filter(move => not ignored.has(move - 1)).map(first => {
     var count = 1
@@ -480,14 +265,12 @@ test "the rows that ignored moves share match the model" (drawn: List<(Input, Se
   inputs: List<(Input, Seconds)> = drawn.flat_map(
     ((input, seconds, looks)) => [(input, seconds)] + List.filled(looks, (Input.look, 0))
   )
-  model = play(inputs, ignored: [:act])
-  lines = layout.whole_report(combine([model.report(false, 3)])).lines()
+  game = play(inputs, ignored: [:act])
+  lines = layout.whole_report(combine([game.report(false, 3)])).lines()
   expect lines.filter(line => line.contains("ignored")).map(line => line.words().list().join(" "))
-    == ([model.surviving()] + model.branches()).flat_map(moves => model.shared_rows(moves))
-  expect lines.count(line => line.contains("└─ branch")) == model.branches().size
+    == ([game.surviving()] + game.branches()).flat_map(moves => game.shared_rows(moves))
+  expect lines.count(line => line.contains("└─ branch")) == game.branches().size
 }
-
-type FewTries = Int where 1 <= it <= 3
 
 test "the spells and the scenes match the model" (
   inputs: List<(Input, Seconds)>,
@@ -495,27 +278,24 @@ test "the spells and the scenes match the model" (
   max_gap: MaxGap?,
   ignored: Ignored,
 ) {
-  model = play(inputs, max_gap, ignored)
-  actual = model.report(false, min_tries)
-  spells = model.spells(min_tries)
+  game = play(inputs, max_gap, ignored)
+  actual = game.report(false, min_tries)
+  spells = game.spells(min_tries)
   expect actual.spells.size == spells.size
   for index, numbers in spells {
     spell = actual.spells[index]
     expect (spell.first_line, spell.last_line) == (numbers[0], last(numbers))
-    expect spell.effort_ms == model.ms(numbers) and spell.scene == model.scene_of(numbers)
-    alike = model.tries(numbers).group_by(move => model.try_key(move)).values()
+    expect spell.effort_ms == game.ms(numbers) and spell.scene == game.scene_of(numbers)
+    alike = game.tries(numbers).group_by(move => game.try_key(move)).values()
     expect spell.tries.map(tried => (tried.command, tried.room, tried.times))
-      == alike.map(moves => (model.at(moves[0]).command(), model.typed_in(moves[0]), moves.size))
-    ending = model.rows().first_where(row => numbers.has(row) and model.ends_spell(row))
+      == alike.map(moves => (game.at(moves[0]).command(), game.typed_in(moves[0]), moves.size))
+    ending = game.rows().first_where(row => numbers.has(row) and game.ends_spell(row))
     expect spell.ending?.line == ending
   }
 
-  expect actual.scenes == ranking([model], min_tries)
+  expect actual.scenes == ranking([game], min_tries)
   expect actual.scenes.sum(scene => scene.lost_ms) <= actual.effort_ms
 }
-
-type ShortLog = List<(Input, Seconds)> where it.size <= 20
-type FewLogs = List<ShortLog> where it.size <= 4
 
 test "the ranking over several logs matches the model" (
   logs: FewLogs,
@@ -523,9 +303,198 @@ test "the ranking over several logs matches the model" (
   max_gap: MaxGap?,
   ignored: Ignored,
 ) {
-  models = logs.map(inputs => play(inputs, max_gap, ignored))
-  whole = combine(models.map(model => model.report(false, min_tries)))
-  expect whole.scenes == ranking(models, min_tries)
+  games = logs.map(inputs => play(inputs, max_gap, ignored))
+  whole = combine(games.map(game => game.report(false, min_tries)))
+  expect whole.scenes == ranking(games, min_tries)
+}
+
+test "an undo is refused unless it takes back moves, or the latest restore or restart" (
+  inputs: ShortLog,
+) {
+  game = play(inputs)
+  for state in Set.of(game.lines.map(line => line.state)) {
+    script = game.script(false) + ["undo: {state.join(" ")}"]
+    if moves_since(game.lines, state) is not none or may_take_back(game.lines, state) {
+      _ = session_of(script.map(each => each[..]))
+    } else {
+      expect session_of(script.map(each => each[..])) fails BadLine {
+        line_number: script.size,
+        problem: :undo_leads_nowhere,
+      }
+    }
+  }
+}
+
+// Spoils each line in turn. No move sets the flag, so only a line that makes a row could have it.
+test "a session with one impossible line is refused at that line" (inputs: ShortLog) {
+  game = play(inputs)
+  for number in game.numbers() {
+    line = game.at(number)
+    var script = game.script(true)
+    good = copy script[number - 1]
+    script[number - 1] = "-1" + good.trim_prefix("{line.seconds}")
+    expect session_of(script.map(each => each[..])) fails BadLine {
+      line_number: number,
+      problem: :time_runs_backward,
+    }
+
+    problem: Problem = match line.input {
+      :undo | :undo_by(_) | :undo_jump => :undo_leads_nowhere
+      :save(_) | :restore(_) if not game.rows().has(number) => :contradicts(last(line.after))
+      else => continue
+    }
+
+    script[number - 1] = good + " !impossible"
+    expect session_of(script.map(each => each[..])) fails BadLine { line_number: number, problem }
+  }
+}
+
+// The moves that bring the goal without losing the game.
+fn Game.solutions(self, puzzle: Puzzle) -> List<Int> {
+  goal = word_for(puzzle.goal)
+  @moves().filter(
+    move => @at(move).state.has(goal)
+      and not @at(move - 1).state.has(goal)
+      and @at(move).ending() != :lost
+  )
+}
+
+// The line that solved or skipped the puzzle.
+fn Game.closing_line(self, puzzle: Puzzle) -> Int? {
+  goal = word_for(puzzle.goal)
+  skips = ([1] + @rows()).filter(row => not @moves().has(row) and @news(row).has(goal))
+  (@solutions(puzzle) + skips).min()
+}
+
+fn Game.status(self, puzzle: Puzzle) -> Status {
+  if @closing_line(puzzle) is some(line) {
+    return if @moves().has(line) { :solved } else { :skipped }
+  }
+
+  played_in = @moves().flat_map(move => [@typed_in(move), @at(move).state[0]])
+  ended_in = @at(@lines.size).state[0]
+  if not puzzle.rooms.any(room => played_in.has(room) or room == ended_in) { return :unreached }
+  if @wins().is_empty() { :unsolved } else { :bypassed }
+}
+
+fn Game.open_lines(self, puzzle: Puzzle) -> List<Int> {
+  @numbers()[..(@closing_line(puzzle) else @lines.size) - 1]
+}
+
+fn Game.tries_at(self, puzzle: Puzzle) -> List<Int> {
+  @tries(@open_lines(puzzle))
+    .filter(move => puzzle.rooms.has(@typed_in(move)) and not @solutions(puzzle).has(move))
+}
+
+fn Game.ms_at(self, puzzle: Puzzle) -> Int {
+  if @status(puzzle) is :unreached { return 0 }
+
+  tries = @tries_at(puzzle)
+  open = @open_lines(puzzle).filter(number => not @is_after_win(number))
+  inside = open.filter(number => puzzle.rooms.has(@at(number - 1).state[0]))
+  going_back = open.filter(number => {
+    line = @at(number)
+    (line.input.is_undo() or line.input.is_jump()) and tries.has(last(line.before))
+  })
+
+  @ms(Set.of(inside + going_back).keys())
+}
+
+test "a puzzle's status, failed tries and time match the model" (
+  inputs: List<(Input, Seconds)>,
+  rooms: Rooms,
+  goal: Goal,
+  min_tries: FewTries,
+  max_gap: MaxGap?,
+  ignored: Ignored,
+) {
+  game = play(inputs, max_gap, ignored)
+  puzzle = puzzle_of("Door", rooms, goal)
+  found = game.analysis(false, min_tries)
+  actual = follow(found, puzzle)
+  expect actual.status == game.status(puzzle)
+  expect actual.closed_by.map(id => found.line_of(id)) == game.closing_line(puzzle)
+  expect actual.tries.map(id => found.line_of(id)) == game.tries_at(puzzle)
+  expect actual.effort == game.ms_at(puzzle)
+}
+
+fn Game.row_for(self, name: Str, puzzle: Puzzle) -> LogRow {
+  line = @closing_line(puzzle)
+  LogRow {
+    name,
+    status: @status(puzzle),
+    effort_ms: @ms_at(puzzle),
+    failed_tries: @tries_at(puzzle).size,
+    line,
+    command: if line is some(move) and @moves().has(move) { @at(move).command() } else { none },
+  }
+}
+
+// Takes the tries in the order typed, and puts each before the first that's less common.
+fn common_tries(games: [Game], puzzle: Puzzle) -> List<PuzzleTry> {
+  var typed = List<(Int, Int)>(), ranked = List<PuzzleTry>()
+  for index, game in games {
+    typed.append(game.tries_at(puzzle).map(move => (index, move)))
+  }
+
+  for _, alike in typed.group_by(((log, move)) => games[log].try_key(move)) {
+    (first_log, first_move) = alike[0]
+    total = PuzzleTry {
+      command: games[first_log].at(first_move).command(),
+      room: games[first_log].typed_in(first_move),
+      times: alike.size,
+      logs: Set.of(alike.map(((log, _)) => log)).size,
+    }
+
+    place = ranked.find_where(other => (other.logs, other.times) < (total.logs, total.times))
+    ranked.insert(place else ranked.size, total)
+  }
+
+  ranked
+}
+
+// Takes the puzzles in their own order, and puts each before the first that gave less trouble.
+fn puzzle_ranking(games: [Game], puzzles: [Puzzle]) -> List<PuzzleReport> {
+  var ranked = List<PuzzleReport>()
+  states = games.flat_map(game => game.lines.flat_map(line => line.state))
+  for puzzle in puzzles {
+    var unseen = List<Fact>()
+    for fact in puzzle.rooms.map(room => Fact.room(room)) + [puzzle.goal] {
+      if not states.has(word_for(fact)) { unseen.push_unique(fact) }
+    }
+
+    rows = List.filled_by(games.size, index => games[index].row_for("log {index}", puzzle))
+    total = PuzzleReport {
+      name: puzzle.name,
+      effort_ms: rows.sum(row => row.effort_ms),
+      failed_tries: rows.sum(row => row.failed_tries),
+      unsolved: rows.count(row => row.status == :unsolved),
+      solved: rows.count(row => row.status == :solved),
+      bypassed: rows.count(row => row.status == :bypassed),
+      skipped: rows.count(row => row.status == :skipped),
+      unreached: rows.count(row => row.status == :unreached),
+      unseen,
+      logs: rows.filter(row => row.status != :unreached),
+      tries: common_tries(games, puzzle),
+    }
+
+    trouble = (total.unsolved, total.effort_ms)
+    place = ranked.find_where(other => (other.unsolved, other.effort_ms) < trouble)
+    ranked.insert(place else ranked.size, total)
+  }
+
+  ranked
+}
+
+test "the puzzle report over several logs matches the model" (
+  logs: FewLogs,
+  drawn: FewPuzzles,
+  max_gap: MaxGap?,
+  ignored: Ignored,
+) {
+  games = logs.map(inputs => play(inputs, max_gap, ignored))
+  puzzles = puzzles_of(drawn)
+  expect report_on(games, puzzles) == puzzle_ranking(games, puzzles)
 }
 
 // This takes only the log from the model, and none of its rules.
@@ -533,24 +502,24 @@ test "a win is never held against the tester" (
   inputs: List<(Input, Seconds)>,
   min_tries: FewTries,
 ) {
-  model = play(inputs)
-  actual = model.report(false, min_tries)
-  for win in model.wins() {
+  game = play(inputs)
+  actual = game.report(false, min_tries)
+  for win in game.wins() {
     for spell in actual.spells {
       if spell.first_line <= win <= spell.last_line {
         expect spell.last_line == win and spell.ending?.line == win
       }
     }
 
-    if win == last(model.moves()) {
+    if win == last(game.moves()) {
       expect actual.spells.all(spell => spell.ending is not none)
       expect actual.scenes.all(scene => scene.unsolved_spells == 0)
     }
   }
 
-  expect actual.scenes.sum(scene => scene.failed_tries) <= model.moves().size - model.wins().size
+  expect actual.scenes.sum(scene => scene.failed_tries) <= game.moves().size - game.wins().size
   expect actual.scenes.sum(scene => scene.back_outs)
-    <= actual.branches.count(branch => branch.rows.all(row => not model.wins().has(row.line)))
+    <= actual.branches.count(branch => branch.rows.all(row => not game.wins().has(row.line)))
 }
 
 fn all_rows(log: LogReport) -> List<Row> {
@@ -621,11 +590,11 @@ test "a restore or a restart that's taken back might as well not have happened" 
   jump = each(Input.restart, Input.restart_in(room), Input.restore(room))
   away = [jump] + List.filled(looks, Input.look) + List.filled(looks, Input.undo) + [:undo_jump]
   rest = later.filter(((input, _)) => input is not :undo_jump)
-  model = play(earlier + away.map(input => (input, 1)) + rest)
+  game = play(earlier + away.map(input => (input, 1)) + rest)
   last_line = earlier.size + 1
-  if not model.at(last_line + away.size).is_take_back { return }
+  if not game.at(last_line + away.size).is_take_back { return }
 
-  left = model.report(false, 1)
+  left = game.report(false, 1)
   stayed = play(earlier + rest).report(false, 1)
   expect left.playthrough.map(row => row.line).filter(line => line <= last_line)
     == stayed.playthrough.map(row => row.line).filter(line => line <= last_line)
@@ -636,229 +605,12 @@ test "a restore or a restart that's taken back might as well not have happened" 
   }
 }
 
-test "an undo is refused unless it takes back moves, or the latest restore or restart" (
-  inputs: ShortLog,
-) {
-  model = play(inputs)
-  for state in Set.of(model.lines.map(line => line.state)) {
-    script = model.script(false) + ["undo: {state.join(" ")}"]
-    if moves_since(model.lines, state) is not none or may_take_back(model.lines, state) {
-      _ = session_of(script.map(each => each[..]))
-    } else {
-      expect session_of(script.map(each => each[..])) fails BadLine {
-        line_number: script.size,
-        problem: :undo_leads_nowhere,
-      }
-    }
-  }
-}
-
-// Spoils each line in turn. No move sets the flag, so only a line that makes a row could have it.
-test "a session with one impossible line is refused at that line" (inputs: ShortLog) {
-  model = play(inputs)
-  for number in model.numbers() {
-    line = model.at(number)
-    var script = model.script(true)
-    good = copy script[number - 1]
-    script[number - 1] = "-1" + good.trim_prefix("{line.seconds}")
-    expect session_of(script.map(each => each[..])) fails BadLine {
-      line_number: number,
-      problem: :time_runs_backward,
-    }
-
-    problem: Problem = match line.input {
-      :undo | :undo_by(_) | :undo_jump => :undo_leads_nowhere
-      :save(_) | :restore(_) if not model.rows().has(number) => :contradicts(last(line.after))
-      else => continue
-    }
-
-    script[number - 1] = good + " !impossible"
-    expect session_of(script.map(each => each[..])) fails BadLine { line_number: number, problem }
-  }
-}
-
-type Rooms = List<Name> where 1 <= it.size <= 3
-type Goal = room(Name) | item(Name) | flag(Name)
-
-fn puzzle_of(name: Str, rooms: [Name], goal: Goal) -> Puzzle {
-  fact: Fact = match goal {
-    :room(room) => :room(room.name)
-    :item(item) => :item(item.name)
-    :flag(flag) => :flag(flag.name)
-  }
-
-  Puzzle { name, rooms: rooms.map(room => "{room}"), goal: fact }
-}
-
-// The moves that bring the goal without losing the game.
-fn Model.solutions(self, puzzle: Puzzle) -> List<Int> {
-  goal = word_for(puzzle.goal)
-  @moves().filter(
-    move => @at(move).state.has(goal)
-      and not @at(move - 1).state.has(goal)
-      and @at(move).ending() != :lost
-  )
-}
-
-// The line that solved or skipped the puzzle.
-fn Model.closing_line(self, puzzle: Puzzle) -> Int? {
-  goal = word_for(puzzle.goal)
-  skips = ([1] + @rows()).filter(row => not @moves().has(row) and @news(row).has(goal))
-  (@solutions(puzzle) + skips).min()
-}
-
-fn Model.status(self, puzzle: Puzzle) -> Status {
-  if @closing_line(puzzle) is some(line) {
-    return if @moves().has(line) { :solved } else { :skipped }
-  }
-
-  played_in = @moves().flat_map(move => [@typed_in(move), @at(move).state[0]])
-  ended_in = @at(@lines.size).state[0]
-  if not puzzle.rooms.any(room => played_in.has(room) or room == ended_in) { return :unreached }
-  if @wins().is_empty() { :unsolved } else { :bypassed }
-}
-
-fn Model.open_lines(self, puzzle: Puzzle) -> List<Int> {
-  @numbers()[..(@closing_line(puzzle) else @lines.size) - 1]
-}
-
-fn Model.tries_at(self, puzzle: Puzzle) -> List<Int> {
-  @tries(@open_lines(puzzle))
-    .filter(move => puzzle.rooms.has(@typed_in(move)) and not @solutions(puzzle).has(move))
-}
-
-fn Model.ms_at(self, puzzle: Puzzle) -> Int {
-  if @status(puzzle) is :unreached { return 0 }
-
-  tries = @tries_at(puzzle)
-  open = @open_lines(puzzle).filter(number => not @is_after_win(number))
-  inside = open.filter(number => puzzle.rooms.has(@at(number - 1).state[0]))
-  going_back = open.filter(number => {
-    line = @at(number)
-    (line.input.is_undo() or line.input.is_jump()) and tries.has(last(line.before))
-  })
-
-  @ms(Set.of(inside + going_back).keys())
-}
-
-test "a puzzle's status, failed tries and time match the model" (
-  inputs: List<(Input, Seconds)>,
-  rooms: Rooms,
-  goal: Goal,
-  min_tries: FewTries,
-  max_gap: MaxGap?,
-  ignored: Ignored,
-) {
-  model = play(inputs, max_gap, ignored)
-  puzzle = puzzle_of("Door", rooms, goal)
-  found = model.analysis(false, min_tries)
-  actual = follow(found, puzzle)
-  expect actual.status == model.status(puzzle)
-  expect actual.closed_by.map(id => found.line_of(id)) == model.closing_line(puzzle)
-  expect actual.tries.map(id => found.line_of(id)) == model.tries_at(puzzle)
-  expect actual.effort == model.ms_at(puzzle)
-}
-
-fn Model.row_for(self, name: Str, puzzle: Puzzle) -> LogRow {
-  line = @closing_line(puzzle)
-  LogRow {
-    name,
-    status: @status(puzzle),
-    effort_ms: @ms_at(puzzle),
-    failed_tries: @tries_at(puzzle).size,
-    line,
-    command: if line is some(move) and @moves().has(move) { @at(move).command() } else { none },
-  }
-}
-
-// Takes the tries in the order typed, and puts each before the first that's less common.
-fn common_tries(models: [Model], puzzle: Puzzle) -> List<PuzzleTry> {
-  var typed = List<(Int, Int)>(), ranked = List<PuzzleTry>()
-  for index, model in models {
-    typed.append(model.tries_at(puzzle).map(move => (index, move)))
-  }
-
-  for _, alike in typed.group_by(((log, move)) => models[log].try_key(move)) {
-    (first_log, first_move) = alike[0]
-    total = PuzzleTry {
-      command: models[first_log].at(first_move).command(),
-      room: models[first_log].typed_in(first_move),
-      times: alike.size,
-      logs: Set.of(alike.map(((log, _)) => log)).size,
-    }
-
-    place = ranked.find_where(other => (other.logs, other.times) < (total.logs, total.times))
-    ranked.insert(place else ranked.size, total)
-  }
-
-  ranked
-}
-
-// Takes the puzzles in their own order, and puts each before the first that gave less trouble.
-fn puzzle_ranking(models: [Model], puzzles: [Puzzle]) -> List<PuzzleReport> {
-  var ranked = List<PuzzleReport>()
-  states = models.flat_map(model => model.lines.flat_map(line => line.state))
-  for puzzle in puzzles {
-    var unseen = List<Fact>()
-    for fact in puzzle.rooms.map(room => Fact.room(room)) + [puzzle.goal] {
-      if not states.has(word_for(fact)) { unseen.push_unique(fact) }
-    }
-
-    rows = List.filled_by(models.size, index => models[index].row_for("log {index}", puzzle))
-    total = PuzzleReport {
-      name: puzzle.name,
-      effort_ms: rows.sum(row => row.effort_ms),
-      failed_tries: rows.sum(row => row.failed_tries),
-      unsolved: rows.count(row => row.status == :unsolved),
-      solved: rows.count(row => row.status == :solved),
-      bypassed: rows.count(row => row.status == :bypassed),
-      skipped: rows.count(row => row.status == :skipped),
-      unreached: rows.count(row => row.status == :unreached),
-      unseen,
-      logs: rows.filter(row => row.status != :unreached),
-      tries: common_tries(models, puzzle),
-    }
-
-    trouble = (total.unsolved, total.effort_ms)
-    place = ranked.find_where(other => (other.unsolved, other.effort_ms) < trouble)
-    ranked.insert(place else ranked.size, total)
-  }
-
-  ranked
-}
-
-type FewPuzzles = List<(Rooms, Goal)> where 1 <= it.size <= 3
-
-// Their names run backward, so that ranking by name would show.
-fn puzzles_of(drawn: FewPuzzles) -> List<Puzzle> {
-  List.filled_by(drawn.size, index => puzzle_of("{9 - index}", drawn[index].0, drawn[index].1))
-}
-
-fn report_on(models: [Model], puzzles: [Puzzle]) -> List<PuzzleReport> {
-  logs = List.filled_by(
-    models.size,
-    index => puzzle_report.describe("log {index}", models[index].analysis(false, 3), puzzles),
-  )
-  puzzle_report.combine(puzzles, logs)
-}
-
-test "the puzzle report over several logs matches the model" (
-  logs: FewLogs,
-  drawn: FewPuzzles,
-  max_gap: MaxGap?,
-  ignored: Ignored,
-) {
-  models = logs.map(inputs => play(inputs, max_gap, ignored))
-  puzzles = puzzles_of(drawn)
-  expect report_on(models, puzzles) == puzzle_ranking(models, puzzles)
-}
-
 // This takes only the logs from the model, and none of its rules.
 test "a puzzle has the same figures alone as among others" (logs: FewLogs, drawn: FewPuzzles) {
-  models = logs.map(inputs => play(inputs))
-  together = report_on(models, puzzles_of(drawn))
+  games = logs.map(inputs => play(inputs))
+  together = report_on(games, puzzles_of(drawn))
   for puzzle in puzzles_of(drawn) {
-    expect together.filter(each => each.name == puzzle.name) == report_on(models, [puzzle])
+    expect together.filter(each => each.name == puzzle.name) == report_on(games, [puzzle])
   }
 }
 
@@ -866,14 +618,14 @@ test "a puzzle has the same figures alone as among others" (logs: FewLogs, drawn
 test "a puzzle that's everywhere and never solved has each failed try, and no more time than the log" (
   inputs: List<(Input, Seconds)>,
 ) {
-  model = play(inputs)
-  log = model.report(false, 1)
+  game = play(inputs)
+  log = game.report(false, 1)
   puzzle = Puzzle { name: "All", rooms: ["a", "b", "c", "a"], goal: :flag("impossible") }
-  actual = report_on([model], [puzzle])[0]
+  actual = report_on([game], [puzzle])[0]
   expect actual.failed_tries == all_rows(log).count(row => row.outcome.is_failed_try)
   expect actual.tries.sum(tried => tried.times) == actual.failed_tries
   expect actual.effort_ms <= log.effort_ms
-  if model.wins().is_empty() { expect actual.effort_ms == log.effort_ms }
+  if game.wins().is_empty() { expect actual.effort_ms == log.effort_ms }
 }
 
 // This too takes only the log from the model.
