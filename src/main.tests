@@ -65,6 +65,14 @@ test "every bad log is named, and no report is printed" with scenarios {
   expect run("x bad", files) == refused(2, [missing, unknown_slot])
 }
 
+test "an unreadable log sets the exit code, even after a bad one" with scenarios {
+  log = log_of(["start: Gate", "north: Yard", "save a: Gate"])
+  expect run("bad missing", [("bad", log)]) == refused(2, [
+    "bad:3: the state should be the same as on line 2",
+    `"missing": no such file or folder`,
+  ])
+}
+
 test "a bad file of puzzles is refused like a bad log" with scenarios {
   chest = `{"name":"Chest","rooms":["Hall"],"goal":{"item":"gold","flag":"chest_open"}}`
   (listed, message) = each(

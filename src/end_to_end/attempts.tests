@@ -1,7 +1,9 @@
 // When a puzzle is reached, solved or skipped in a log, and what it's given until then.
 import server/scenarios
 import /src/scripts { door, log_of }
-import ./tool { printed, printed_json, run_on, run_puzzles }
+import ./tool { printed, printed_json, run, run_on, run_puzzles }
+
+const bell = `{"name":"Bell","rooms":["Porch"],"goal":{"flag":"rung"}}`
 
 test "a log reaches a puzzle only by a move in or into its rooms, or by ending there"
     with scenarios {
@@ -32,9 +34,30 @@ test "a log reaches a puzzle only by a move in or into its rooms, or by ending t
   expect run_puzzles(into_hall, logs) == printed(expected)
 }
 
+test "a skipped puzzle keeps its time, and an unreached one in the same room has none"
+    with scenarios {
+  log = log_of(["start: Porch", "25 restore old: Attic !open", "east: Loft !open"])
+  expected = """
+    == Puzzles
+
+        Puzzle  Time  Failed tries  Unsolved  Solved  Bypassed  Skipped  Unreached
+        Door     25s             0         0       0         0        1          0
+        Bell      0s             0         0       0         0        0          1
+
+    == Door
+
+        log  25s  0 failed tries  skipped on line 2
+
+    == Bell
+
+        Not in any log: flag rung
+
+    """
+  expect run("--puzzles - log", [("log", log)], input: "{bell}\n{door}\n") == printed(expected)
+}
+
 test "a solution that's backed out of solves its puzzle, and is another's failed try"
     with scenarios {
-  bell = `{"name":"Bell","rooms":["Porch"],"goal":{"flag":"rung"}}`
   script = [
     "start: Porch", "save a", "knock: Porch", "pry: Porch !open", "restore a", "kick: Porch",
   ]

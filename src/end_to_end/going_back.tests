@@ -3,6 +3,80 @@ import server/scenarios { CommandResult }
 import /src/scripts { log_of }
 import ./tool { printed, run, run_on }
 
+test "a restore returns to what its slot held then, though the slot is later overwritten"
+    with scenarios {
+  script = [
+    "start: Gate",
+    "north: Yard",
+    "save a",
+    "east: Shed",
+    "take spade: Shed +spade",
+    "restore a",
+    "north: Hall",
+    "save a",
+    "up: Tower",
+    "restore a",
+    "west: Study",
+  ]
+  expected = """
+    == log: 6 moves in 1m 40s
+
+    Surviving playthrough: 3 moves
+         1  (start)      Gate
+         2  > north      Yard   ★ new room
+            └─ branch 1
+         7  > north      Hall   ★ new room
+            └─ branch 2
+        11  > west       Study  ★ new room
+
+    Abandoned branches: 2, taking 50s
+
+      Branch 1, from line 2: 2 moves in 30s, left by restoring "a" on line 6
+        4  > east        Shed  ★ new room
+        5  > take spade  Shed  backed out
+
+      Branch 2, from line 7: 1 move in 20s, left by restoring "a" on line 10
+        9  > up  Tower  backed out
+
+    Spells without progress: none
+
+    == Most troublesome scenes
+
+        Scene  Time lost  Spells  Unsolved  Failed tries  Back-outs  Logs
+        Shed         30s       0         0             0          1     1
+        Hall         20s       0         0             0          1     1
+
+    """
+  expect run_on(script) == printed(expected)
+}
+
+test "an undo with a state can take back a typo and the move before it" with scenarios {
+  script = ["start: Hall", "take key: Hall +key", "xyzy: Hall +key", "undo: Hall", "north: Yard"]
+  expected = """
+    == -: 3 moves in 40s
+
+    Surviving playthrough: 1 move
+        1  (start)      Hall
+           └─ branch 1
+        5  > north      Yard  ★ new room
+
+    Abandoned branches: 1, taking 30s
+
+      Branch 1, from line 1: 2 moves in 30s, undone on line 4
+        2  > take key  Hall  backed out
+        3  > xyzy      Hall  no change
+
+    Spells without progress: none
+
+    == Most troublesome scenes
+
+        Scene  Time lost  Spells  Unsolved  Failed tries  Back-outs  Logs
+        Hall         30s       0         0             0          1     1
+
+    """
+  expect run("-", input: log_of(script)) == printed(expected)
+}
+
 test "an undo can take back a restart" with scenarios {
   script = [
     "start: Gate",
@@ -200,6 +274,39 @@ test "an autosave that's left at once takes no stars from a fresh game" with sce
 
         Scene  Time lost  Spells  Unsolved  Failed tries  Back-outs  Logs
         Porch        40s       1         0             3          0     1
+
+    """
+  expect run_on(script) == printed(expected)
+}
+
+test "a restart with no state returns to the start, even if that was an autosave" with scenarios {
+  script = [
+    "start: Attic +key",
+    "restart: Porch",
+    "take key: Porch +key",
+    "east: Shed +key",
+    "restart",
+  ]
+  expected = """
+    == log: 2 moves in 40s
+
+    Surviving playthrough: 0 moves
+        1  (start)      Attic
+           └─ branch 1
+
+    Abandoned branches: 1, taking 30s
+
+      Branch 1, from line 1: 2 moves in 30s, left by restarting on line 5
+        2  (restart, with another opening)  Porch
+        3  > take key                       Porch
+        4  > east                           Shed   backed out
+
+    Spells without progress: none
+
+    == Most troublesome scenes
+
+        Scene  Time lost  Spells  Unsolved  Failed tries  Back-outs  Logs
+        Porch        30s       0         0             0          1     1
 
     """
   expect run_on(script) == printed(expected)

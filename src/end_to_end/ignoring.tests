@@ -169,6 +169,30 @@ test "--json gives each ignored move its own row" with scenarios {
   expect run_on(script, "--json --ignore 'look,x,i,*'") == printed_json(expected)
 }
 
+test "undoing the last of three ignored moves leaves two in the playthrough's row" with scenarios {
+  script = ["start: Hall", "look: Hall", "x rug: Hall", "x clock: Hall", "undo", "north: Yard"]
+  expected = """
+    == log: 4 moves in 50s
+
+    Surviving playthrough: 3 moves
+        1  (start)            Hall
+        2  (2 moves ignored)  Hall
+           └─ branch 1
+        6  > north            Yard  ★ new room
+
+    Abandoned branches: 1, taking 20s
+
+      Branch 1, from line 3: 1 move in 20s, undone on line 5
+        4  (1 move ignored)  Hall
+
+    Spells without progress: none
+
+    == Most troublesome scenes: none
+
+    """
+  expect run_on(script, "--ignore look,x") == printed(expected)
+}
+
 test "ignored moves keep their branches, and one that's undone leaves the playthrough's row"
     with scenarios {
   script = [

@@ -118,6 +118,22 @@ test "--scenes ranks the scenes of all the logs" with scenarios {
     == printed("== Most troublesome scenes: none\n")
 }
 
+test "scenes that tie for time lost are ranked by failed tries, back-outs and name" with scenarios {
+  logs = [
+    ("a", log_of(["start: Yard", "dig: Yard", "dig: Yard", "dig: Yard"])),
+    ("b", log_of(["start: Cliff", "20 jump: Pit =lost", "undo"])),
+    ("c", log_of(["start: Bridge", "20 jump: Pit =lost", "undo"])),
+    ("d", log_of(["start: Well", "5 jump: Pit =lost", "undo", "5 dive: Pit =lost", "undo"])),
+  ]
+  expected = """
+    [\{"room":"Yard","lost_ms":30000,"spells":1,"unsolved_spells":1,"failed_tries":3,"back_outs":0,"logs":1},
+    \{"room":"Well","lost_ms":30000,"spells":0,"unsolved_spells":0,"failed_tries":0,"back_outs":2,"logs":1},
+    \{"room":"Bridge","lost_ms":30000,"spells":0,"unsolved_spells":0,"failed_tries":0,"back_outs":1,"logs":1},
+    \{"room":"Cliff","lost_ms":30000,"spells":0,"unsolved_spells":0,"failed_tries":0,"back_outs":1,"logs":1}]
+    """
+  expect run("--scenes --json b c d a", logs) == printed_json(expected)
+}
+
 test "--json gives the same report to other programs" with scenarios {
   scene = `{"room":"A","lost_ms":30000,"spells":1,"unsolved_spells":0,"failed_tries":1,"back_outs":1,"logs":1}`
   ending = `{"line":4,"kind":"move","text":"e","room":"B","outcome":"progress","discoveries":[{"room":"B"}],"branches":[]}`
