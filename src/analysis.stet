@@ -6,15 +6,18 @@ import ./outcomes { Verdict, stays_put }
 import ./progress { Progress }
 import ./session { Session }
 import ./spells { MinTries, Spell }
+import ./wins
 
 pub type Analysis {
   pub readonly session: Session,
   pub readonly branches: List<Branch>,
   pub readonly forks: List<List<Size>>,  // for each point, the indexes of the branches from it
+  pub readonly has_won: List<Bool>,      // for each point, whether its path has a win
   pub readonly progress: Progress,
   pub readonly verdicts: List<Verdict>,  // for each point
   pub readonly spells: List<Spell>,
 }
+  claim wins.are_marked(@session.history.points, @has_won)
   claim @verdicts.size == @session.history.points.size
   claim @progress.discoveries.size == @session.history.points.size
 
@@ -47,7 +50,7 @@ pub fn analyze(
   claim identical(result.progress, progress.find(result.session))
   claim result.verdicts == outcomes.ignore(
     result.session.history.points,
-    outcomes.judge(result.session, result.progress),
+    outcomes.judge(result.session, result.progress, wins.has_won(result.session)),
     ignored,
   )
 
@@ -78,10 +81,20 @@ pub fn analyze(
   abandoned = branches.abandoned(session)
   var forks = List.filled(session.history.points.size, List<Size>())
   for index, branch in abandoned { forks[branch.fork].push(index) }
+  has_won = wins.has_won(session)
   found = progress.find(session)
-  verdicts = outcomes.ignore(session.history.points, outcomes.judge(session, found), ignored)
+  judged = outcomes.judge(session, found, has_won)
+  verdicts = outcomes.ignore(session.history.points, judged, ignored)
   stuck = spells.find(session, found, verdicts, min_tries)
-  Analysis { session, branches: abandoned, forks, progress: found, verdicts, spells: stuck }
+  Analysis {
+    session,
+    branches: abandoned,
+    forks,
+    has_won,
+    progress: found,
+    verdicts,
+    spells: stuck,
+  }
 }
 
 // A move is ignored just if it's otherwise `no change` and the list covers its command. Every other

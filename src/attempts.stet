@@ -3,7 +3,6 @@
 import ./analysis { Analysis, analyze }
 import ./history { PointId, has_win }
 import ./ignoring { IgnoreList }
-import ./progress
 import ./puzzles { Puzzle }
 import ./session { Milliseconds, Session, Step }
 import ./spells { MinTries }
@@ -200,7 +199,7 @@ pub fn follow(analysis: Analysis, puzzle: Puzzle) -> Attempt {
   prove was_reached == is_reached(session, puzzle)
   prove was_reached or not is_try.has(true)
   status = find_status(session, closed_by, was_reached)
-  effort = if status is :unreached { 0 } else { time_spent(session, is_inside, is_try, last_line) }
+  effort = if status is :unreached { 0 } else { time_spent(analysis, is_inside, is_try, last_line) }
   Attempt { status, closed_by, tries: marked(is_try), effort }
 }
 
@@ -226,16 +225,16 @@ fn marked(marks: [Bool]) -> List<PointId> {
 
 // A failed try can end outside the puzzle's rooms, and getting back from it is the puzzle's time.
 fn time_spent(
-  session: Session,
+  analysis: Analysis,
   is_inside: [Bool],
   is_try: [Bool],
   last_line: Int?,
 ) -> Milliseconds {
-  has_won = progress.has_won(session)
-  session.steps.sum(step => {
+  analysis.session.steps.sum(step => {
     is_at_puzzle = is_inside[step.origin]
       or (is_try[step.origin] and step.action is :undo | :restore(_) | :restart)
-    counts = is_at_puzzle and not has_won[step.origin] and is_open(step.line_number, last_line)
+    counts =
+      is_at_puzzle and not analysis.has_won[step.origin] and is_open(step.line_number, last_line)
     if counts { step.effort } else { 0 }
   })
 }

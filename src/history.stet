@@ -62,6 +62,23 @@ pub spec fn has_win(points: [Point], tip: Int) -> Bool {
   any id in path(points, tip) { points.get(id)?.ending() == :won }
 }
 
+// Marks the points that lead to a marked one, too.
+pub fn with_ancestors(points: [Point], take marks: List<Bool>) -> List<Bool> {
+  proved require is_tree(points)
+  require marks.size == points.size
+  claim includes_parents(points, result)
+  claim every id, is_marked in old marks { not is_marked or result[id] }
+
+  for id in reverse 0..points.size {
+    // A parent comes before its children, so one pass backward is enough.
+    invariant every done in id..points.size { not marks[done] or marks[points[done].parent] }
+
+    if marks[id] { marks[points[id].parent] = true }
+  }
+
+  marks
+}
+
 // Where a restore or a restart took the tester from, and to.
 pub data Jump { origin: PointId, destination: PointId }
 

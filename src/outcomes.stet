@@ -1,8 +1,9 @@
 // Says what each move came to.
 import ./history { Point, PointId, has_win }
 import ./ignoring { IgnoreList }
-import ./progress { Progress, has_won }
+import ./progress { Progress }
 import ./session { Session }
+import ./wins
 
 pub table Outcome | is_failed_try: Bool {
   opening         | false  // not a move, but the start, a restart or an outside save
@@ -28,7 +29,8 @@ pub spec fn stays_put(points: [Point], id: Int) -> Bool {
     and points.get(point.parent)?.situation == point.situation
 }
 
-pub fn judge(session: Session, progress: Progress) -> List<Verdict> {
+pub fn judge(session: Session, progress: Progress, has_won: [Bool]) -> List<Verdict> {
+  proved require wins.are_marked(session.history.points, has_won)
   claim result.size == session.history.points.size
 
   // Neither the move that won the game nor any later one on its path is a failed try.
@@ -57,9 +59,8 @@ pub fn judge(session: Session, progress: Progress) -> List<Verdict> {
 
   points = session.history.points
   repeats = find_repeats(points, session.situations.all.size)
-  is_won = has_won(session)
   List.filled_by(points.size, id => Verdict {
-    outcome: outcome_of(points, progress, id, is_won[id], repeats[id] is not none),
+    outcome: outcome_of(points, progress, id, has_won[id], repeats[id] is not none),
     repeats: repeats[id],
   })
 }
@@ -68,7 +69,7 @@ fn outcome_of(
   points: [Point],
   progress: Progress,
   id: PointId,
-  is_won: Bool,
+  has_won: Bool,
   is_repeat: Bool,
 ) -> Outcome {
   claim (result == :progress) == (points[id].is_move() and not progress.discoveries[id].is_empty())
@@ -77,7 +78,7 @@ fn outcome_of(
   if not point.is_move() { return :opening }
   if not progress.discoveries[id].is_empty() { return :progress }
   if point.ending() == :won { return :won }
-  if is_won { return :after_win }
+  if has_won { return :after_win }
   if point.ending() == :lost { return :lost }
   if point.situation == points[point.parent].situation { return :no_change }
   if is_repeat { return :circle }

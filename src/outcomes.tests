@@ -3,7 +3,7 @@ import ./scripts { session_of }
 
 fn verdicts(script: [Str]) -> List<Verdict> {
   played = session_of(script)
-  judge(played, progress.find(played))
+  judge(played, progress.find(played), wins.has_won(played))
 }
 
 test "each outcome" {

@@ -1,7 +1,9 @@
 // Decides which moves were progress: those that first reached a room, a possession or a flag, and
 // that neither lost the game nor were backed out of. A new situation isn't enough, or carrying each
 // new thing around the same rooms would count.
-import ./history { Point, PointId, has_win, includes_parents, is_tree, own_path, path, start }
+import ./history {
+  Point, PointId, includes_parents, is_tree, own_path, path, start, with_ancestors,
+}
 import ./novelty { brings, brought_by_point }
 import ./session { Session, circles_are_recognized }
 import ./situations { FactId }
@@ -191,43 +193,6 @@ fn used_points(session: Session) -> List<Bool> {
   marks[session.history.here] = true
   for step in session.steps {
     if step.action is :save(_) { marks[step.origin] = true }
-  }
-
-  marks
-}
-
-// For each point, whether a winning move was made there or further on.
-pub fn leads_to_win(session: Session) -> List<Bool> {
-  claim result.size == session.history.points.size
-
-  points = session.history.points
-  with_ancestors(points, points.map(point => point.ending() == :won))
-}
-
-// For each point, whether a winning move was made there or earlier on its path.
-pub fn has_won(session: Session) -> List<Bool> {
-  claim result.size == session.history.points.size
-  claim every id, is_won in result { is_won == has_win(session.history.points, id) }
-
-  var marks = List<Bool>()
-  for id, point in session.history.points {
-    marks.push(point.ending() == :won or (id != start and marks[point.parent]))
-  }
-
-  marks
-}
-
-fn with_ancestors(points: [Point], take marks: List<Bool>) -> List<Bool> {
-  proved require is_tree(points)
-  require marks.size == points.size
-  claim includes_parents(points, result)
-  claim every id, is_marked in old marks { not is_marked or result[id] }
-
-  for id in reverse 0..points.size {
-    // A parent comes before its children, so one pass backward is enough.
-    invariant every done in id..points.size { not marks[done] or marks[points[done].parent] }
-
-    if marks[id] { marks[points[id].parent] = true }
   }
 
   marks

@@ -8,11 +8,11 @@ import ./branches { Branch, Exit, appearances }
 import ./efforts { effort_on }
 import ./history { Point, PointId, is_tree, path, start }
 import ./outcomes { Outcome }
-import ./progress
 import ./scenes { Scene, lost_by_step, time_lost, time_lost_in }
 import ./session { Milliseconds, Session }
 import ./situations { Fact }
 import ./spells { Spell }
+import ./wins
 
 pub type PointKind = start | move | restart | outside_save
 
@@ -119,7 +119,7 @@ spec fn shows_spell(session: Session, report: SpellReport, spell: Spell) -> Bool
 pub fn describe(name: Str, analysis: Analysis) -> LogReport {
   spec steps = analysis.session.steps
   spec played = analysis.session.history.played()
-  spec wins = progress.leads_to_win(analysis.session)
+  spec to_win = wins.leads_to_win(analysis.session)
 
   claim are_rows_of(analysis.session.history.points, result.playthrough, played)
 
@@ -152,7 +152,7 @@ pub fn describe(name: Str, analysis: Analysis) -> LogReport {
   }
 
   claim time_lost(result.scenes)
-    == range_list(0, steps.size).sum(index => lost_by_step(analysis, wins, index))
+    == range_list(0, steps.size).sum(index => lost_by_step(analysis, to_win, index))
 
   history = analysis.session.history
   report = LogReport {

@@ -6,9 +6,9 @@ import ./analysis { Analysis }
 import ./branches { Branch, appearances }
 import ./efforts { are_efforts, effort_on, efforts_sum }
 import ./history { PointId, has_win }
-import ./progress
 import ./session { Milliseconds, Step }
 import ./spells { Spell, share_no_time }
+import ./wins
 
 pub data Scene is Json {
   room: Text,
@@ -66,11 +66,11 @@ pub spec fn lost_by_step(analysis: Analysis, leads_to_win: [Bool], index: Int) -
 
 pub fn of_log(analysis: Analysis) -> List<Scene> {
   spec steps = analysis.session.steps
-  spec wins = progress.leads_to_win(analysis.session)
+  spec to_win = wins.leads_to_win(analysis.session)
 
   // Each step whose time is lost counts once, even if it's both in a spell and on a branch.
   claim time_lost(result)
-    == range_list(0, steps.size).sum(index => lost_by_step(analysis, wins, index))
+    == range_list(0, steps.size).sum(index => lost_by_step(analysis, to_win, index))
 
   // A tester never loses more time than they spent.
   claim time_lost(result) <= steps.sum(step => step.effort)
@@ -80,7 +80,7 @@ pub fn of_log(analysis: Analysis) -> List<Scene> {
 
   var scenes = scenes_of_spells(analysis.spells)
   effort = effort_outside_spells(analysis)
-  leads_to_win = progress.leads_to_win(analysis.session)
+  leads_to_win = wins.leads_to_win(analysis.session)
   add_back_outs(edit scenes, analysis, effort, leads_to_win)
   proof lost_once(analysis, effort, leads_to_win)
   scenes.values()
@@ -153,7 +153,6 @@ fn add_back_outs(
     <= back_outs_in((old scenes).values())
       + analysis.branches.count(branch => has_real_move(analysis, branch))
 
-  has_won = progress.has_won(analysis.session)
   for index, branch in analysis.branches {
     invariant back_outs_in(scenes.values())
       <= back_outs_in((old scenes).values())
@@ -163,7 +162,7 @@ fn add_back_outs(
         + wasted(analysis, analysis.branches[..index], leads_to_win)
           .sum(id => effort.get(id) else 0)
 
-    if not is_back_out(analysis, branch, leads_to_win, has_won) { continue }
+    if not is_back_out(analysis, branch, leads_to_win) { continue }
 
     room = back_out_room(analysis, branch)
     edit scene = scenes.get_or_insert(room, Scene { room })
@@ -174,12 +173,12 @@ fn add_back_outs(
 
 // Starting over after a win isn't trouble, and nor is leaving a game after only looking around, or
 // before making any move.
-fn is_back_out(analysis: Analysis, branch: Branch, leads_to_win: [Bool], has_won: [Bool]) -> Bool {
+fn is_back_out(analysis: Analysis, branch: Branch, leads_to_win: [Bool]) -> Bool {
   has_tried = branch.points.any(
     id => analysis.session.history.points[id].is_move()
       and analysis.verdicts[id].outcome != :ignored
   )
-  has_tried and not leads_to_win[branch.tip()] and not has_won[branch.tip()]
+  has_tried and not leads_to_win[branch.tip()] and not analysis.has_won[branch.tip()]
 }
 
 // A move that was backed out of, such as a fatal one, may have ended anywhere, so the trouble is

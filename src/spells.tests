@@ -1,11 +1,12 @@
 import ./outcomes
 import ./progress
 import ./scripts { session_of }
+import ./wins
 
 fn spells_of(script: [Str], min_tries: MinTries = 2) -> List<Spell> {
   played = session_of(script)
   found = progress.find(played)
-  find(played, found, outcomes.judge(played, found), min_tries)
+  find(played, found, outcomes.judge(played, found, wins.has_won(played)), min_tries)
 }
 
 test "a spell runs through an undo, and takes in the time up to the move that ended it" {
