@@ -54,7 +54,7 @@ test "time after a win counts again only on a path without it" {
   expect at_door(script) == (:bypassed, none, [5], 1 + 8)
 }
 
-test "the start skips a puzzle, and so does an opening that the tester took up" {
+test "the start skips a puzzle, and so does an opening that the tester played from" {
   expect at_door(["start: Porch !open", "kick: Porch !open"]) == (:skipped, 1, [], 0)
   opening = ["start: Porch", "1 kick: Porch", "2 {each("restore old", "restart")}: Hall !open"]
   expect at_door(opening) == (:skipped, 3, [2], 3)

@@ -92,7 +92,7 @@ pub type History {
   claim every _, id in @slots { id < @points.size }
   claim if @last_jump is some(jump) { jump.origin < @points.size }
 
-// What has been played, and still stands.
+// What has been played, and not undone or left.
 pub spec fn History.played(self) -> [Int] { path(@points, @here) }
 
 // What had been played when the slot was last saved.

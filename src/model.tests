@@ -55,13 +55,13 @@ fn Game.is_played_from(self, opening: Int) -> Bool {
   })
 }
 
-fn Game.is_taken_up(self, opening: Int) -> Bool {
+fn Game.counts(self, opening: Int) -> Bool {
   twins = @rows().filter(row => not @at(row).input.is_move() and @at(row).state == @at(1).state)
   @is_played_from(opening) or (opening == 1 and twins.any(twin => @is_played_from(twin)))
 }
 
-fn Game.is_kept(self, move: Int) -> Bool {
-  if not @at(move).input.is_move() { return @is_taken_up(move) }
+fn Game.can_take_stars(self, move: Int) -> Bool {
+  if not @at(move).input.is_move() { return @counts(move) }
   if @at(move).ending() == :lost { return false }
   is_saved = @lines.any(line => line.input is :save(_) and line.before.has(move))
   @surviving().has(move) or @leads_to_win(move) or is_saved or not @is_backed_out(move)
@@ -75,7 +75,8 @@ fn Game.is_backed_out(self, move: Int) -> Bool {
 
 // Whether the row could earn a star for the fact, unless an earlier one has.
 fn Game.could_earn(self, row: Int, fact: Text) -> Bool {
-  @own_game(@at(row).after).filter(played => @at(played).state.has(fact)) == [row] and @is_kept(row)
+  @own_game(@at(row).after).filter(played => @at(played).state.has(fact)) == [row]
+    and @can_take_stars(row)
 }
 
 fn Game.news(self, row: Int) -> List<Text> {
@@ -111,7 +112,7 @@ fn Game.is_failed_try(self, number: Int) -> Bool {
     and not @is_ignored(number)
     and not @wins().has(number)
     and not @is_after_win(number)
-    and (not @is_kept(number) or @same_as(number) is not none)
+    and (not @can_take_stars(number) or @same_as(number) is not none)
 }
 
 fn Game.ends_spell(self, row: Int) -> Bool { @wins().has(row) or @brings_news(row) }
@@ -131,7 +132,11 @@ fn Game.branches(self) -> List<List<Int>> {
 
 fn Game.gave_up_in(self, move: Int) -> Text {
   if @at(move).ending() == :lost { return @typed_in(move) }
-  if @is_kept(move) or @same_as(move) is not none { @at(move).state[0] } else { @typed_in(move) }
+  if @can_take_stars(move) or @same_as(move) is not none {
+    @at(move).state[0]
+  } else {
+    @typed_in(move)
+  }
 }
 
 // The lines whose time belongs to these moves.

@@ -44,7 +44,7 @@ pub fn judge(session: Session, progress: Progress, has_won: [Bool]) -> List<Verd
 
   claim every id, verdict in result {
     if verdict.outcome == :backed_out {
-      not progress.is_kept[id] and session.history.points[id].ending() != :lost
+      not progress.can_take_stars[id] and session.history.points[id].ending() != :lost
     }
   }
 
@@ -82,7 +82,7 @@ fn outcome_of(
   if point.ending() == :lost { return :lost }
   if point.situation == points[point.parent].situation { return :no_change }
   if is_repeat { return :circle }
-  if progress.is_kept[id] { :old_ground } else { :backed_out }
+  if progress.can_take_stars[id] { :old_ground } else { :backed_out }
 }
 
 // Ignores the moves that made no change, if the list covers their commands.

@@ -85,7 +85,7 @@ pub fn replay(
       or history.played() == before.played()
   }
 
-  // A restart leaves no move standing.
+  // A restart leaves no move in the playthrough.
   claim if succeeds and action is :restart {
     every id in history.played() { not history.points[id].is_move() }
   }

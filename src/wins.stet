@@ -1,4 +1,4 @@
-// Finds where each point stands in relation to the moves that won the game.
+// Finds the points that come after a win, and those that lead to one.
 import ./history { Point, has_win, start, with_ancestors }
 import ./session { Session }
 
