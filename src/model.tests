@@ -7,13 +7,14 @@ import ./games {
 }
 import ./layout
 import ./log { Problem }
-import ./puzzle_report { LogRow, PuzzleReport, PuzzleTry }
+import ./puzzle_report { LogRow, PuzzleReport }
 import ./puzzles { Puzzle }
 import ./report { combine }
 import ./scenes { Scene }
 import ./scripts { session_of }
 import ./session { BadLine }
 import ./situations { Fact }
+import ./tries { CommonTry }
 
 fn Line.undoes_moves(self) -> Bool { @input.is_undo() and not @is_take_back }
 
@@ -291,7 +292,7 @@ test "the spells and the scenes match the model" (
     expect (spell.first_line, spell.last_line) == (numbers[0], last(numbers))
     expect spell.effort_ms == game.ms(numbers) and spell.scene == game.scene_of(numbers)
     alike = game.tries(numbers).group_by(move => game.try_key(move)).values()
-    expect spell.tries.map(tried => (tried.command, tried.room, tried.times))
+    expect spell.tries.map(tried => (tried.command, tried.room, Int(tried.times)))
       == alike.map(moves => (game.at(moves[0]).command(), game.typed_in(moves[0]), moves.size))
     ending = game.rows().first_where(row => numbers.has(row) and game.ends_spell(row))
     expect spell.ending?.line == ending
@@ -435,15 +436,15 @@ fn Game.row_for(self, name: Str, puzzle: Puzzle) -> LogRow {
 }
 
 // Takes the tries in the order typed, and puts each before the first that's less common.
-fn common_tries(games: [Game], puzzle: Puzzle) -> List<PuzzleTry> {
-  var typed = List<(Int, Int)>(), ranked = List<PuzzleTry>()
+fn common_tries(games: [Game], puzzle: Puzzle) -> List<CommonTry> {
+  var typed = List<(Int, Int)>(), ranked = List<CommonTry>()
   for index, game in games {
     typed.append(game.tries_at(puzzle).map(move => (index, move)))
   }
 
   for _, alike in typed.group_by(((log, move)) => games[log].try_key(move)) {
     (first_log, first_move) = alike[0]
-    total = PuzzleTry {
+    total = CommonTry {
       command: games[first_log].at(first_move).command(),
       room: games[first_log].typed_in(first_move),
       times: alike.size,

@@ -2,11 +2,10 @@
 import json { Json }
 import ./analysis { Analysis }
 import ./attempts { Status, follow, is_try_at, status_of, time_on }
-import ./history { PointId }
 import ./puzzles { Puzzle }
-import ./report { Try, try_at }
-import ./session { Milliseconds, Session }
+import ./session { Milliseconds }
 import ./situations { Fact }
+import ./tries { CommonTry, Try, number_keys }
 
 // How a puzzle went in one log.
 pub data LogRow {
@@ -21,8 +20,6 @@ pub data LogRow {
 // All that's kept of one log for one puzzle. `unseen` is what no state in that log has.
 pub data Finding { row: LogRow, tries: List<Try>, unseen: Set<Fact> }
 
-pub data PuzzleTry { command: Text, room: Text, times: Int, logs: Int }
-
 pub data PuzzleReport is Json {
   name: Text,
   effort_ms: Milliseconds,
@@ -34,7 +31,7 @@ pub data PuzzleReport is Json {
   unreached: Size,
   unseen: List<Fact>,
   logs: List<LogRow>,
-  tries: List<PuzzleTry>,
+  tries: List<CommonTry>,
 }
 
 // Whether the finding has the puzzle's status, time and number of failed tries in the log.
@@ -58,31 +55,17 @@ pub fn describe(name: Str, analysis: Analysis, puzzles: [Puzzle]) -> List<Findin
 
   // What's found for a puzzle depends on no other.
   claim every index, puzzle in puzzles {
-    identical(result[index], finding(name, analysis, group_tries(analysis), puzzle))
-  }
-
-  groups = group_tries(analysis)
-  puzzles.map(puzzle => finding(name, analysis, groups, puzzle))
-}
-
-// For each point that's a failed try, the first one with the same key. A key is slow to work out,
-// so that's done once, however many puzzles share the room.
-fn group_tries(analysis: Analysis) -> List<PointId> {
-  var firsts = Map<(Text, Text), PointId>(), groups = List<PointId>()
-  for id, verdict in analysis.verdicts {
-    groups.push(
-      if verdict.outcome.is_failed_try {
-        firsts.get_or_insert(try_at(analysis.session, id).key(), id)
-      } else {
-        id
-      }
+    identical(
+      result[index],
+      finding(name, analysis, number_keys(analysis.session, analysis.verdicts), puzzle),
     )
   }
 
-  groups
+  keys = number_keys(analysis.session, analysis.verdicts)
+  puzzles.map(puzzle => finding(name, analysis, keys, puzzle))
 }
 
-fn finding(name: Str, analysis: Analysis, groups: [PointId], puzzle: Puzzle) -> Finding {
+fn finding(name: Str, analysis: Analysis, keys: [Size], puzzle: Puzzle) -> Finding {
   claim shows_attempt(result, analysis, puzzle)
   claim result.row.effort_ms <= analysis.session.steps.sum(step => step.effort)
 
@@ -102,25 +85,12 @@ fn finding(name: Str, analysis: Analysis, groups: [PointId], puzzle: Puzzle) -> 
   }
 
   unseen = named_by(puzzle).filter(fact => session.situations.id_of(fact) is none)
-  Finding { row, tries: count_tries(session, groups, attempt.tries), unseen }
+  Finding { row, tries: tries.join(session, attempt.tries, id => keys[id]), unseen }
 }
 
 // The puzzle's rooms, and then its goal.
 fn named_by(puzzle: Puzzle) -> Set<Fact> {
   Set.of(puzzle.rooms.map(room => Fact.room(room)) + [puzzle.goal])
-}
-
-fn count_tries(session: Session, groups: [PointId], ids: [PointId]) -> List<Try> {
-  claim result.sum(tried => tried.times) == ids.size
-
-  var tries = Map<PointId, Try>()
-  for index, id in ids {
-    invariant tries.values().sum(tried => tried.times) == index
-
-    tries.get_or_insert_by(groups[id], () => try_at(session, id)).times += 1
-  }
-
-  tries.values()
 }
 
 // `logs` has what `describe` returned for each log. The most troublesome puzzle comes first.
@@ -168,27 +138,15 @@ fn sum_up(puzzle: Puzzle, findings: [Finding]) -> PuzzleReport {
     unreached: rows.count(row => row.status is :unreached),
     unseen: named_by(puzzle).keys().filter(fact => findings.all(found => found.unseen.has(fact))),
     logs: rows.filter(row => row.status is not :unreached),
-    tries: join_tries(findings),
+    tries: common_tries(findings),
   }
 }
 
-fn join_tries(findings: [Finding]) -> List<PuzzleTry> {
+// Those in the most logs come first, then those typed most often, then those typed first.
+fn common_tries(findings: [Finding]) -> List<CommonTry> {
   claim result.sum(total => total.times) == times_tried(findings)
 
-  var totals = Map<(Text, Text), PuzzleTry>()
-  for log, found in findings {
-    invariant totals.values().sum(total => total.times) == times_tried(findings[..log])
-
-    for index, tried in found.tries {
-      invariant totals.values().sum(total => total.times)
-        == times_tried(findings[..log]) + found.tries[..index].sum(each => each.times)
-
-      first = PuzzleTry { command: tried.command, room: tried.room, times: 0, logs: 0 }
-      edit total = totals.get_or_insert(tried.key(), first)
-      total.times += tried.times
-      total.logs += 1
-    }
-  }
-
-  totals.values().sorted_by(total => (-total.logs, -total.times))
+  var totals = tries.join_logs(findings.flat_map(found => found.tries))
+  totals.sort_by(total => (-total.logs, -total.times))
+  totals
 }

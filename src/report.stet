@@ -2,7 +2,6 @@
 part proofs/report
 
 import json { Json }
-import unicode
 import ./analysis { Analysis }
 import ./branches { Branch, Exit, appearances }
 import ./efforts { effort_on }
@@ -12,6 +11,7 @@ import ./scenes { Scene, lost_by_step, time_lost, time_lost_in }
 import ./session { Milliseconds, Session }
 import ./situations { Fact }
 import ./spells { Spell }
+import ./tries { Try }
 import ./wins
 
 pub type PointKind = start | move | restart | outside_save
@@ -37,20 +37,6 @@ pub data BranchReport {
   exit_line: Int,
   effort_ms: Milliseconds,
   rows: List<Row>,
-}
-
-// One command that was tried in one room, as it was first typed.
-pub data Try { command: Text, room: Text, times: Int }
-
-// Tries are joined if they were typed in one room, and differ only in case or spacing.
-pub fn Try.key(self) -> (Text, Text) {
-  (unicode.name_key(unicode.words(@command).join(" ")), @room)
-}
-
-// The move to a point, as a try that hasn't been counted yet.
-pub fn try_at(session: Session, id: PointId) -> Try {
-  :move(move) = session.history.points[id].cause else panic("only a move is a try")
-  Try { command: move.command, room: session.room_before(id), times: 0 }
 }
 
 pub data SpellReport {
@@ -200,18 +186,12 @@ fn describe_spell(analysis: Analysis, spell: Spell) -> SpellReport {
   claim shows_spell(analysis.session, result, spell)
 
   session = analysis.session
-  var tries = Map<(Text, Text), Try>()
-  for id in spell.tries {
-    first = try_at(session, id)
-    tries.get_or_insert(first.key(), first).times += 1
-  }
-
   SpellReport {
     scene: spell.scene,
     first_line: session.steps[spell.first_step].line_number,
     last_line: session.steps[spell.end_step - 1].line_number,
     effort_ms: spell.effort,
-    tries: tries.values(),
+    tries: tries.join(session, spell.tries, id => tries.key_at(session, id)),
     ending: spell.ending.map(id => row(analysis, id)),
   }
 }
