@@ -1,5 +1,6 @@
 // Follows one puzzle through one log. Unlike a spell, it stays open whatever else the tester finds,
-// until a move brings its goal or an opening takes the star for that.
+// until its closing: the move that solves it by bringing its goal, or the opening that skips it by
+// taking the star for that.
 import ./analysis { Analysis, analyze }
 import ./history { PointId, has_win }
 import ./ignoring { IgnoreList }
@@ -11,7 +12,7 @@ pub type Status = solved | skipped | unreached | bypassed | unsolved
 
 pub data Attempt {
   status: Status,
-  closed_by: PointId?,  // the move that solved it, or the opening that skipped it
+  closing: PointId?,  // none if it was neither solved nor skipped
   tries: List<PointId>,
   effort: Milliseconds,
 }
@@ -145,7 +146,7 @@ pub fn follow(analysis: Analysis, puzzle: Puzzle) -> Attempt {
   spec steps = analysis.session.steps
 
   claim result.status == status_of(analysis, puzzle)
-  claim is_first_to_close(analysis, puzzle, result.closed_by)
+  claim is_first_to_close(analysis, puzzle, result.closing)
 
   // Each of its failed tries counts once, and no other move.
   claim every id: PointId {
@@ -167,99 +168,33 @@ pub fn follow(analysis: Analysis, puzzle: Puzzle) -> Attempt {
   // A puzzle never takes more time than the tester spent.
   claim result.effort <= steps.sum(step => step.effort)
 
-  // Nothing after its solution is counted.
-  claim if result.closed_by is some(closing) {
-    solved_on = analysis.line_of(closing)
-    (every id in result.tries { analysis.line_of(id) <= solved_on })
+  // Nothing after its closing is counted.
+  claim if result.closing is some(closing) {
+    closing_line = analysis.line_of(closing)
+    (every id in result.tries { analysis.line_of(id) <= closing_line })
       and result.effort
-        <= steps.sum(step => if step.line_number <= solved_on { step.effort } else { 0 })
+        <= steps.sum(step => if step.line_number <= closing_line { step.effort } else { 0 })
   }
 
   // The report has no row for a log that didn't reach it, and that hides nothing.
   claim if result.status is :unreached { result.tries.is_empty() and result.effort == 0 }
 
   session = analysis.session
-  closed_by = find_closing(analysis, puzzle)
-  last_line = closed_by.map(id => analysis.line_of(id))
+  closing = find_closing(analysis, puzzle)
   is_inside = points_in_rooms(session, puzzle)
+  prove has_reached(session, is_inside) == is_reached(session, puzzle)
+  status = find_status(session, closing, is_inside)
+  if status is :unreached { return Attempt { status, closing, tries: [], effort: 0 } }
+
+  closing_line = closing.map(id => analysis.line_of(id))
   prove every line: Int {
-    is_open(line, last_line) == is_open_on(analysis, puzzle, line)
+    is_open(line, closing_line) == is_open_on(analysis, puzzle, line)
   }
 
-  is_try = List.filled_by(is_inside.size, id => {
-    point = session.history.points[id]
-    analysis.verdicts[id].outcome.is_failed_try
-      and is_inside[point.parent]
-      and is_open(point.line_number, last_line)
-      and closed_by != id
-  })
-
+  is_try = find_tries(analysis, is_inside, closing, closing_line)
   prove every id, is_marked in is_try { is_marked == is_try_at(analysis, puzzle, id) }
-  was_reached = reaches(session, is_inside)
-  prove was_reached == is_reached(session, puzzle)
-  prove was_reached or not is_try.has(true)
-  status = find_status(session, closed_by, was_reached)
-  effort = if status is :unreached { 0 } else { time_spent(analysis, is_inside, is_try, last_line) }
-  Attempt { status, closed_by, tries: marked(is_try), effort }
-}
-
-fn points_in_rooms(session: Session, puzzle: Puzzle) -> List<Bool> {
-  claim result.size == session.history.points.size
-  claim every id, is_inside in result { is_inside == is_in_rooms(session, puzzle, id) }
-
-  rooms = Set.of(puzzle.rooms)
-  List.filled_by(session.history.points.size, id => rooms.has(session.situation_at(id).room))
-}
-
-fn marked(marks: [Bool]) -> List<PointId> {
-  claim every id: PointId { result.count_of(id) == Int(marks.get(id) == true) }
-  claim result.size == range_list(0, marks.size).count(id => marks[id])
-
-  var ids = List<PointId>()
-  for id, is_marked in marks {
-    if is_marked { ids.push(id) }
-  }
-
-  ids
-}
-
-// A failed try can end outside the puzzle's rooms, and getting back from it is the puzzle's time.
-fn time_spent(
-  analysis: Analysis,
-  is_inside: [Bool],
-  is_try: [Bool],
-  last_line: Int?,
-) -> Milliseconds {
-  analysis.session.steps.sum(step => {
-    is_at_puzzle = is_inside[step.origin]
-      or (is_try[step.origin] and step.action is :undo | :restore(_) | :restart)
-    counts =
-      is_at_puzzle and not analysis.has_won[step.origin] and is_open(step.line_number, last_line)
-    if counts { step.effort } else { 0 }
-  })
-}
-
-fn find_status(session: Session, closed_by: PointId?, was_reached: Bool) -> Status {
-  points = session.history.points
-  if closed_by is some(id) {
-    return if points[id].is_move() { :solved } else { :skipped }
-  }
-
-  if not was_reached { return :unreached }
-  if points.any(point => point.ending() == :won) { :bypassed } else { :unsolved }
-}
-
-// Standing in a room isn't enough, since a tester who resumes a game has to begin somewhere.
-fn reaches(session: Session, is_inside: [Bool]) -> Bool {
-  for id, point in session.history.points {
-    if point.is_move() and (is_inside[point.parent] or is_inside[id]) { return true }
-  }
-
-  is_inside[session.history.here]
-}
-
-fn is_open(line_number: Int, last_line: Int?) -> Bool {
-  line_number <= (last_line else line_number)
+  effort = time_spent(analysis, is_inside, is_try, closing_line)
+  Attempt { status, closing, tries: marked(is_try), effort }
 }
 
 fn find_closing(analysis: Analysis, puzzle: Puzzle) -> PointId? {
@@ -282,4 +217,81 @@ fn find_closing(analysis: Analysis, puzzle: Puzzle) -> PointId? {
   }
 
   none
+}
+
+// A puzzle is open through the line that closes it, and to the end of the log if none does.
+fn is_open(line_number: Int, closing_line: Int?) -> Bool {
+  if closing_line is some(last) { line_number <= last } else { true }
+}
+
+fn points_in_rooms(session: Session, puzzle: Puzzle) -> List<Bool> {
+  claim result.size == session.history.points.size
+  claim every id, is_inside in result { is_inside == is_in_rooms(session, puzzle, id) }
+
+  rooms = Set.of(puzzle.rooms)
+  List.filled_by(session.history.points.size, id => rooms.has(session.situation_at(id).room))
+}
+
+// For each point, whether it's one of the puzzle's failed tries. The solution is typed while the
+// puzzle is still open, and may have been backed out of, but it isn't one.
+fn find_tries(
+  analysis: Analysis,
+  is_inside: [Bool],
+  closing: PointId?,
+  closing_line: Int?,
+) -> List<Bool> {
+  List.filled_by(is_inside.size, id => {
+    point = analysis.session.history.points[id]
+    analysis.verdicts[id].outcome.is_failed_try
+      and is_inside[point.parent]
+      and is_open(point.line_number, closing_line)
+      and closing != id
+  })
+}
+
+fn find_status(session: Session, closing: PointId?, is_inside: [Bool]) -> Status {
+  points = session.history.points
+  if closing is some(id) {
+    return if points[id].is_move() { :solved } else { :skipped }
+  }
+
+  if not has_reached(session, is_inside) { return :unreached }
+  if points.any(point => point.ending() == :won) { :bypassed } else { :unsolved }
+}
+
+// Standing in a room isn't enough, since a tester who resumes a game has to begin somewhere.
+fn has_reached(session: Session, is_inside: [Bool]) -> Bool {
+  for id, point in session.history.points {
+    if point.is_move() and (is_inside[point.parent] or is_inside[id]) { return true }
+  }
+
+  is_inside[session.history.here]
+}
+
+// A failed try can end outside the puzzle's rooms, and getting back from it is the puzzle's time.
+fn time_spent(
+  analysis: Analysis,
+  is_inside: [Bool],
+  is_try: [Bool],
+  closing_line: Int?,
+) -> Milliseconds {
+  analysis.session.steps.sum(step => {
+    is_at_puzzle = is_inside[step.origin]
+      or (is_try[step.origin] and step.action is :undo | :restore(_) | :restart)
+    counts =
+      is_at_puzzle and not analysis.has_won[step.origin] and is_open(step.line_number, closing_line)
+    if counts { step.effort } else { 0 }
+  })
+}
+
+fn marked(marks: [Bool]) -> List<PointId> {
+  claim every id: PointId { result.count_of(id) == Int(marks.get(id) == true) }
+  claim result.size == range_list(0, marks.size).count(id => marks[id])
+
+  var ids = List<PointId>()
+  for id, is_marked in marks {
+    if is_marked { ids.push(id) }
+  }
+
+  ids
 }

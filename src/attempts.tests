@@ -6,7 +6,7 @@ fn at_door(script: [Str]) -> (Status, Int?, List<Int>, Int) {
   found = analyze(session_of(script), 3)
   attempt = follow(found, Puzzle { name: "Door", rooms: ["Porch", "Porch"], goal: :flag("open") })
   lines = attempt.tries.map(id => found.line_of(id))
-  (attempt.status, attempt.closed_by.map(id => found.line_of(id)), lines, attempt.effort / 1000)
+  (attempt.status, attempt.closing.map(id => found.line_of(id)), lines, attempt.effort / 1000)
 }
 
 test "a puzzle stays open through other discoveries, and counts only what's done in its rooms" {

@@ -418,7 +418,7 @@ test "a puzzle's status, failed tries and time match the model" (
   found = game.analysis(false, min_tries)
   actual = follow(found, puzzle)
   expect actual.status == game.status(puzzle)
-  expect actual.closed_by.map(id => found.line_of(id)) == game.closing_line(puzzle)
+  expect actual.closing.map(id => found.line_of(id)) == game.closing_line(puzzle)
   expect actual.tries.map(id => found.line_of(id)) == game.tries_at(puzzle)
   expect actual.effort == game.ms_at(puzzle)
 }

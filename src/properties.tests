@@ -159,5 +159,5 @@ test "ignoring commands changes no other move, no spell's lines and no puzzle's 
 
   puzzle = puzzle_of("Door", rooms, goal)
   (was, now) = (follow(plain.analysis(false, 1), puzzle), follow(quiet.analysis(false, 1), puzzle))
-  expect (now.status, now.closed_by, now.effort) == (was.status, was.closed_by, was.effort)
+  expect (now.status, now.closing, now.effort) == (was.status, was.closing, was.effort)
 }

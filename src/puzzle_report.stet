@@ -76,8 +76,8 @@ fn finding(name: Str, analysis: Analysis, keys: [Size], puzzle: Puzzle) -> Findi
     status: attempt.status,
     effort_ms: attempt.effort,
     failed_tries: attempt.tries.size,
-    line: attempt.closed_by.map(id => analysis.line_of(id)),
-    command: if attempt.closed_by is some(id) and session.history.points[id].cause is :move(move) {
+    line: attempt.closing.map(id => analysis.line_of(id)),
+    command: if attempt.closing is some(id) and session.history.points[id].cause is :move(move) {
       move.command
     } else {
       none
