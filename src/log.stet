@@ -1,35 +1,13 @@
 // Reads one line of a test log. README.md describes the format.
 import json { Json }
 import ./history { Ending, Move }
+import ./refusals { Problem }
 import ./situations { State }
 
 pub type Action = start | move(Move) | save(slot: Text) | restore(slot: Text) | undo | restart
 
 // `state` is the situation after the action.
 pub data Record { at: Moment, action: Action, state: State? }
-
-pub type Problem =
-  | malformed(Text)
-  | missing(field: Text)
-  | no_start
-  | second_start
-  | time_runs_backward
-  | unknown_slot(Text)
-  | contradicts(line_number: Int)
-  | undo_leads_nowhere
-
-pub fn Problem.message(self) -> Text {
-  match self {
-    :malformed(reason) => reason
-    :missing(field) => "this event needs a \"{field}\""
-    :no_start => "a log has to begin with a \"start\" event"
-    :second_start => "only the first event can be a \"start\"; later ones are a \"restart\""
-    :time_runs_backward => "the time is earlier than on the line before"
-    :unknown_slot(slot) => "this log hasn't saved \"{slot}\", so restoring it needs a \"state\""
-    :contradicts(line_number) => "the state should be the same as on line {line_number}"
-    :undo_leads_nowhere => "undoing moves can't lead to this state"
-  }
-}
 
 pub const byte_order_mark = "\u{feff}"
 

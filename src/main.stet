@@ -6,10 +6,11 @@ import system
 import ./analysis { Analysis }
 import ./ignoring { IgnoreList }
 import ./layout
-import ./puzzle_report { Finding }
+import ./puzzle_report
 import ./puzzles
+import ./refusals { BadLine }
 import ./report
-import ./session
+import ./session { Milliseconds, Session }
 import ./spells
 
 type Logs = List<cli.FileOrDash> where it.size > 0, "name at least one log, or - for standard input"
@@ -40,38 +41,64 @@ fn complain(exit_code: u8, message: Str) -> u8 {
   io.report(exit_code, "playthroughs: {system.unquoted_line(message)}")
 }
 
-fn refuse(file: cli.FileOrDash, line_number: Int, message: Str) -> u8 {
-  complain(bad_input, "{file.text()}:{line_number}: {message}")
-}
+// A file was refused, and the complaint about it has been made.
+type Refused { exit_code: u8 }
 
-fn read_log(file: cli.FileOrDash, options: Options) -> Analysis {
-  source = io.reader_or_stdin(file.path()).read_all()
-  played = session.read(source, options.max_gap.map(gap => Size(gap.ms())))
-  ignored = options.ignore.map(words => IgnoreList.of(words)) else IgnoreList.empty()
-  analysis.analyze(played, options.min_tries, ignored)
-}
-
-// Passes on each good log with its name, complains of the others, and returns an exit code. Unless
-// that's 0, there can be no report, since it would leave out a log or have too much time.
-fn read_logs(options: Options, handle: fn(Str, Analysis)) -> u8 {
-  var exit_code: u8 = 0
-  var total_ms: i128 = 0  // Some 30,000 logs with bad clocks would overflow an Int.
-  for file in options.logs {
-    found = read_log(file, options) catch e {
-      exit_code = max(exit_code, match e {
-        session.BadLine(bad) => refuse(file, bad.line_number, bad.problem.message())
-        io.Error(reason) => complain(unreadable, "{reason}")
-      })
-
-      continue
+fn read_file<T: Owned>(file: cli.FileOrDash, parse: fn([u8]) -> T fails BadLine) -> T {
+  parse(io.reader_or_stdin(file.path()).read_all()) catch e {
+    exit_code = match e {
+      BadLine(bad) =>
+        complain(bad_input, "{file.text()}:{bad.line_number}: {bad.problem.message()}")
+      io.Error(reason) => complain(unreadable, "{reason}")
     }
 
-    total_ms += found.session.steps.sum(step => step.effort)
-    handle(file.text(), found)
+    fail Refused { exit_code }
+  }
+}
+
+// Reads logs one at a time, and carries on past a bad one so that each is named.
+type LogReader {
+  max_gap: Milliseconds?,
+  exit_code: u8 = 0,   // the worst of the logs that were refused
+  total_ms: i128 = 0,  // Some 30,000 logs with bad clocks would overflow an Int.
+}
+
+fn LogReader.new(options: Options) -> LogReader {
+  LogReader { max_gap: options.max_gap.map(gap => Size(gap.ms())) }
+}
+
+// Returns none for a log that's refused.
+fn LogReader.read(edit self, file: cli.FileOrDash) -> Session? {
+  played = read_file(file, source => session.read(source, @max_gap)) catch refused {
+    @exit_code = max(@exit_code, refused.exit_code)
+    return none
   }
 
-  if exit_code != 0 or total_ms <= max_hours * ms_per_hour { return exit_code }
+  @total_ms += played.steps.sum(step => step.effort)
+  played
+}
+
+// Returns an exit code. Unless that's 0, there can be no report, since it would leave out a log or
+// have too much time.
+fn LogReader.finish(self) -> u8 {
+  if @exit_code != 0 { @exit_code } else { check_total_time(@total_ms) }
+}
+
+fn check_total_time(total_ms: i128) -> u8 {
+  if total_ms <= max_hours * ms_per_hour { return 0 }
   complain(bad_input, "too much time: the logs add up to more than {max_hours.with_commas()} hours")
+}
+
+// Makes every complaint that a report on the logs would, and returns the exit code.
+fn check_logs(options: Options) -> u8 {
+  var reader = LogReader.new(options)
+  for file in options.logs { _ = reader.read(file) }
+  reader.finish()
+}
+
+fn analyze(take played: Session, options: Options) -> Analysis {
+  ignored = options.ignore.map(words => IgnoreList.of(words)) else IgnoreList.empty()
+  analysis.analyze(played, options.min_tries, ignored)
 }
 
 fn render(whole: report.Report, options: Options) -> Text {
@@ -91,27 +118,26 @@ fn print(output: Str) -> u8 {
 }
 
 fn report_on_logs(options: Options) -> u8 {
-  var logs = List<report.LogReport>()
-  exit_code = read_logs(options, (name, found) => logs.push(report.describe(name, found)))
+  var reader = LogReader.new(options)
+  logs = options.logs.filter_map(
+    file => report.describe(file.text(), analyze(try reader.read(file), options))
+  )
+  exit_code = reader.finish()
   if exit_code != 0 { return exit_code }
 
   print(render(report.combine(logs), options))
 }
 
-fn report_on_puzzles(file: cli.FileOrDash, options: Options) -> u8 {
-  listed = puzzles.read(io.reader_or_stdin(file.path()).read_all()) catch e {
-    refusal = match e {
-      puzzles.BadLine(bad) => refuse(file, bad.line_number, bad.problem.message())
-      io.Error(reason) => complain(unreadable, "{reason}")
-    }
-
-    // Any bad logs are named too.
-    return max(refusal, read_logs(options, (_, _) => {}))
+fn report_on_puzzles(puzzles_file: cli.FileOrDash, options: Options) -> u8 {
+  listed = read_file(puzzles_file, source => puzzles.read(source)) catch refused {
+    return max(refused.exit_code, check_logs(options))
   }
 
-  var logs = List<List<Finding>>()
-  exit_code =
-    read_logs(options, (name, found) => logs.push(puzzle_report.describe(name, found, listed)))
+  var reader = LogReader.new(options)
+  logs = options.logs.filter_map(
+    file => puzzle_report.describe(file.text(), analyze(try reader.read(file), options), listed)
+  )
+  exit_code = reader.finish()
   if exit_code != 0 { return exit_code }
 
   ranked = puzzle_report.combine(listed, logs)

@@ -6,13 +6,12 @@ import ./games {
   word_for,
 }
 import ./layout
-import ./log { Problem }
 import ./puzzle_report { LogRow, PuzzleReport }
 import ./puzzles { Puzzle }
+import ./refusals { BadLine, Problem }
 import ./report { combine }
 import ./scenes { Scene }
 import ./scripts { session_of }
-import ./session { BadLine }
 import ./situations { Fact }
 import ./tries { CommonTry }
 

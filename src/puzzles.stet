@@ -1,30 +1,10 @@
 // Reads the writer's list of puzzles. README.md describes the format.
 import json { Json }
 import ./log
+import ./refusals { BadLine, Problem }
 import ./situations { Fact }
 
 pub data Puzzle { name: Text, rooms: List<Text>, goal: Fact }
-
-pub type Problem =
-  | malformed(Text)
-  | empty_name
-  | repeated_name(line_number: Int)
-  | no_rooms
-  | bad_goal
-  | no_puzzles
-
-pub fn Problem.message(self) -> Text {
-  match self {
-    :malformed(reason) => reason
-    :empty_name => "a puzzle's name can't be empty"
-    :repeated_name(line_number) => "the puzzle on line {line_number} already has this name"
-    :no_rooms => "a puzzle needs at least one room"
-    :bad_goal => "a goal has to be exactly one \"room\", \"item\" or \"flag\""
-    :no_puzzles => "there are no puzzles"
-  }
-}
-
-pub data BadLine { line_number: Int, problem: Problem }
 
 pub fn read(source: [u8]) -> List<Puzzle> {
   var puzzles = List<Puzzle>(), named_on = Map<Text, Int>(), line_number = 0

@@ -1,6 +1,7 @@
 // What each action in a log does to the history.
 import ./history { History, Jump, Point, start }
-import ./log { Action, Problem }
+import ./log { Action }
+import ./refusals { Problem }
 import ./situations { SituationId }
 
 // Whether taking back moves, and nothing else, can lead from `tip` to a point in the situation.

@@ -1,6 +1,7 @@
 // A whole log, replayed: its tree, and what the tester did in the order that they did it.
 import ./history { History, Jump, PointId, own_path, start }
-import ./log { Action, Problem, Record, byte_order_mark }
+import ./log { Action, Record, byte_order_mark }
+import ./refusals { BadLine, Problem }
 import ./replay { replay }
 import ./situations { Situation, Situations, same_id_if_same }
 
@@ -173,8 +174,6 @@ proof fn same_state_is_recognized(session: Session, a: Int, b: Int) {
     )
   }
 }
-
-pub data BadLine { line_number: Int, problem: Problem }
 
 spec fn are_read_as(lines: [[u8]], records: [Record]) -> Bool {
   line = lines.last() else return records.is_empty()
