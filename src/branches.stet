@@ -2,7 +2,7 @@
 // left for good at one time, by a restore, a restart, an undo that took one of those back, or one
 // or more other undos in a row.
 import ./efforts { are_efforts, effort_on, effort_on_join, efforts_sum }
-import ./history { Point, PointId, includes_parents, is_tree, path, start }
+import ./history { Point, PointId, includes_parents, is_tree, path_from_start, start }
 import ./session { Milliseconds, Session, Step, position }
 
 pub type Exit = undo | restore(slot: Text) | restart

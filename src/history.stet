@@ -35,31 +35,31 @@ pub spec fn includes_parents(points: [Point], marks: [Bool]) -> Bool {
 }
 
 // The points that lead from the start to `tip`, including both.
-pub spec fn path(points: [Point], tip: Int) -> [Int] {
+pub spec fn path_from_start(points: [Point], tip: Int) -> [Int] {
   claim result.size > 0 and result[0] == start
   claim if is_tree(points) and 0 <= tip < points.size { result[result.size - 1] == tip }
   claim every id in result { id == start or start < id <= tip }
   decreases max(tip, 0)
 
   if not 0 < tip < points.size or points[tip].parent >= tip { return [start] }
-  path(points, points[tip].parent) + [tip]
+  path_from_start(points, points[tip].parent) + [tip]
 }
 
-// The end of that path, from its last opening on. Another opening hangs from the start, but the
-// tester didn't get there from the start.
-pub spec fn own_path(points: [Point], tip: Int) -> [Int] {
+// The end of that path, from its last opening on, which README.md calls a move's own path. Another
+// opening hangs from the start, but the tester didn't get there from the start.
+pub spec fn path_from_opening(points: [Point], tip: Int) -> [Int] {
   claim result.size > 0 and result[result.size - 1] == tip
   claim every id in result { id == tip or 0 <= id < tip }
   decreases max(tip, 0)
 
   point = points.get(tip) else return [tip]
   if not point.is_move() or point.parent >= tip { return [tip] }
-  own_path(points, point.parent) + [tip]
+  path_from_opening(points, point.parent) + [tip]
 }
 
 // Whether a move won the game at `tip`, or earlier on its path.
 pub spec fn has_win(points: [Point], tip: Int) -> Bool {
-  any id in path(points, tip) { points.get(id)?.ending() == :won }
+  any id in path_from_start(points, tip) { points.get(id)?.ending() == :won }
 }
 
 // Marks the points that lead to a marked one, too.
@@ -93,11 +93,11 @@ pub type History {
   claim if @last_jump is some(jump) { jump.origin < @points.size }
 
 // What has been played, and not undone or left.
-pub spec fn History.played(self) -> [Int] { path(@points, @here) }
+pub spec fn History.played(self) -> [Int] { path_from_start(@points, @here) }
 
 // What had been played when the slot was last saved.
 pub spec fn History.held(self, slot: Text) -> [Int] {
-  if @slots.get(slot) is some(id) { path(@points, id) } else { [] }
+  if @slots.get(slot) is some(id) { path_from_start(@points, id) } else { [] }
 }
 
 pub fn History.new(situation: SituationId, line_number: Int) -> History {
@@ -113,7 +113,7 @@ pub fn History.situation(self) -> SituationId { @points[@here].situation }
 pub fn History.grow(edit self, take point: Point) {
   require point.parent < @points.size
   claim @points == old @points + [old point]
-  claim @played() == path(old @points, (old point).parent) + [old @points.size]
+  claim @played() == path_from_start(old @points, (old point).parent) + [old @points.size]
   claim every slot: Text { @held(slot) == (old self).held(slot) }
 
   @here = @points.size
@@ -174,7 +174,7 @@ pub fn History.surviving(self) -> List<PointId> {
 
   var backward = List<PointId>(), id = @here
   while id != start {
-    invariant path(@points, id) + backward.reversed() == @played()
+    invariant path_from_start(@points, id) + backward.reversed() == @played()
 
     backward.push(id)
     id = @points[id].parent
@@ -202,7 +202,10 @@ pub fn History.survivors(self) -> List<Bool> {
 
 proof fn path_has_parents(points: [Point], tip: Int) {
   require is_tree(points), 0 <= tip < points.size
-  claim every id in path(points, tip) { path(points, tip).has(points[id].parent) }
+  claim every id in path_from_start(points, tip) {
+    path_from_start(points, tip).has(points[id].parent)
+  }
+
   decreases tip
 
   if tip != start { path_has_parents(points, points[tip].parent) }

@@ -1,5 +1,5 @@
 // Finds what each point brought to its own path: the facts that no earlier state on that path held.
-import ./history { Point, PointId, is_tree, own_path }
+import ./history { Point, PointId, is_tree, path_from_opening }
 import ./situations { FactId, Situation }
 
 spec fn holds(points: [Point], situations: [Situation], id: Int, fact: FactId) -> Bool {
@@ -11,7 +11,9 @@ spec fn holds(points: [Point], situations: [Situation], id: Int, fact: FactId) -
 // Whether a point before `tip` on its own path holds the fact.
 spec fn was_held(points: [Point], situations: [Situation], tip: Int, fact: FactId) -> Bool {
   claim if is_tree(points) and 0 <= tip < points.size {
-    result == any id in own_path(points, tip) { id != tip and holds(points, situations, id, fact) }
+    result == any id in path_from_opening(points, tip) {
+      id != tip and holds(points, situations, id, fact)
+    }
   }
 
   decreases max(tip, 0)
@@ -56,7 +58,8 @@ pub fn brought_by_point(points: [Point], situations: [Situation]) -> List<List<F
       }
 
       invariant every id in 0..points.size {
-        if own_path(points, here).has(id) or not is_ahead(points, unvisited, opening + 1, id) {
+        if path_from_opening(points, here).has(id)
+            or not is_ahead(points, unvisited, opening + 1, id) {
           every fact: FactId {
             brought[id].has(fact) == brings(points, situations, id, fact)
           }
@@ -66,7 +69,7 @@ pub fn brought_by_point(points: [Point], situations: [Situation]) -> List<List<F
       // The walk leaves a point only when it has been to all of its children.
       invariant every id in 0..points.size {
         unvisited[id].is_empty()
-          or own_path(points, here).has(id)
+          or path_from_opening(points, here).has(id)
           or is_ahead(points, unvisited, opening + 1, id)
       }
 

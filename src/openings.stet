@@ -1,7 +1,7 @@
 // Decides which openings count. An opening is the start, a save from before the log, or a restart
 // in another state. It counts if the tester played from it, and not if they only looked at it, as
 // they would at a wrong slot or an autosave.
-import ./history { Point, PointId, is_tree, own_path, start }
+import ./history { Point, PointId, is_tree, path_from_opening, start }
 import ./milestones { is_milestone }
 import ./session { Session }
 
@@ -15,7 +15,7 @@ spec fn is_play(session: Session, id: Int) -> Bool {
 // Whether play at the point is play from the opening. Play from another opening is also play from
 // the start if the two have the very same situation.
 spec fn is_from(points: [Point], id: Int, opening: Int) -> Bool {
-  own = own_path(points, id)[0]
+  own = path_from_opening(points, id)[0]
   own == opening
     or (opening == start and points.get(own)?.situation == points.get(start)?.situation)
 }
@@ -53,7 +53,7 @@ pub fn find_counting(session: Session) -> List<Bool> {
 fn opening_by_point(points: [Point]) -> List<PointId> {
   proved require is_tree(points)
   claim result.size == points.size
-  claim every id, opening in result { opening == own_path(points, id)[0] }
+  claim every id, opening in result { opening == path_from_opening(points, id)[0] }
 
   var openings = List<PointId>()
   for id, point in points {

@@ -2,7 +2,7 @@
 // flag, of the points that can take one: the openings that count, and the moves that stand and
 // didn't lose the game. A move that takes a star is progress. A new situation isn't enough, or
 // carrying each new thing around the same rooms would be progress.
-import ./history { own_path, start }
+import ./history { path_from_opening, start }
 import ./novelty { brings, brought_by_point }
 import ./openings
 import ./session { Session, circles_are_recognized }
@@ -20,7 +20,7 @@ pub fn find(session: Session) -> Progress {
   // A point discovers something only if that was missing all the way from its opening. So walking
   // in a circle, or back over old ground, is never progress.
   claim every id in 0..points.size {
-    every earlier in own_path(points, id) {
+    every earlier in path_from_opening(points, id) {
       every fact in result.discoveries[id] {
         earlier == id or not session.situations.all[points[earlier].situation].facts.has(fact)
       }
@@ -28,7 +28,7 @@ pub fn find(session: Session) -> Progress {
   }
 
   claim every id in 0..points.size {
-    every earlier in own_path(points, id) {
+    every earlier in path_from_opening(points, id) {
       if earlier != id and points[earlier].situation == points[id].situation {
         result.discoveries[id].is_empty()
       }

@@ -5,7 +5,7 @@ import json { Json }
 import ./analysis { Analysis }
 import ./branches { Branch, Exit, appearances }
 import ./efforts { effort_on }
-import ./history { Point, PointId, is_tree, path, start }
+import ./history { Point, PointId, is_tree, path_from_start, start }
 import ./outcomes { Outcome }
 import ./scenes { Scene, lost_by_step, time_lost, time_lost_in }
 import ./session { Milliseconds, Session }

@@ -1,5 +1,5 @@
 // A whole log, replayed: its tree, and what the tester did in the order that they did it.
-import ./history { History, Jump, PointId, own_path, start }
+import ./history { History, Jump, PointId, path_from_opening, start }
 import ./log { Action, Record, byte_order_mark }
 import ./refusals { BadLine, Problem }
 import ./replay { replay }
@@ -131,7 +131,7 @@ pub spec fn Session.is_circle(self, id: Int) -> Bool {
     any b in 0..@records.size {
       position(@steps, b) == id
         and position(@steps, a) != id
-        and own_path(@history.points, id).has(position(@steps, a))
+        and path_from_opening(@history.points, id).has(position(@steps, a))
         and @has_same_state(a, b)
     }
   }
@@ -141,7 +141,7 @@ pub proof fn circles_are_recognized(session: Session) {
   spec points = session.history.points
   claim every id in 0..points.size {
     if session.is_circle(id) {
-      any earlier in own_path(points, id) {
+      any earlier in path_from_opening(points, id) {
         earlier != id and points[earlier].situation == points[id].situation
       }
     }

@@ -1,6 +1,8 @@
 // Decides which moves stand. A move stands unless the tester backed out of it, so one on an
 // abandoned branch can stand too.
-import ./history { Point, PointId, includes_parents, is_tree, path, start, with_ancestors }
+import ./history {
+  Point, PointId, includes_parents, is_tree, path_from_start, start, with_ancestors,
+}
 import ./milestones
 import ./session { Session }
 
@@ -37,7 +39,7 @@ fn left_standing(session: Session) -> List<PointId> {
 
 proof fn path_is_marked(points: [Point], marks: [Bool], tip: Int) {
   require is_tree(points), includes_parents(points, marks), 0 <= tip < points.size, marks[tip]
-  claim every id in path(points, tip) { marks[id] }
+  claim every id in path_from_start(points, tip) { marks[id] }
   decreases tip
 
   if tip != start { path_is_marked(points, marks, points[tip].parent) }

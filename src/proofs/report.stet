@@ -45,7 +45,7 @@ proof fn branches_are_described(points: [Point], branches: [Branch], reports: [B
 proof fn path_has_no_repeats(points: [Point], tip: Int) {
   require is_tree(points), 0 <= tip < points.size
   claim every id: PointId {
-    path(points, tip).count_of(id) == Int(path(points, tip).has(id))
+    path_from_start(points, tip).count_of(id) == Int(path_from_start(points, tip).has(id))
   }
 
   decreases tip
