@@ -1,8 +1,9 @@
 // Says what each move came to.
-import ./history { Point, PointId, has_win }
+import ./history { Point, PointId, has_win, is_tree }
 import ./ignoring { IgnoreList }
 import ./progress { Progress }
 import ./session { Session }
+import ./walk
 import ./wins
 
 pub table Outcome | is_failed_try: Bool {
@@ -95,30 +96,19 @@ pub fn ignore(points: [Point], verdicts: [Verdict], list: IgnoreList) -> List<Ve
   })
 }
 
-type Visit = enter(PointId) | leave(PointId)
-
-// Walks the tree with a stack of its own, since a path is as deep as a playthrough is long. Each
-// opening begins a walk: it hangs from the start, but the tester didn't get there from the start.
+// For each point, the first earlier one on its own path that has the same situation.
 fn find_repeats(points: [Point], situation_count: Size) -> List<PointId?> {
-  var children = List.filled(points.size, List<PointId>()), pending = List<Visit>()
-  for id, point in points {
-    if point.is_move() { children[point.parent].push(id) } else { pending.push(:enter(id)) }
-  }
+  proved require is_tree(points)
 
   var repeats = List<PointId?>.filled(points.size, none)
   var first_on_path = List<PointId?>.filled(situation_count, none)
-  while pending.pop() is some(visit) {
+  for visit in walk.visits_of(points) {
     match visit {
       :enter(id) => {
         repeats[id] = first_on_path[points[id].situation]
-        if repeats[id] is none {
-          first_on_path[points[id].situation] = id
-          pending.push(:leave(id))
-        }
-
-        for child in children[id] { pending.push(:enter(child)) }
+        if repeats[id] is none { first_on_path[points[id].situation] = id }
       }
-      :leave(id) => first_on_path[points[id].situation] = none
+      :leave(id) => if repeats[id] is none { first_on_path[points[id].situation] = none }
     }
   }
 
