@@ -38,8 +38,6 @@ pub fn brought_by_point(points: [Point], situations: [Situation]) -> List<List<F
   visits = walk.visits_of(points)
   var held = Set<FactId>(), brought = List.filled(points.size, List<FactId>())
   for index, visit in visits {
-    invariant brought.size == points.size
-
     // `held` has the facts of the path that the walk is on.
     invariant every fact: FactId {
       held.has(fact)

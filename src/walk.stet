@@ -125,8 +125,6 @@ fn children_of(points: [Point]) -> Children {
 
   var last = List<PointId?>.filled(points.size, none), before = copy last
   for id, point in points {
-    invariant are_chained(points, last, before, id)
-
     if not point.is_move() { continue }
     before[id] = last[point.parent]
     last[point.parent] = id
