@@ -259,10 +259,16 @@ These come from reading a log:
 - An undo with no `state` takes back exactly one move, even if the game's undo skips typos, and it
   never takes back a restore or restart. A restart with no `state` returns to the start, even if that
   was an autosave. There's no warning, so log those states.
+- An undo to a state from before the log is refused.
+- An undo of a restore is read as undoing moves, if those lead to its state.
 - If the logs are otherwise good, but their effort after `--max-gap` adds up to more than
   1,000,000,000 hours, the program prints no report, says `too much time` and exits with 1.
 
 These can mislead you in a report:
+- Saved play that's left by a restart is lost time.
+- A spell's time all goes to one room, and can include time after a win.
+- A comment after a death moves the back-out to the death's room.
+- A restart with a random opening can show a spell as skipped.
 - One step in a wrong slot makes it take stars, even if both the step and the restore are undone. A
   tester who then gets through can be shown as still stuck. One step in an autosave makes the start
   take its stars, too.
@@ -273,6 +279,7 @@ These can mislead you in a report:
 - A goal that only a death brings is never solved.
 
 These come with size:
+- One long command pads every row of its table.
 - A log of 400,001 lines takes up to about a second and 250 MB. With 100 puzzles it takes up to about
   4 s, even if they all share one room, and a million rows of joined tries add about 2 s and 200 MB.
 - Taking back a restore searches the restored playthrough. So 100,000 of those, in a game that grows
