@@ -285,21 +285,17 @@ These come with size:
 - Taking back a restore searches the restored playthrough. So 100,000 of those, in a game that grows
   to 100,000 moves deep, take about half a minute.
 
-## What's proved, and what's tested
+## What's proved
 
-The proofs are about what the program works out from a log. These are only tested, for every rule
-below:
-- Reading the options and each line's JSON, and numbering lines as they are in the file.
-- That the report shows the right remark and stars for a move, the right tries for a spell, and the
-  right line for where a branch was left. That it has a row for each move is proved.
-- Printing the report, as text or JSON, the limit on total time, and that no log makes the program
-  crash or hang.
+`stet prove` shows that the rules in this section hold for every log. They're about what the program
+works out from a log's events. Reading those events and printing the report are only tested, as is
+all that the next section lists.
 
-Proved of replaying a log:
+**Replaying a log**
 - Every line that isn't blank is replayed, in order, and the tester ends up in the situation that it
   recorded. Two states are the same situation just if they have the same room, items and flags.
 - An undo takes back a restore or restart just when "The finer rules" says so, and then returns to
-  exactly the moves from before it. That none of them then counts as backed out is only tested.
+  exactly the moves from before it.
 - Any other undo takes the last move out of the playthrough, unless its `state` shows that the game
   refused it, and then it changes nothing. It takes back only moves, and goes further than one only to
   reach the nearest point that has its `state`. A restart leaves no move in the playthrough. Nothing
@@ -308,71 +304,86 @@ Proved of replaying a log:
   save to a slot changes what it holds. A slot from before the log holds what it was first restored to.
 - An event after the start is replayed just if it could have happened. A move needs a state, and so
   does the first restore of a slot from before the log. A save's or a restore's state has to be the one
-  that the log implies, and an undo's has to be one that it can lead to. The checks on a log's first
-  line and its times, and that an error names the right line, are only tested.
+  that the log implies, and an undo's has to be one that it can lead to.
 
-Proved of moves:
+**Moves**
 - No move is lost. Each has exactly one row in the report, either in the surviving playthrough or in
-  one abandoned branch, and a branch is an unbroken run from the point that it grew from. Which moves
-  share a branch, and how it was left, are only tested.
+  one abandoned branch, and a branch is an unbroken run from the point that it grew from.
 - A branch is never left on a line where the tester stayed put, such as a refused undo.
-- A move is never progress if the log gave the same state earlier on its own path, from whichever
-  opening that began at. It never discovers anything that the tester had earlier on that path, even by
-  dying.
-- The start and each other opening take stars just on the terms in "The finer rules". If the
-  start takes its stars, nothing that it held is new to any move or opening.
+- A move is never progress if the log gave the same state earlier on its own path. It never earns a
+  star for anything that the tester had earlier on that path, even by dying.
+- An opening can take stars just if it counts. If the start counts, no move or other opening takes a
+  star for anything that it held.
 - No move in the surviving playthrough is called backed out.
 - A surviving move that didn't lose the game earns a star for each room, item or flag that's new to
-  its own path, unless that star was already taken. Which abandoned moves take stars, and which moves
-  are circles or other failed tries, is only tested.
+  its own path, unless that star was already taken. Each star is taken only once.
 - A move that won the game, or has a win earlier on its path, is never a failed try, and no spell
   counts it as one.
-- No spell runs on past a win: a spell that takes in a winning move stops there, and is ended by it.
-  Where else spells begin and end, and which of the other moves they list, is only tested.
+- No spell runs on past a win. A spell that takes in a winning move stops there, and is ended by it.
 
-Proved of time:
+**Time**
 - Each line takes the time since the line before, up to `--max-gap`, and a log's effort is the sum of
   those. Without `--max-gap`, that's the whole length of the log.
 - All of that time belongs to the playthrough or to exactly one branch, and a branch has just the time
-  that goes to its own rows. Which row a line's time goes to is only tested.
+  that goes to its own rows.
 - Spells never overlap, and each has just the time of its own lines.
 - A log's time lost is the time of its spells and back-outs, with no line counted twice. It's never
-  more than the log's effort. Which room gets the time, how many back-outs it has, and which branches
-  and moves are left out for having led to a win, are only tested.
+  more than the log's effort.
 - A branch with a win on it, or earlier on its path, loses no time as a back-out. Its time can still
-  be lost in a spell, which may begin right after the win.
+  be lost in a spell.
 - In the ranking, a room's time lost is the sum of what it lost in each log, and more comes before
-  less. The other columns, and the order of ties, are only tested.
+  less.
 
-Proved of puzzles, given which moves are failed tries and which took stars:
-- Each star is taken only once, and in each log a puzzle has the first status that fits.
+**Puzzles,** given which moves are failed tries and which points took stars
+- In each log, a puzzle has the first status that fits.
 - A move that brings a puzzle's goal without losing the game is never among its failed tries, and the
   puzzle is then solved or skipped.
 - Every other failed try that's typed in its rooms while it's open counts for it exactly once, and no
-  other move does. The counts of its joined tries add up to that number. Which tries are joined, their
-  spelling, their order and how many logs they're in are only tested.
-- Its time in a log is just what "Puzzles" above says, and is never more than that log's effort.
-  Neither a try nor any time is counted after the line that solved or skipped it.
+  other move does. The counts of its joined tries add up to that number.
+- Its time in a log is just what "Puzzles" says, and is never more than that log's effort. Neither a
+  try nor any time is counted after the line that solved or skipped it.
 - Its figures are worked out from that puzzle and the logs alone, so no other puzzle changes them.
 - Its time and failed tries in the table are their sums over the logs, and a log that didn't reach it
   adds none. The five statuses add up to the number of logs. Puzzles are ranked by unsolved logs, and
-  then by time. The count for each status, the order of ties, the line and command that a row names,
-  `Not in any log` and reading FILE are only tested.
+  then by time.
 
-Proved of `--ignore`, given which commands WORDS covers:
+**Ignoring commands,** given which commands the list covers
 - A move is ignored just if it's otherwise `no change` and its command is covered. It's then no failed
-  try, and no spell or puzzle counts it as one.
+  try, and no spell or puzzle counts it as one. Without `--ignore`, no move is ignored.
+- Every other move has the same outcome and stars as without `--ignore`, and each puzzle has the same
+  status and time in each log.
 - A branch of only ignored moves loses no time as a back-out. A log has no more back-outs than
-  branches with a move that isn't ignored. Adding those up for the ranking is only tested.
-- Every other move has the same outcome and stars as without `--ignore`.
-- Each puzzle has the same status and time in each log as without `--ignore`.
-- Without `--ignore`, no move is ignored.
+  branches with a move that isn't ignored.
 
-It's only tested which commands WORDS covers, which ignored moves share a row, that a spell with
-enough tries keeps its lines, and that a tester whose last move won is never shown as still stuck.
+## What's only tested
 
-The tests have worked examples, damaged logs, and a log of 400,001 lines, which takes about a second
-and 250 MB. They also compare the playthrough, branches, spells, scenes, ranking and puzzle report
-with a plain model, on generated sessions that have saves from before the log, restarts that open
-differently, starts that are left at once, undos of several moves, refused undos, restores and restarts
-that are taken back, play after a death or a win, ignored commands, and a limit on gaps.
+- **Reading.** Tests cover the options, each line's JSON, the file of puzzles, and the checks on a
+  log's first line and its times. They also check that lines are numbered as they are in the file, and
+  that an error names the right one.
+- **Moves.** Tests cover which abandoned moves take stars, and which moves are circles or other failed
+  tries. They check that taking back a restore or restart leaves no move backed out by it.
+- **Branches.** Tests cover which moves share a branch, and how it was left.
+- **Spells.** Tests cover where spells begin and end, other than at a win, and which moves they list.
+  They check that a tester whose last move won is never shown as still stuck.
+- **Time.** Tests cover which row a line's time goes to, which room gets lost time, and which branches
+  and moves are left out of it for having led to a win. They also cover the limit on total time.
+- **The ranking.** Tests cover a room's number of back-outs, every other column but time lost, and the
+  order of ties.
+- **Puzzles.** Tests cover which tries are joined, their spelling, their order and how many logs
+  they're in. They also cover the count for each status, the order of ties, the line and command that
+  a row names, and `Not in any log`.
+- **Ignoring commands.** Tests cover which commands the list covers and which ignored moves share a
+  row. They check that a spell with enough tries keeps its lines.
+- **Printing.** Tests cover the text and the JSON. That includes showing the right remark and stars for
+  a move, the right tries for a spell, and the right line for where a branch was left.
+- **Crashes.** Tests check that damaged logs make the program neither crash nor hang.
+
+`stet test --scripts` runs the tests. Most modules in src/ have their own beside them, and these span
+the whole program:
+
+| Tests | What they do |
+|-|-|
+| src/end_to_end/ and src/main.tests | They run the command on worked examples, and on input that it has to refuse. |
+| src/model.tests | It compares the reports with a slow, plain model, on games that src/games.tests draws with every kind of event. |
+| src/properties.tests | It checks rules that have to hold of any drawn game, without the model. |
+| test/ | Its scripts run the built program, on logs of up to 400,001 lines. |
